@@ -1,0 +1,49 @@
+// Every length in the rules is a whole number of microns, so that sums are exact.
+
+pub const mm = 1000
+
+// One mark on a handwheel's dial, in microns.
+pub const division = 50
+pub const divisions_per_turn = 100
+
+pub table Axis | label: Str {
+  x            | "X"
+  y            | "Y"
+}
+
+// X grows to the right, and Y grows away from the student.
+pub data Point { x: Int = 0, y: Int = 0 }
+
+pub fn Point.along(self, axis: Axis) -> Int {
+  if axis == :x { @x } else { @y }
+}
+
+pub fn Point.plus(self, other: Point) -> Point { Point { x: @x + other.x, y: @y + other.y } }
+
+pub fn Point.minus(self, other: Point) -> Point { Point { x: @x - other.x, y: @y - other.y } }
+
+pub fn Point.length_squared(self) -> Int { @x * @x + @y * @y }
+
+// This rounds up, so a miss that's over a limit never prints as if it were on the limit.
+pub fn Point.length(self) -> Int { F64(@length_squared()).sqrt().ceil().to_int_clamped() }
+
+pub fn in_mm(microns: Int) -> F64 { F64(microns) / 1000.0 }
+
+// Millimeters with a true minus sign, which is left off whatever rounds to zero.
+pub fn mm_text(microns: Int, places: Int = 2) -> Text {
+  size = in_mm(microns.abs()).round_to(places)
+  sign = if microns < 0 and size > 0.0 { "−" } else { "" }
+  "{sign}{size.to_fixed(places)}"
+}
+
+pub fn signed_mm_text(microns: Int, places: Int = 2) -> Text {
+  sign = if in_mm(microns).round_to(places) > 0.0 { "+" } else { "" }
+  "{sign}{mm_text(microns, places: places)}"
+}
+
+expect Point { x: -300, y: 400 }.length() == 500
+expect Point { x: 150, y: 1 }.length() == 151
+expect mm_text(-3050) == "−3.05"
+expect mm_text(-4) == "0.00"
+expect signed_mm_text(4) == "0.00"
+expect signed_mm_text(4, places: 3) == "+0.004"
