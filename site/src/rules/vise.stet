@@ -1,0 +1,46 @@
+// Where the vise and its block really are. Points on the table are measured from where the middle
+// of the fixed jaw's gripping face would be if the vise were square. A skew is an angle in
+// millionths of a radian, and is positive when the vise's right end is too far back.
+import ./job { Job }
+import ./units { Point, mm }
+
+pub const jaw_half_width = 55 * mm
+
+// The gauge rides on the ground back face of the fixed jaw, so the block can stay clamped.
+pub const jaw_back = 14 * mm
+
+// The left bolt is snug, so a tap swings the vise around it.
+pub const pivot = Point { x: -72 * mm, y: -25 * mm }
+
+const million = 1_000_000
+
+// A tap on the right end of the vise. A firm one moves that end of the jaw by about 0.13 mm.
+pub table Tap   | swing: Int {
+  firm_forward  | -1000
+  light_forward | -200
+  light_back    | 200
+  firm_back     | 1000
+}
+
+fn millionths(amount: Int) -> Int { (amount + million / 2).floor_div(million) }
+
+// What a skew adds to a point on the table, when that's measured along the vise's own edges. This
+// is a true rotation to the nearest micron, for the small angles that the bolts allow.
+pub fn twist(point: Point, skew: Int) -> Point {
+  arm = point.minus(pivot)
+  one_less_cosine = millionths(skew * skew / 2)
+  Point {
+    x: millionths(arm.y * skew - arm.x * one_less_cosine),
+    y: millionths(-arm.x * skew - arm.y * one_less_cosine),
+  }
+}
+
+pub fn on_vise(point: Point, skew: Int) -> Point { point.plus(twist(point, skew)) }
+
+// Where the datum is in the vise. The block is centered, with its back against the fixed jaw.
+pub fn datum(job: Job) -> Point { Point { x: 0, y: -job.depth / 2 }.minus(job.center()) }
+
+// A point on the table, measured from the block's true datum edges.
+pub fn on_block(job: Job, point: Point, skew: Int) -> Point {
+  on_vise(point, skew).minus(datum(job))
+}
