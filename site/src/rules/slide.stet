@@ -13,13 +13,17 @@ pub fn Slide.play_ahead(self) -> Int { @play - @play_behind() }
 
 pub fn Slide.play_behind(self) -> Int { @wheel - @table }
 
+// The table has moved by whatever was left of the wheel's turn once the play was taken up.
+pub spec fn follows_its_wheel(before: Slide, after: Slide) -> Bool {
+  turn = after.wheel - before.wheel
+  forward = max(0, turn - (before.play - (before.wheel - before.table)))
+  backward = max(0, -turn - (before.wheel - before.table))
+  after.table == before.table + forward - backward and after.play == before.play
+}
+
 // Turns the handwheel, backward if `divisions` is negative.
 pub fn Slide.turn(edit self, divisions: Int) {
-  claim @wheel == old @wheel + divisions and @play == old @play
-  claim if divisions >= 0 { @table == old @table + max(0, divisions - old @play_ahead()) }
-  claim if divisions <= 0 {
-    @table == old @table - max(0, -divisions - old @play_behind())
-  }
+  claim @wheel == old @wheel + divisions and follows_its_wheel(old self, self)
 
   // The table never runs against the wheel, or further than it.
   claim min(0, divisions) <= @table - old @table <= max(0, divisions)

@@ -18,3 +18,8 @@ test "a slide with no play follows its wheel" (turns: List<i8>) {
   for turn in turns { slide.turn(turn) }
   expect slide.table == turns.sum(turn => Int(turn))
 }
+
+test "the play that's left each way is known partway through a reversal" {
+  slide = Slide(0, 6).turned(-2)
+  expect slide.play_ahead() == 2 and slide.play_behind() == 4
+}

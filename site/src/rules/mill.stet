@@ -1,0 +1,202 @@
+// The whole machine, and everything that a student can do to it.
+import ./job { Job, drill_radius }
+import ./slide { Slide, follows_its_wheel }
+import ./tool { Obstacle, Tool }
+import ./units { Axis, Point, division }
+import ./vise { Tap }
+import ./zero { Pose, Preset, Zero }
+
+// What the last class left behind: the vise's skew, and each screw's play in divisions.
+pub data Faults { skew: Int, x_play: Size, y_play: Size }
+
+// `target` is the hole's place in the job's list.
+pub data Hole { target: Int, pose: Pose, x_zero: Zero, y_zero: Zero }
+
+pub type Move =
+  | crank(axis: Axis, divisions: Int)
+  | tap(Tap)
+  | fit(Tool)
+  | lower
+  | raise
+  | set_dial(axis: Axis, preset: Preset)
+  | drill
+
+pub type Refusal =
+  | blocked(Obstacle)
+  | no_room(Obstacle)
+  | wrong_tool
+  | bolt_limit
+  | dials_unset
+  | off_block
+  | hole_in_the_way
+  | all_drilled
+
+const max_skew = 12_000
+
+pub type Mill {
+  pub readonly job: Job,
+  pub readonly x: Slide,
+  pub readonly y: Slide,
+  pub readonly skew: Int,
+  pub readonly tool: Tool = :gauge,
+  pub readonly is_down: Bool = true,
+  pub readonly holes: List<Hole> = [],
+  x_zero: Zero,
+  y_zero: Zero,
+}
+
+// The gauge starts on the left end of the jaw, within a division of reading 0.
+pub fn Mill.new(job: Job, faults: Faults) -> Mill {
+  start = Point { x: -tool.sweep_reach, y: vise.jaw_back - tool.gauge_travel / 2 }
+  x = Slide(start.x / division, faults.x_play)
+  y = Slide((start.y - vise.twist(start, faults.skew).y) / division, faults.y_play)
+  unset = Zero { basis: :unset, pose: pose_of(x, y, faults.skew), reading: 0 }
+  Mill { job, x, y, skew: faults.skew, x_zero: unset, y_zero: unset }
+}
+
+fn pose_of(x: Slide, y: Slide, skew: Int) -> Pose {
+  Pose {
+    spindle: Point { x: x.table * division, y: y.table * division },
+    wheels: Point { x: x.wheel * division, y: y.wheel * division },
+    skew,
+  }
+}
+
+pub fn Mill.pose(self) -> Pose {
+  claim result.spindle.x == @x.table * 50 and result.spindle.y == @y.table * 50
+
+  pose_of(@x, @y, @skew)
+}
+
+pub fn Mill.slide(self, axis: Axis) -> Slide {
+  if axis == :x { @x } else { @y }
+}
+
+pub fn Mill.zero(self, axis: Axis) -> Zero {
+  if axis == :x { @x_zero } else { @y_zero }
+}
+
+// Where the dials say the spindle is.
+pub fn Mill.readings(self) -> Point {
+  Point { x: @x_zero.reading_at(@pose(), :x), y: @y_zero.reading_at(@pose(), :y) }
+}
+
+pub fn Mill.lowered(self) -> Tool? {
+  if @is_down { @tool } else { none }
+}
+
+// None unless the plunger is on the jaw.
+pub fn Mill.gauge_reading(self) -> Int? {
+  press = tool.gauge_press(@pose().spindle, @skew)
+  if @lowered() == :gauge and press >= 0 { press - tool.gauge_travel / 2 } else { none }
+}
+
+// None unless the probe is touching the block, which is when its lamp is lit.
+pub fn Mill.probe_press(self) -> Int? {
+  press = tool.probe_press(@job, @pose().spindle, @skew)
+  if @lowered() == :probe and press >= 0 { press } else { none }
+}
+
+pub fn Mill.has_drilled(self, target: Int) -> Bool { @holes.any(hole => hole.target == target) }
+
+// The hole that the drill would count as: of those still to do, the nearest by the dials.
+pub fn Mill.aim(self) -> Int? {
+  targets = @job.targets()
+  List
+    .filled_by(targets.size, index => index)
+    .filter(index => not @has_drilled(index))
+    .min_by(index => targets[index].minus(@readings()).length_squared())
+}
+
+// A crank that's refused has still gone as far as it could. Any other refusal changes nothing.
+pub fn Mill.apply(edit self, move: Move) {
+  // Whatever the move, each slide has done just what its handwheel made it do.
+  claim follows_its_wheel(old @x, @x) and follows_its_wheel(old @y, @y)
+  claim if move is :crank(axis, divisions) and succeeds {
+    @slide(axis).wheel == (old self).slide(axis).wheel + divisions
+  }
+
+  claim if move is not :crank(:x, _) { @x == old @x }
+  claim if move is not :crank(:y, _) { @y == old @y }
+  claim if fails and move is not :crank(_, _) { identical(self, old self) }
+
+  // A hole goes where the spindle really is, and nothing moves it afterward.
+  claim @job == old @job
+  claim if move == :drill and succeeds {
+    @holes.size == old @holes.size + 1
+      and @holes[..old @holes.size] == old @holes
+      and @holes[old @holes.size].pose == old @pose()
+  } else {
+    @holes == old @holes
+  }
+
+  match move {
+    :crank(axis, divisions) => @crank(axis, divisions)
+    :tap(tap) => @tap(tap)
+    :fit(fitted) => if fitted != @tool { (@tool, @is_down) = (fitted, false) }
+    :lower => @lower()
+    :raise => @is_down = false
+    :set_dial(axis, preset) => @set_dial(axis, preset)
+    :drill => @drill()
+  }
+}
+
+fn Mill.crank(edit self, axis: Axis, divisions: Int) {
+  (clear, obstacle) = @clear_run(axis, divisions)
+  if axis == :x { @x.turn(clear) } else { @y.turn(clear) }
+  if obstacle is some(found) { fail Refusal.blocked(found) }
+}
+
+// How much of a turn can be made, and what stops the rest. This tries every division on the way,
+// so that a long turn can't carry the probe through the block.
+fn Mill.clear_run(self, axis: Axis, divisions: Int) -> (Int, Obstacle?) {
+  way = if divisions < 0 { -1 } else { 1 }
+  for done in 0..divisions.abs() {
+    next = @slide(axis).turned(way * (done + 1))
+    pose = if axis == :x { pose_of(next, @y, @skew) } else { pose_of(@x, next, @skew) }
+    if tool.obstacle(@job, @lowered(), pose.spindle, @skew) is some(found) {
+      return (way * done, found)
+    }
+  }
+
+  (divisions, none)
+}
+
+fn Mill.tap(edit self, tap: Tap) {
+  if @tool != :gauge { fail Refusal.wrong_tool }
+  skew = @skew + tap.swing
+  if skew.abs() > max_skew { fail Refusal.bolt_limit }
+  if tool.obstacle(@job, @lowered(), @pose().spindle, skew) is some(found) {
+    fail Refusal.blocked(found)
+  }
+
+  @skew = skew
+}
+
+fn Mill.lower(edit self) {
+  if @tool == :drill { fail Refusal.wrong_tool }
+  if tool.obstacle(@job, @tool, @pose().spindle, @skew) is some(found) {
+    fail Refusal.no_room(found)
+  }
+
+  @is_down = true
+}
+
+fn Mill.set_dial(edit self, axis: Axis, preset: Preset) {
+  pose = @pose()
+  edit dial = if axis == :x { @x_zero } else { @y_zero }
+  dial.set(@job, axis, pose, preset.radii * @job.probe_radius)
+}
+
+fn Mill.drill(edit self) {
+  if @tool != :drill { fail Refusal.wrong_tool }
+  target = @aim() else fail Refusal.all_drilled
+  if @x_zero.basis == :unset or @y_zero.basis == :unset { fail Refusal.dials_unset }
+  place = @pose().on_block(@job)
+  if @job.distance_to(place) > 0 { fail Refusal.off_block }
+  if @holes.any(hole => hole.pose.on_block(@job).minus(place).length() < 2 * drill_radius) {
+    fail Refusal.hole_in_the_way
+  }
+
+  @holes.push(Hole { target, pose: @pose(), x_zero: @x_zero, y_zero: @y_zero })
+}

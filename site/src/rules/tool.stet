@@ -1,0 +1,39 @@
+// What's in the spindle, what it feels, and what stops it.
+import ./job { Job }
+import ./units { Point, mm }
+import ./vise
+
+pub type Tool = gauge | probe | drill
+
+// The gauge reads 0 at the middle of its plunger's travel.
+pub const gauge_travel = 5 * mm
+
+// A sweep runs this far to each side of the jaw's middle.
+pub const sweep_reach = 50 * mm
+
+// The probe's ball is on a spring, which gives this much.
+pub const probe_give = 1 * mm
+
+pub type Obstacle = end_of_travel | end_of_jaw | gauge_bottomed | probe_jammed
+
+// How far the jaw pushes the plunger in. A negative answer is a gap.
+pub fn gauge_press(spindle: Point, skew: Int) -> Int {
+  vise.jaw_back - vise.on_vise(spindle, skew).y
+}
+
+// How far the block pushes the ball aside. A negative answer is a gap. The block stands proud of
+// the jaws, so the probe passes over those.
+pub fn probe_press(job: Job, spindle: Point, skew: Int) -> Int {
+  job.probe_radius - job.distance_to(vise.on_block(job, spindle, skew))
+}
+
+// Why the spindle can't be at a point, given the tool that's lowered, if any is.
+pub fn obstacle(job: Job, lowered: Tool?, spindle: Point, skew: Int) -> Obstacle? {
+  if spindle.x.abs() > 80 * mm or not (-75 * mm <= spindle.y <= 30 * mm) { return :end_of_travel }
+  match lowered {
+    some(:gauge) if spindle.x.abs() > sweep_reach => :end_of_jaw
+    some(:gauge) if gauge_press(spindle, skew) > gauge_travel => :gauge_bottomed
+    some(:probe) if probe_press(job, spindle, skew) > probe_give => :probe_jammed
+    else => none
+  }
+}

@@ -1,0 +1,43 @@
+// What a dial has been set to. A dial turns with its handwheel, and knows nothing of the table.
+import ./job { Job }
+import ./units { Axis, Point, mm }
+import ./vise
+
+// The machine at one moment. `spindle` is the point of the table that's under the spindle, and
+// `wheels` is where that would be if the screws had no play.
+pub data Pose { spindle: Point, wheels: Point, skew: Int }
+
+pub fn Pose.on_block(self, job: Job) -> Point { vise.on_block(job, @spindle, @skew) }
+
+// The three numbers that a dial can be set to, counted in probe radii.
+pub table Preset | radii: Int {
+  minus_radius   | -1
+  zero           | 0
+  plus_radius    | 1
+}
+
+pub type Basis = unset | by_eye | edge
+
+// The dial read `reading` at `pose`. Inspection traces every later error from that moment.
+pub data Zero { basis: Basis, pose: Pose, reading: Int }
+
+// A dial that's set this close to where the probe touches was meant to be set on the edge.
+const edge_reach = 1 * mm
+
+pub fn Zero.reading_at(self, pose: Pose, axis: Axis) -> Int {
+  @reading + pose.wheels.along(axis) - @pose.wheels.along(axis)
+}
+
+pub fn Zero.set(edit self, job: Job, axis: Axis, pose: Pose, reading: Int) {
+  claim @reading_at(pose, axis) == reading
+
+  if (pose.on_block(job).along(axis) - job.touch_position(axis)).abs() <= edge_reach {
+    self = Zero { basis: :edge, pose, reading }
+  } else if @basis == :edge {
+    // Many machinists zero at the touch, move over by one radius and zero again. That zero still
+    // comes from the touch, so only the numbers shift.
+    @reading += reading - @reading_at(pose, axis)
+  } else {
+    self = Zero { basis: :by_eye, pose, reading }
+  }
+}
