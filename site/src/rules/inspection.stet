@@ -1,0 +1,127 @@
+// Measures each hole from the block's true edges, and traces its miss to five causes. Each cause
+// is worked out from what happened at the machine. None of them is a remainder.
+import ./job { Job }
+import ./mill { Hole, Mill }
+import ./units { Axis, Point }
+import ./vise
+import ./zero { Pose, Zero }
+
+pub table Cause | label: Str {
+  vise          | "Crooked vise"
+  radius        | "Probe radius"
+  backlash      | "Backlash"
+  edge          | "Zero off the edge"
+  dialing       | "Wrong number"
+}
+
+pub data Share { key cause: Cause, amount: Point }
+
+pub type Finding {
+  pub readonly target: Int,
+  pub readonly wanted: Point,
+  pub readonly landed: Point,
+  pub readonly miss: Point,
+  pub readonly shares: List<Share>,
+  pub readonly is_good: Bool,
+}
+  claim @miss.x == @landed.x - @wanted.x and @miss.y == @landed.y - @wanted.y
+  // The listed causes add up to the measured miss.
+  claim @shares.sum(share => share.amount.x) == @miss.x
+  claim @shares.sum(share => share.amount.y) == @miss.y
+
+// A hole's miss along one axis, by cause.
+data Trace { vise: Int, radius: Int, backlash: Int, edge: Int, dialing: Int }
+
+// How far a handwheel is ahead of its table.
+fn slack(pose: Pose, axis: Axis) -> Int { pose.wheels.along(axis) - pose.spindle.along(axis) }
+
+fn twist(pose: Pose, axis: Axis) -> Int { vise.twist(pose.spindle, pose.skew).along(axis) }
+
+// The error of a dial that was set at an edge with the radius left out, reversed or doubled.
+fn radius_error(job: Job, dial: Zero, axis: Axis) -> Int {
+  proper = job.touch_position(axis)
+  is_radius_slip = dial.reading == 0 or dial.reading == -proper or dial.reading == 2 * proper
+  if dial.basis == :edge and is_radius_slip { proper - dial.reading } else { 0 }
+}
+
+fn trace_axis(job: Job, dial: Zero, drilled: Pose, axis: Axis, wanted: Int) -> Trace {
+  // Nobody is blamed for a mistake that they didn't make.
+  claim if dial.pose.skew == 0 and drilled.skew == 0 { result.vise == 0 }
+  claim if dial.reading == job.touch_position(axis) { result.radius == 0 }
+  claim if slack(dial.pose, axis) == slack(drilled, axis) { result.backlash == 0 }
+  claim if dial.reading_at(drilled, axis) == wanted { result.dialing == 0 }
+
+  radius = radius_error(job, dial, axis)
+  dialing = dial.reading_at(drilled, axis) - wanted
+
+  // Someone who zeroes at the touch and adds the radius to each number hasn't forgotten it.
+  is_allowed_for = radius + dialing == 0
+  Trace {
+    vise: twist(drilled, axis) - twist(dial.pose, axis),
+    radius: if is_allowed_for { 0 } else { radius },
+    backlash: slack(dial.pose, axis) - slack(drilled, axis),
+    edge: dial.pose.on_block(job).along(axis) - (dial.reading + radius),
+    dialing: if is_allowed_for { 0 } else { dialing },
+  }
+}
+
+pub fn measure(job: Job, hole: Hole) -> Finding {
+  // A hole is judged by where it is on the block. The dials have no say in that.
+  claim result.landed == vise.on_block(job, hole.pose.spindle, hole.pose.skew)
+  claim result.wanted == job.targets()[hole.target]
+  claim result.is_good
+    == (result.miss.x * result.miss.x + result.miss.y * result.miss.y
+      <= job.tolerance * job.tolerance)
+
+  wanted = job.targets()[hole.target]
+  landed = hole.pose.on_block(job)
+  miss = landed.minus(wanted)
+  x = trace_axis(job, hole.x_zero, hole.pose, :x, wanted.x)
+  y = trace_axis(job, hole.y_zero, hole.pose, :y, wanted.y)
+  shares: List<Share> = [
+    Share { cause: :vise, amount: Point { x: x.vise, y: y.vise } },
+    Share { cause: :radius, amount: Point { x: x.radius, y: y.radius } },
+    Share { cause: :backlash, amount: Point { x: x.backlash, y: y.backlash } },
+    Share { cause: :edge, amount: Point { x: x.edge, y: y.edge } },
+    Share { cause: :dialing, amount: Point { x: x.dialing, y: y.dialing } },
+  ]
+  is_good = miss.length_squared() <= job.tolerance * job.tolerance
+  Finding { target: hole.target, wanted, landed, miss, shares, is_good }
+}
+
+// The cause whose cure would bring the hole nearest to its place. That isn't always the largest,
+// since two large ones can cancel.
+pub fn Finding.main_cause(self) -> Cause {
+  @shares.min_by(share => @miss.minus(share.amount).length_squared())?.cause
+    else panic("every finding lists its causes")
+}
+
+pub data Report { job: Job, findings: List<Finding> }
+
+pub type Verdict = accepted | unfinished | scrap
+
+pub fn inspect(mill: Mill) -> Report {
+  findings = mill.holes.map(hole => measure(mill.job, hole))
+  Report { job: mill.job, findings: findings.sorted_by(finding => finding.target) }
+}
+
+pub fn Report.verdict(self) -> Verdict {
+  claim (result == :scrap) == (any finding in @findings { not finding.is_good })
+
+  if @findings.any(finding => not finding.is_good) { return :scrap }
+  if @findings.size == @job.targets().size { :accepted } else { :unfinished }
+}
+
+pub fn Report.worst(self) -> Finding? { @findings.max_by(finding => finding.miss.length_squared()) }
+
+// The misplaced holes that a cause led, or would have spoiled by itself.
+pub fn Report.spoiled_by(self, cause: Cause) -> List<Int> {
+  @findings
+    .filter(finding => not finding.is_good and finding.blames(cause, @job.tolerance))
+    .map(finding => finding.target)
+}
+
+fn Finding.blames(self, cause: Cause, tolerance: Int) -> Bool {
+  @main_cause() == cause
+    or @shares.any(share => share.cause == cause and share.amount.length() > tolerance)
+}

@@ -1,0 +1,112 @@
+import ./bench { dial_to, drill_from_below, move_table, touch, worn_mill, zeroed_mill }
+import ./zero { Preset }
+
+// The causes of the newest hole's miss, leaving out those that are nothing.
+fn causes(mill: Mill) -> List<(Cause, Int, Int)> {
+  measure(mill.job, mill.holes[mill.holes.size - 1]).shares
+    .filter(share => share.amount != Point {})
+    .map(share => (share.cause, share.amount.x, share.amount.y))
+}
+
+test "careful work has no miss, and is accepted once it's finished" {
+  var mill = zeroed_mill(0, :minus_radius)
+  for target in mill.job.targets() {
+    expect inspect(mill).verdict() == :unfinished
+    drill_from_below(edit mill, target.x, target.y)
+    expect causes(mill) == []
+  }
+
+  expect inspect(mill).verdict() == :accepted
+}
+
+test "a radius that's forgotten costs one radius, and one that's reversed costs two" {
+  (preset, miss) = each((Preset.zero, -3000), (Preset.plus_radius, -6000))
+  var mill = zeroed_mill(0, preset)
+  drill_from_below(edit mill, 15_000, 12_000)
+  expect causes(mill) == [(:radius, miss, miss)]
+  expect inspect(mill).verdict() == :scrap
+}
+
+test "a radius that's added to every number isn't a mistake" {
+  var mill = zeroed_mill(0, :zero)
+  drill_from_below(edit mill, 18_000, 15_000)
+  expect causes(mill) == []
+}
+
+test "zeroing again after moving over by the radius isn't a mistake" {
+  var mill = zeroed_mill(0, :zero)
+  mill.apply(:raise)
+  for axis in Axis.all {
+    dial_to(edit mill, axis, 3000)
+    mill.apply(:set_dial(axis, :zero))
+  }
+
+  drill_from_below(edit mill, 15_000, 12_000)
+  expect causes(mill) == []
+}
+
+test "arriving backward leaves a hole short by the play" {
+  var mill = zeroed_mill(0, :minus_radius)
+  drill_from_below(edit mill, 40_000, 38_000)
+  dial_to(edit mill, :x, 15_000)
+  dial_to(edit mill, :y, 12_000)
+  mill.apply(:drill)
+  expect causes(mill) == [(:backlash, 300, 400)]
+  expect inspect(mill).spoiled_by(:backlash) == [0] and inspect(mill).spoiled_by(:vise) == []
+}
+
+test "finding an edge by backing off until the lamp goes out is blamed on the play" {
+  var mill = zeroed_mill(0, :minus_radius)
+  mill.apply(:crank(:y, -9))
+  mill.apply(:set_dial(:y, :minus_radius))
+  drill_from_below(edit mill, 15_000, 12_000)
+  expect causes(mill) == [(:backlash, 0, -400), (:edge, 0, -50)]
+}
+
+test "a crooked vise costs its skew times the distance from each touch" {
+  var mill = zeroed_mill(5000, :minus_radius)
+  drill_from_below(edit mill, 70_000, 45_000)
+
+  // The skew put the front edge 0.4 mm further back, so this hole is 20.4 mm behind the X touch
+  // and 30 mm right of the Y touch. The cosine takes a micron off X.
+  expect causes(mill)[0] == (:vise, 101, -150)
+}
+
+test "squaring the vise after the dials are set swings the block away from them" {
+  var mill = zeroed_mill(5000, :minus_radius)
+  mill.apply(:fit(:gauge))
+  for _ in 0..5 { mill.apply(:tap(:firm_forward)) }
+  drill_from_below(edit mill, 15_000, 12_000)
+
+  // The Y touch was 72 mm from the pivot.
+  expect causes(mill)[0] == (:vise, 0, 360)
+}
+
+test "a hole stays where it is on the block when the vise or a dial is changed later" {
+  var mill = zeroed_mill(5000, :zero)
+  drill_from_below(edit mill, 15_000, 12_000)
+  before = inspect(mill)
+  mill.apply(:fit(:gauge))
+  mill.apply(:tap(:firm_back))
+  mill.apply(:set_dial(:x, :plus_radius))
+  expect inspect(mill) == before
+}
+
+test "a zero that's set by eye isn't blamed on the radius" {
+  var mill = worn_mill(0)
+  mill.apply(:fit(:drill))
+  move_table(edit mill, :x, -39_500)
+  mill.apply(:set_dial(:x, :zero))
+  touch(edit mill, :y)
+  mill.apply(:set_dial(:y, :minus_radius))
+  drill_from_below(edit mill, 15_000, 12_000)
+  expect causes(mill) == [(:edge, 500, 0)]
+}
+
+test "a hole on the limit is good, and one a division further isn't" {
+  (over, is_good) = each((150, true), (200, false))
+  var mill = zeroed_mill(0, :minus_radius)
+  drill_from_below(edit mill, 15_000 + over, 12_000)
+  expect causes(mill) == [(:dialing, over, 0)]
+  expect inspect(mill).findings[0].is_good == is_good
+}
