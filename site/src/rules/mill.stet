@@ -1,4 +1,5 @@
 // The whole machine, and everything that a student can do to it.
+import random
 import ./job { Job, drill_radius }
 import ./slide { Slide, follows_its_wheel }
 import ./tool { Obstacle, Tool }
@@ -8,6 +9,17 @@ import ./zero { Pose, Preset, Zero }
 
 // What the last class left behind: the vise's skew, and each screw's play in divisions.
 pub data Faults { skew: Int, x_play: Size, y_play: Size }
+
+// Each numbered mill has its own faults, any one of which is enough to spoil a part.
+pub fn faults_of(mill_number: Int) -> Faults {
+  var rng = random.new(mill_number)
+  way = if rng.chance(0.5) { 1 } else { -1 }
+  Faults {
+    skew: way * (6000 + 50 * rng.below(41)),
+    x_play: 5 + rng.below(5),
+    y_play: 5 + rng.below(5),
+  }
+}
 
 // `target` is the hole's place in the job's list.
 pub data Hole { target: Int, pose: Pose, x_zero: Zero, y_zero: Zero }

@@ -1,0 +1,37 @@
+// The mill from above, drawn to scale in millimeters. The spindle stays at the origin while the
+// table slides under it. SVG's Y runs down the screen, so every Y from the rules is negated.
+import ../rules/units { in_mm }
+import ../rules/vise
+import ../shop
+import ./ironwork { Block, Metals, Table, Vise }
+import ./tooling { Spindle }
+
+// The picture is far wider than its frame, which crops it, so its height alone sets the scale.
+const view_top = -62.0
+const view_height = 152.0
+
+pub view Scene() {
+  live spindle = shop.machine.pose().spindle
+  live degrees = (F64(shop.machine.skew) / 1e6).to_degrees()
+
+  <svg
+    class="scene"
+    viewBox="-400 {view_top} 800 {view_height}"
+    preserveAspectRatio="xMidYMid slice"
+    role="img"
+    aria-label="The mill's table, from above"
+  >
+    <Metals/>
+    <g class="table" transform="translate({in_mm(-@spindle.x)} {in_mm(@spindle.y)})">
+      <Table/>
+      <g
+        class="vise"
+        transform="rotate({(-@degrees).to_fixed(4)} {in_mm(vise.pivot.x)} {in_mm(-vise.pivot.y)})"
+      >
+        <Vise opening={in_mm(shop.machine.job.depth)}/>
+        <Block job={shop.machine.job} holes={shop.machine.holes}/>
+      </g>
+    </g>
+    <Spindle/>
+  </svg>
+}
