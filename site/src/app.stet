@@ -1,3 +1,5 @@
+import ./views/axis_panel { AxisPanel }
+import ./views/notice { Notice }
 import ./views/scene { Scene }
 
 view Page() {
@@ -6,7 +8,8 @@ view Page() {
       <h1>"Milling Machine Setup"</h1>
     </header>
     <main class="workshop">
-      <div class="window"><Scene/></div>
+      <div class="window"><Scene/><Notice/></div>
+      <div class="axes"><AxisPanel axis={:x}/><AxisPanel axis={:y}/></div>
     </main>
   </div>
 }

@@ -8,3 +8,9 @@ pub fn open_mill() -> BrowserTab { open_tab("/?mill=97") }
 pub fn transform_of(tab: BrowserTab, selector: Str) -> Text {
   tab.attribute(css(selector), "transform") else panic("that has no transform")
 }
+
+pub fn dials(tab: BrowserTab) -> List<Text> { tab.texts(css(".reading")) }
+
+pub fn click_times(tab: BrowserTab, target: Str, count: Int) {
+  for _ in 0..count { tab.click(target) }
+}

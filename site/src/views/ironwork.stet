@@ -42,7 +42,7 @@ pub view Table() {
 }
 
 pub view Vise(opening: F64) {
-  live casting = "M-50 -18h100v28h26a15 15 0 0 1 0 30h-26v92h-100v-92h-26a15 15 0 0 1 0 -30h26z"
+  live casting = "M-50 -12h100v22h26a15 15 0 0 1 0 30h-26v92h-100v-92h-26a15 15 0 0 1 0 -30h26z"
 
   <path class="shadow" d={@casting} transform="translate(2 3)"/>
   <path class="casting" d={@casting}/>
