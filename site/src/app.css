@@ -3,13 +3,37 @@
   flex-direction: column;
   gap: 10px;
   max-width: 1680px;
-  min-height: 100dvh;
+  min-height: min(100dvh, 1100px);
   margin: auto;
   padding: 10px 14px 14px;
 }
 
+header { display: flex; flex-wrap: wrap; align-items: center; gap: 8px 20px }
 h1 { margin: 0; font-size: 1.15rem }
 
-.workshop { display: grid; flex: 1; grid-template-rows: 1fr auto; gap: 10px }
+nav { display: flex; gap: 4px }
+nav button { border-color: transparent; border-radius: 99px; padding-inline: 7px 14px; background: none }
+nav b { width: 22px; border-radius: 50%; background: var(--panel-edge); font-size: 0.8rem; line-height: 22px }
+nav [aria-current="step"] { border-color: var(--amber); background: #ffc35614; color: var(--amber) }
+nav [aria-current="step"] b { background: var(--amber); color: #221700 }
+
+.workshop { display: grid; flex: 1; grid-template-columns: minmax(0, 1fr) clamp(310px, 25vw, 400px); gap: 10px }
+.machine, .bench { display: flex; flex-direction: column; gap: 10px }
+.window { position: relative; flex: 1; min-height: 270px; overflow: hidden; border-radius: 12px }
 .axes { display: grid; grid-template-columns: 1fr 1fr; gap: 10px }
-.window { position: relative; overflow: hidden; border-radius: 12px }
+
+@media (max-width: 1120px) {
+  .workshop { grid-template-columns: minmax(0, 1fr) }
+  .bench { display: grid; grid-template-columns: 1fr 1fr }
+}
+
+@media (max-width: 760px) {
+  .app { padding: 8px }
+  header { column-gap: 4px }
+  h1 { font-size: 1rem }
+  nav { order: 1; width: 100% }
+  nav button { flex: auto; padding-inline: 6px; font-size: 0.8rem }
+  nav b { display: none }
+  .bench { display: flex }
+  .window { min-height: 230px }
+}

@@ -1,15 +1,42 @@
+import ./shop { Stage }
 import ./views/axis_panel { AxisPanel }
 import ./views/notice { Notice }
 import ./views/scene { Scene }
+import ./views/tool_panel { ToolPanel }
 
 view Page() {
   <div class="app">
     <header>
       <h1>"Milling Machine Setup"</h1>
+      <Stages/>
     </header>
-    <main class="workshop">
+    <Workshop/>
+  </div>
+}
+
+view Stages() {
+  <nav aria-label="Steps">
+    for index, stage in Stage.all key index {
+      <button
+        aria-label={stage.title}
+        aria-current={if stage == shop.stage { "step" } else { "false" }}
+        on.click={shop.go_to(stage)}
+      >
+        <b>"{index + 1}"</b>
+        {stage.title}
+      </button>
+    }
+  </nav>
+}
+
+view Workshop() {
+  <main class="workshop">
+    <div class="machine">
       <div class="window"><Scene/><Notice/></div>
       <div class="axes"><AxisPanel axis={:x}/><AxisPanel axis={:y}/></div>
-    </main>
-  </div>
+    </div>
+    <div class="bench">
+      <ToolPanel/>
+    </div>
+  </main>
 }

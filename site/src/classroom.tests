@@ -14,3 +14,27 @@ pub fn dials(tab: BrowserTab) -> List<Text> { tab.texts(css(".reading")) }
 pub fn click_times(tab: BrowserTab, target: Str, count: Int) {
   for _ in 0..count { tab.click(target) }
 }
+
+// Cranks an axis by some hundredths of a millimeter, with its buttons.
+pub fn crank(tab: BrowserTab, axis: Str, hundredths: Int) {
+  button = "Crank {axis} {if hundredths < 0 { "−" } else { "+" }}"
+  click_times(tab, "{button}5", hundredths.abs() / 500)
+  click_times(tab, "{button}0.5", hundredths.abs() % 500 / 50)
+  click_times(tab, "{button}0.05", hundredths.abs() % 50 / 5)
+}
+
+// Squares mill 97's vise, and touches the plate's left and front edges, setting each dial to
+// `preset`. The drill ends up 5 mm right of the datum and 3 mm in front of it.
+pub fn set_up_plate(tab: BrowserTab, preset: Str) {
+  click_times(tab, "Knock forward", 6)
+  tab.click("Find the edges")
+  crank(tab, "Y", -2000)
+  tab.click("Lower the probe")
+  crank(tab, "X", 700)
+  tab.click("Set the X dial to {preset}")
+  crank(tab, "Y", -5000)
+  crank(tab, "X", 800)
+  crank(tab, "Y", 540)
+  tab.click("Set the Y dial to {preset}")
+  tab.click("Drill")
+}

@@ -2,6 +2,7 @@
 import random
 import ./job { Job, drill_radius }
 import ./slide { Slide, follows_its_wheel }
+import ./sweep { Sample, Sweep, extended }
 import ./tool { Obstacle, Tool }
 import ./units { Axis, Point, division }
 import ./vise { Tap }
@@ -53,6 +54,7 @@ pub type Mill {
   pub readonly tool: Tool = :gauge,
   pub readonly is_down: Bool = true,
   pub readonly holes: List<Hole> = [],
+  pub readonly sweep: Sweep? = none,
   x_zero: Zero,
   y_zero: Zero,
 }
@@ -102,6 +104,8 @@ pub fn Mill.gauge_reading(self) -> Int? {
   press = tool.gauge_press(@pose().spindle, @skew)
   if @lowered() == :gauge and press >= 0 { press - tool.gauge_travel / 2 } else { none }
 }
+
+fn Mill.gauge_sample(self) -> Sample? { Sample { pose: @pose(), reading: try @gauge_reading() } }
 
 // None unless the probe is touching the block, which is when its lamp is lit.
 pub fn Mill.probe_press(self) -> Int? {
@@ -155,7 +159,13 @@ pub fn Mill.apply(edit self, move: Move) {
 
 fn Mill.crank(edit self, axis: Axis, divisions: Int) {
   (clear, obstacle) = @clear_run(axis, divisions)
+  before = @gauge_sample()
   if axis == :x { @x.turn(clear) } else { @y.turn(clear) }
+  if (before, @gauge_sample()) is (some(from), some(to))
+      and from.pose.spindle.x != to.pose.spindle.x {
+    @sweep = extended(extended(@sweep, from), to)
+  }
+
   if obstacle is some(found) { fail Refusal.blocked(found) }
 }
 

@@ -75,3 +75,15 @@ test "holes may be drilled in any order, and each only once" {
   expect mill.holes.map(hole => hole.target) == [2, 0, 1]
   expect mill.apply(:drill) fails Refusal.all_drilled
 }
+
+test "a sweep keeps its widest ends, and starts afresh after a tap or a move in Y" {
+  upset = each(Move.tap(:firm_forward), Move.crank(:y, 1))
+  var mill = worn_mill(5000)
+  mill.apply(:crank(:x, 2000))
+  mill.apply(:crank(:x, -406))
+  expect mill.sweep?.span() == 100_000 and mill.sweep?.rise() == 500
+  mill.apply(upset)
+  expect mill.sweep?.is_current(mill.pose()) == false
+  mill.apply(:crank(:x, -200))
+  expect mill.sweep?.span() == 10_000
+}

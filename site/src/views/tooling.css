@@ -8,6 +8,7 @@
 .numeral { fill: #222; font-size: 3.5px; font-weight: 600; text-anchor: middle }
 .numeral.unit { font-size: 2.4px; font-weight: 400 }
 .needle { fill: #d22b20 }
+.marker { fill: #15a35c; stroke: #fff; stroke-width: 0.3 }
 .hub { fill: #242d30 }
 .cutter { stroke: #101517; stroke-width: 0.3 }
 .lamp { fill: #0003; stroke: #fffc; stroke-width: 0.7 }

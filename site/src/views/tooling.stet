@@ -21,6 +21,12 @@ pub view Spindle() {
 // The needle goes round once in 2 mm.
 fn needle_degrees(reading: Int) -> F64 { F64(reading * 180) / 1000.0 }
 
+// The bezel's marker keeps the reading from the sweep's left end, until Y is moved.
+fn marker() -> Int? {
+  left = (try shop.machine.sweep).left
+  if left.pose.spindle.y == shop.machine.pose().spindle.y { left.reading } else { none }
+}
+
 view Gauge(reading: Int?) {
   live shown = reading else (-tool.gauge_travel / 2)
   live press = in_mm(@shown + tool.gauge_travel / 2)
@@ -49,6 +55,9 @@ view Gauge(reading: Int?) {
     <text class="numeral" x="-5" y="-4">"−"</text>
     <text class="numeral" x="5" y="-4">"+"</text>
     <text class="numeral unit" y="7.5">"0.01 mm"</text>
+    if marker() is some(marked) {
+      <path class="marker" d="M0 -16.5l-2.4 -7h4.8z" transform="rotate({needle_degrees(marked)})"/>
+    }
     <path class="needle" d="M-.8 4.5L0 -19.5L.8 4.5z" transform="rotate({needle_degrees(@shown)})"/>
     <circle class="hub" r="1.4"/>
   </g>
@@ -60,7 +69,7 @@ view Probe(radius: F64, is_lit: Bool) {
   <circle class="hub" r="0.5"/>
 }
 
-view Drill() {
+pub view Drill() {
   live radius = in_mm(drill_radius)
 
   <circle class="lamp" r={@radius + 3.5}/>

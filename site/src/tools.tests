@@ -1,0 +1,67 @@
+import test_tabs { css }
+import ./classroom { click_times, crank, dials, open_mill, set_up_plate, transform_of }
+
+with test_tabs
+
+test "a sweep shows how crooked the vise is, and another shows that taps have cured it" {
+  tab = open_mill()
+  expect tab.is_visible("Not swept yet")
+  crank(tab, "X", 10_000)
+  expect tab.texts(css(".sweep-result, .gauge-reading")) == ["0.60 out in 100 mm", "+0.63"]
+  expect tab.attribute(css(".trace"), "d") == "M-50 0L50 -10.8V0z"
+  expect transform_of(tab, ".marker") == "rotate(5.94)"
+  expect transform_of(tab, ".needle") == "rotate(113.94)"
+
+  // The gauge is 122 mm from the pivot, so a knock is worth 0.122 and a tap 0.024.
+  for (button, reading) in [
+    ("Knock back", "+0.76"), ("Tap back", "+0.78"), ("Knock forward", "+0.66"),
+    ("Tap forward", "+0.63"),
+  ] {
+    tab.click(button)
+    expect tab.texts(css(".gauge-reading")) == [reading]
+  }
+
+  click_times(tab, "Knock forward", 6)
+  expect tab.is_visible("Tapped since this sweep")
+  crank(tab, "X", -10_500)
+  expect tab.is_visible("0.00 out in 100 mm") and tab.count(css(".trace.square")) == 1
+  tab.click("Raise the gauge")
+  expect tab.is_visible("off the jaw")
+}
+
+test "the probe's lamp lights one radius from the edge" {
+  tab = open_mill()
+  click_times(tab, "Knock forward", 6)
+  tab.click("Find the edges")
+  expect tab.is_visible("Raised") and tab.is_visible("radius 3")
+  crank(tab, "Y", -2000)
+  tab.click("Lower the probe")
+  crank(tab, "X", 695)
+  expect tab.is_visible("Not touching") and tab.count(css(".lamp.lit")) == 0
+  crank(tab, "X", 5)
+  expect tab.is_visible("Just touching") and tab.count(css(".lamp.lit")) == 1
+  expect transform_of(tab, ".under-loupe") == "translate(43 -8)"
+  crank(tab, "X", 5)
+
+  // Choosing the same step again doesn't lift the probe.
+  tab.click("Find the edges")
+  expect tab.is_visible("Pressed in")
+}
+
+test "the drill waits for the dials" {
+  tab = open_mill()
+  tab.click("Drill")
+  tab.click("Drill hole A")
+  expect tab.is_visible("Set both dials before you drill.") and tab.is_visible("0 of 3 drilled")
+}
+
+test "a hole is drawn where it really lands, and a double click drills only one" {
+  tab = open_mill()
+  set_up_plate(tab, "0")
+  crank(tab, "X", 700)
+  crank(tab, "Y", 1200)
+  expect dials(tab) == ["15.00", "12.00"]
+  tab.double_click("Drill hole A")
+  expect transform_of(tab, ".scene .drilled") == "translate(12 -9)"
+  expect tab.is_visible("There's a hole here already.") and tab.is_visible("1 of 3 drilled")
+}

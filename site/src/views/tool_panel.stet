@@ -1,0 +1,61 @@
+// The close-up and the controls for whichever tool is in the spindle.
+import icons { Icon }
+import ../rules/job { hole_name }
+import ../rules/vise { Tap }
+import ../shop
+import ./close_ups { DrillCloseUp, JawTrace, ProbeCloseUp }
+
+pub view ToolPanel() {
+  <section class="panel tool-panel" aria-label="Tool">
+    match shop.machine.tool {
+      :gauge => {
+        <header><h2 class="eyebrow">"Dial gauge"</h2><QuillButton class="small ghost"/></header>
+        <JawTrace/>
+        <Mallet/>
+      }
+      :probe => {
+        <header><h2 class="eyebrow">"Edge probe"</h2></header>
+        <ProbeCloseUp/>
+        <QuillButton class="primary"/>
+      }
+      :drill => {
+        <header><h2 class="eyebrow">"6 mm drill"</h2></header>
+        <DrillCloseUp/>
+        <DrillButton/>
+      }
+    }
+  </section>
+}
+
+view QuillButton(...button) {
+  <button ... on.click={shop.raise_or_lower()}>
+    <Icon
+      name={if shop.machine.is_down { icons.arrow_up_from_line } else { icons.arrow_down_to_line }}
+    />
+    "{if shop.machine.is_down { "Raise" } else { "Lower" }} the {shop.machine.tool.name}"
+  </button>
+}
+
+view Mallet() {
+  <div class="mallet">
+    <TapButton tap={:firm_back} icon={icons.chevrons_up} label="Knock back"/>
+    <TapButton tap={:light_back} icon={icons.chevron_up} label="Tap back"/>
+    <TapButton tap={:firm_forward} icon={icons.chevrons_down} label="Knock forward"/>
+    <TapButton tap={:light_forward} icon={icons.chevron_down} label="Tap forward"/>
+  </div>
+}
+
+view TapButton(tap: Tap, icon: icons.Drawing, label: Str) {
+  <button on.click={shop.perform(:tap(tap))}><Icon name={icon}/>{label}</button>
+}
+
+view DrillButton() {
+  <button class="primary" disabled={shop.machine.aim() is none} on.click={shop.perform(:drill)}>
+    <Icon name={icons.drill}/>
+    if shop.machine.aim() is some(target) {
+      "Drill hole {hole_name(target)}"
+    } else {
+      "All drilled"
+    }
+  </button>
+}
