@@ -10,7 +10,7 @@
   --amber: #ffc356;
   --good: #62dd9b;
   --bad: #ff7566;
-  --brass: #d9b565;
+  --blueprint: #14355e;
   --digits: ui-monospace, "SF Mono", Menlo, Consolas, "DejaVu Sans Mono", monospace;
   --font-size: 15px;
 }
@@ -33,3 +33,8 @@ body { background: var(--shop) }
   letter-spacing: 0.08em;
   text-transform: uppercase;
 }
+
+/* A small data table that takes the color of whatever it's on. */
+.figures { --row-background: transparent; border: 0; background: none }
+.figures :is(table, thead, tr) { background: none }
+.figures :is(th, td) { height: auto; padding: 2px 8px; background: none; font-variant-numeric: tabular-nums }

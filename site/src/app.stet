@@ -1,5 +1,6 @@
 import ./shop { Stage }
 import ./views/axis_panel { AxisPanel }
+import ./views/drawing { Drawing }
 import ./views/notice { Notice }
 import ./views/scene { Scene }
 import ./views/tool_panel { ToolPanel }
@@ -37,6 +38,7 @@ view Workshop() {
     </div>
     <div class="bench">
       <ToolPanel/>
+      <Drawing/>
     </div>
   </main>
 }

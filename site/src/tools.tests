@@ -65,3 +65,14 @@ test "a hole is drawn where it really lands, and a double click drills only one"
   expect transform_of(tab, ".scene .drilled") == "translate(12 -9)"
   expect tab.is_visible("There's a hole here already.") and tab.is_visible("1 of 3 drilled")
 }
+
+test "the drawing lists each hole, and keeps up with the work" {
+  tab = open_mill()
+  expect transform_of(tab, ".wanted:last-of-type") == "translate(40 -38)"
+  set_up_plate(tab, "−3")
+  crank(tab, "X", 6000)
+  crank(tab, "Y", 1500)
+  tab.click("Drill hole B")
+  expect tab.texts(css(".drawing td")).join(" ")
+    == "A 15.00 12.00 to do B 65.00 12.00 drilled C 40.00 38.00 nearest"
+}
