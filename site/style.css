@@ -38,3 +38,9 @@ body { background: var(--shop) }
 .figures { --row-background: transparent; border: 0; background: none }
 .figures :is(table, thead, tr) { background: none }
 .figures :is(th, td) { height: auto; padding: 2px 8px; background: none; font-variant-numeric: tabular-nums }
+
+.cause-vise { --cause: #1f6fd0 }
+.cause-radius { --cause: #d2318a }
+.cause-backlash { --cause: #e57f00 }
+.cause-edge { --cause: #11a3a3 }
+.cause-dialing { --cause: #6b5a8e }

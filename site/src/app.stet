@@ -2,6 +2,7 @@ import ./shop { Stage }
 import ./views/axis_panel { AxisPanel }
 import ./views/drawing { Drawing }
 import ./views/notice { Notice }
+import ./views/report { Inspection }
 import ./views/scene { Scene }
 import ./views/tool_panel { ToolPanel }
 
@@ -11,7 +12,11 @@ view Page() {
       <h1>"Milling Machine Setup"</h1>
       <Stages/>
     </header>
-    <Workshop/>
+    if shop.stage == :inspect {
+      <Inspection><button on.click={shop.go_to(:drill)}>"Back to the mill"</button></Inspection>
+    } else {
+      <Workshop/>
+    }
   </div>
 }
 

@@ -38,3 +38,17 @@ pub fn set_up_plate(tab: BrowserTab, preset: Str) {
   tab.click("Set the Y dial to {preset}")
   tab.click("Drill")
 }
+
+// Drills the plate after `set_up_plate(tab, "−3")`. X has to reverse for the last hole, and goes
+// `overshoot` hundredths past it before it comes back.
+pub fn drill_plate(tab: BrowserTab, overshoot: Int) {
+  crank(tab, "X", 1000)
+  crank(tab, "Y", 1500)
+  tab.click("Drill hole A")
+  crank(tab, "X", 5000)
+  tab.click("Drill hole B")
+  crank(tab, "X", -2500 - overshoot)
+  crank(tab, "X", overshoot)
+  crank(tab, "Y", 2600)
+  tab.click("Drill hole C")
+}

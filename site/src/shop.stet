@@ -7,6 +7,7 @@ pub table Stage | title: Str        | tool: Tool? {
   square        | "Square the vise" | :gauge
   edges         | "Find the edges"  | :probe
   drill         | "Drill"           | :drill
+  inspect       | "Inspect"         | none
 }
 
 // An address such as ?mill=42 gives a whole class the same faults.
@@ -16,13 +17,17 @@ pub var machine = Mill(:plate, faults_of(@mill_number))
 // Why the latest move was refused, if it was.
 pub var refusal: Refusal? = none
 
+var is_inspecting = false
+
 pub live stage: Stage = match @machine.tool {
+  _ if @is_inspecting => :inspect
   :gauge => :square
   :probe => :edges
   :drill => :drill
 }
 
 pub fn go_to(next: Stage) {
+  @is_inspecting = next == :inspect
   if next.tool is some(fitted) { perform(:fit(fitted)) }
 }
 

@@ -1,0 +1,81 @@
+import test_tabs { BrowserTab, css }
+import ./classroom { click_times, crank, drill_plate, open_mill, set_up_plate, transform_of }
+
+with test_tabs
+
+fn rows(tab: BrowserTab, name: Str, width: Int) -> List<Text> {
+  cells = tab.texts(css(".{name} td"))
+  List.filled_by(cells.size / width, row => cells[row * width..(row + 1) * width].join(" "))
+}
+
+test "an undrilled block has nothing to measure" {
+  tab = open_mill()
+  tab.click("Inspect")
+  expect tab.texts(css("h2, .stamp")) == ["There's nothing to measure yet.", "unfinished"]
+}
+
+test "careful work is accepted" {
+  tab = open_mill()
+  set_up_plate(tab, "−3")
+  drill_plate(tab, 50)
+  tab.click("Inspect")
+  expect tab.texts(css("h2, .stamp"))
+    == ["All 3 holes are where the drawing wants them.", "accepted"]
+  expect tab.count(css(".lessons li")) == 0
+}
+
+test "one reversal spoils one hole, and the report says which and why" {
+  tab = open_mill()
+  set_up_plate(tab, "−3")
+  drill_plate(tab, 0)
+  tab.click("Inspect")
+  expect tab.texts(css("h2, .stamp")) == ["1 hole is out of place, of 3 drilled.", "scrap"]
+  expect rows(tab, "findings", 5) == [
+    "A 15.000 12.000 0.000 In tolerance",
+    "B 65.000 12.000 0.000 In tolerance",
+    "C 40.300 38.000 0.300 Backlash",
+  ]
+  expect tab.texts(css(".lessons h3")) == ["Backlash: C"]
+  expect tab.has_text(css(".lessons"), "0.30 of play in X and 0.40 in Y")
+
+  expect tab.is_visible("Misses exaggerated ×16")
+  expect tab.attribute(css(".landed:not(.good)"), "cx") == "44.8"
+  tab.type("Exaggerate the misses", "1")
+  expect tab.attribute(css(".landed:not(.good)"), "cx") == "40.3"
+
+  expect tab.is_visible("Hole C, wanted at X 40.00, Y 38.00") and tab.count(css(".arrow")) == 1
+  tab.click("Trace hole A")
+  expect tab.is_visible("Hole A, wanted at X 15.00, Y 12.00") and tab.count(css(".arrow")) == 0
+}
+
+test "several causes are listed and drawn, and add up to the miss" {
+  tab = open_mill()
+  set_up_plate(tab, "0")
+  tab.click("Square the vise")
+  click_times(tab, "Knock back", 2)
+  tab.click("Drill")
+  crank(tab, "X", 800)
+  crank(tab, "Y", 1500)
+  crank(tab, "Y", -300)
+  tab.click("Drill hole A")
+  tab.click("Inspect")
+
+  // The hole is 45 mm right of the pivot and 15.6 in front, and the vise is out by 2 in 1,000.
+  expect rows(tab, "shares", 3) == [
+    "Crooked vise −0.031 −0.090",
+    "Probe radius −3.000 −3.000",
+    "Backlash 0.000 +0.400",
+    "Zero off the edge 0.000 0.000",
+    "Wrong number +1.000 0.000",
+    "Measured miss −2.031 −2.690",
+  ]
+  expect rows(tab, "findings", 5) == ["A 12.969 9.310 3.371 Probe radius"]
+  expect tab.attribute(css(".landed"), "cy") == "-9.31"
+
+  // The picture fits 3.24 mm into 200 units, around (−1.44, −1.47). The last arrow ends on the dot.
+  expect transform_of(tab, ".arrow.cause-backlash g") == "translate(-98.2 100) rotate(-90)"
+  expect transform_of(tab, ".arrow.cause-dialing g") == "translate(-98.2 75.3) rotate(0)"
+  expect tab.attribute(css(".cause-dialing .head"), "d") == "M61.7 0l-12 -6v12z"
+  expect tab.attribute(css(".measured"), "cx") == "-36.5"
+  expect tab.attribute(css(".measured"), "cy") == "75.3"
+}
