@@ -82,3 +82,33 @@ test "two fingers turn both wheels at once" {
   tab.cancel_touch()
   expect tab.count(css(".held")) == 0
 }
+
+fn click_scene(tab: BrowserTab, right: F64, down: F64) {
+  tab.point_at(css(".scene"), right, down)
+  tab.pointer_down()
+  tab.pointer_up()
+}
+
+test "a click on the table feeds there by the dials, so a reversal falls short" {
+  width = each(1280, 390)
+  tab = open_mill()
+  tab.resize(width, 800)
+  tab.click("Drill")
+  click_scene(tab, 30.0, 40.0)
+  wait(2s)
+  expect dials(tab) == ["30.00", "−40.00"]
+  expect transform_of(tab, ".table") == "translate(20 -28)"
+}
+
+test "a hand on a control stops the feed, and so does an obstacle" {
+  tab = open_mill()
+  click_scene(tab, 90.0, 0.0)
+  wait(200ms)
+  tab.click("Set the X dial to 0")
+  wait(3s)
+  expect dials(tab) == ["0.00", "0.00"]
+  click_scene(tab, 50.0, 50.0)
+  wait(3s)
+  expect tab.has_text(css(".notice"), "The gauge can't be pressed any further.")
+  expect dials(tab)[0] == "3.45"
+}

@@ -2,6 +2,10 @@
 import router
 import ./rules/mill { Mill, Move, Refusal, faults_of }
 import ./rules/tool { Tool }
+import ./rules/units { Axis, Point }
+
+// The divisions that the power feed turns at a time. A round number would make the dials strobe.
+const feed_step = 23
 
 pub table Stage | title: Str        | tool: Tool? {
   square        | "Square the vise" | :gauge
@@ -31,9 +35,36 @@ pub fn go_to(next: Stage) {
   if next.tool is some(fitted) { perform(:fit(fitted)) }
 }
 
+// A move of the student's own, which takes over from the power feed.
 pub fn perform(move: Move) {
+  feed.stop()
+  apply(move)
+}
+
+fn apply(move: Move) {
   @refusal = none
   @machine.apply(move) catch reason { @refusal = reason }
+}
+
+// The power feed turns both handwheels by some divisions, so it has their backlash too.
+pub action feed(turns: Point) {
+  restart if running
+
+  await spin_wheels(turns)
+}
+
+fn spin_wheels(turns: Point) {
+  var left = turns
+  while left != Point {} {
+    step = Point { x: left.x.clamp(-feed_step, feed_step), y: left.y.clamp(-feed_step, feed_step) }
+    for axis in Axis.all {
+      apply(:crank(axis, step.along(axis)))
+      if @refusal is not none { return }
+    }
+
+    left = left.minus(step)
+    await sleep(20ms)
+  }
 }
 
 pub fn raise_or_lower() {

@@ -68,7 +68,7 @@ test "a hole is drawn where it really lands, and a double click drills only one"
 
 test "the drawing lists each hole, and keeps up with the work" {
   tab = open_mill()
-  expect transform_of(tab, ".wanted:last-of-type") == "translate(40 -38)"
+  expect tab.attribute(css(".wanted", text: "C"), "transform") == "translate(40 -38)"
   set_up_plate(tab, "−3")
   crank(tab, "X", 6000)
   crank(tab, "Y", 1500)

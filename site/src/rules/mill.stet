@@ -95,6 +95,11 @@ pub fn Mill.readings(self) -> Point {
   Point { x: @x_zero.reading_at(@pose(), :x), y: @y_zero.reading_at(@pose(), :y) }
 }
 
+// How many divisions each wheel has to turn, to bring a point of the table under the spindle.
+pub fn Mill.turns_to(self, spot: Point) -> Point {
+  Point { x: @x.turn_needed(spot.x / division), y: @y.turn_needed(spot.y / division) }
+}
+
 pub fn Mill.lowered(self) -> Tool? {
   if @is_down { @tool } else { none }
 }

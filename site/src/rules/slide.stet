@@ -38,6 +38,12 @@ pub fn Slide.turned(self, divisions: Int) -> Slide {
   slide
 }
 
+// The turn that brings the table to a place, play and all.
+pub fn Slide.turn_needed(self, table: Int) -> Int {
+  if table == @table { return 0 }
+  table - @table + if table > @table { @play_ahead() } else { -@play_behind() }
+}
+
 // Once the table has moved one way, it stands still for the whole play in the other, and then
 // follows the wheel division for division.
 pub proof fn reversal_takes_up_all_the_play(slide: Slide, first: Int, back: Size) {

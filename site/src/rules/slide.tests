@@ -23,3 +23,8 @@ test "the play that's left each way is known partway through a reversal" {
   slide = Slide(0, 6).turned(-2)
   expect slide.play_ahead() == 2 and slide.play_behind() == 4
 }
+
+test "the turn that's needed gets there" (play: u8, first: i8, table: i16) {
+  slide = Slide(0, play).turned(first)
+  expect slide.turned(slide.turn_needed(table)).table == table
+}

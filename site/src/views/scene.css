@@ -4,8 +4,11 @@
   width: 100%;
   height: 100%;
   background: var(--well);
+  cursor: crosshair;
   user-select: none;
 }
+
+.hint { position: absolute; top: 8px; left: 8px; max-width: 30%; margin: 0; padding: 2px 8px; border-radius: 6px; background: #000a; color: #d5dfe1; font-size: 0.75rem; line-height: 1.3; pointer-events: none }
 
 @media (prefers-reduced-motion: no-preference) {
   .table { transition: transform 70ms linear }

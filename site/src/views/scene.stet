@@ -1,6 +1,6 @@
 // The mill from above, drawn to scale in millimeters. The spindle stays at the origin while the
 // table slides under it. SVG's Y runs down the screen, so every Y from the rules is negated.
-import ../rules/units { in_mm }
+import ../rules/units { Point, division, in_mm, mm }
 import ../rules/vise
 import ../shop
 import ./ironwork { Block, Metals, Table, Vise }
@@ -9,6 +9,19 @@ import ./tooling { Spindle }
 // The picture is far wider than its frame, which crops it, so its height alone sets the scale.
 const view_top = -62.0
 const view_height = 152.0
+
+// A click feeds by whole millimeters, which leaves the fine work to the handwheels.
+fn feed_to(event: PointerEvent) {
+  scale = view_height / event.height
+  shop.feed(Point {
+    x: whole_mm_turn((event.x - event.width / 2.0) * scale),
+    y: whole_mm_turn(-view_top - event.y * scale),
+  })
+}
+
+fn whole_mm_turn(distance: F64) -> Int {
+  distance.round().to_int_clamped(-400, 400) * mm / division
+}
 
 pub view Scene() {
   live spindle = shop.machine.pose().spindle
@@ -20,6 +33,7 @@ pub view Scene() {
     preserveAspectRatio="xMidYMid slice"
     role="img"
     aria-label="The mill's table, from above"
+    on.click={feed_to(event)}
   >
     <Metals/>
     <g class="table" transform="translate({in_mm(-@spindle.x)} {in_mm(@spindle.y)})">
@@ -34,4 +48,5 @@ pub view Scene() {
     </g>
     <Spindle/>
   </svg>
+  <p class="hint">"Click anywhere to power-feed there"</p>
 }
