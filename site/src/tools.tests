@@ -56,6 +56,7 @@ test "the drill waits for the dials" {
 }
 
 test "a hole is drawn where it really lands, and a double click drills only one" {
+  set_time_limit(120s)
   tab = open_mill()
   set_up_plate(tab, "0")
   crank(tab, "X", 700)

@@ -32,9 +32,6 @@ pub type Finding {
 // A hole's miss along one axis, by cause.
 data Trace { vise: Int, radius: Int, backlash: Int, edge: Int, dialing: Int }
 
-// How far a handwheel is ahead of its table.
-fn slack(pose: Pose, axis: Axis) -> Int { pose.wheels.along(axis) - pose.spindle.along(axis) }
-
 fn twist(pose: Pose, axis: Axis) -> Int { vise.twist(pose.spindle, pose.skew).along(axis) }
 
 // The error of a dial that was set at an edge with the radius left out, reversed or doubled.
@@ -48,7 +45,7 @@ fn trace_axis(job: Job, dial: Zero, drilled: Pose, axis: Axis, wanted: Int) -> T
   // Nobody is blamed for a mistake that they didn't make.
   claim if dial.pose.skew == 0 and drilled.skew == 0 { result.vise == 0 }
   claim if dial.reading == job.touch_position(axis) { result.radius == 0 }
-  claim if slack(dial.pose, axis) == slack(drilled, axis) { result.backlash == 0 }
+  claim if dial.pose.slack(axis) == drilled.slack(axis) { result.backlash == 0 }
   claim if dial.reading_at(drilled, axis) == wanted { result.dialing == 0 }
 
   radius = radius_error(job, dial, axis)
@@ -59,7 +56,7 @@ fn trace_axis(job: Job, dial: Zero, drilled: Pose, axis: Axis, wanted: Int) -> T
   Trace {
     vise: twist(drilled, axis) - twist(dial.pose, axis),
     radius: if is_allowed_for { 0 } else { radius },
-    backlash: slack(dial.pose, axis) - slack(drilled, axis),
+    backlash: dial.pose.slack(axis) - drilled.slack(axis),
     edge: dial.pose.on_block(job).along(axis) - (dial.reading + radius),
     dialing: if is_allowed_for { 0 } else { dialing },
   }

@@ -61,9 +61,9 @@ pub type Mill {
 
 // The gauge starts on the left end of the jaw, within a division of reading 0.
 pub fn Mill.new(job: Job, faults: Faults) -> Mill {
-  start = Point { x: -tool.sweep_reach, y: vise.jaw_back - tool.gauge_travel / 2 }
+  start = tool.gauge_home(faults.skew)
   x = Slide(start.x / division, faults.x_play)
-  y = Slide((start.y - vise.twist(start, faults.skew).y) / division, faults.y_play)
+  y = Slide(start.y / division, faults.y_play)
   unset = Zero { basis: :unset, pose: pose_of(x, y, faults.skew), reading: 0 }
   Mill { job, x, y, skew: faults.skew, x_zero: unset, y_zero: unset }
 }

@@ -13,6 +13,10 @@ pub fn Slide.play_ahead(self) -> Int { @play - @play_behind() }
 
 pub fn Slide.play_behind(self) -> Int { @wheel - @table }
 
+pub fn Slide.play_toward(self, way: Int) -> Int {
+  if way > 0 { @play_ahead() } else { @play_behind() }
+}
+
 // The table has moved by whatever was left of the wheel's turn once the play was taken up.
 pub spec fn follows_its_wheel(before: Slide, after: Slide) -> Bool {
   turn = after.wheel - before.wheel

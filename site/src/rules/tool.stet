@@ -16,6 +16,12 @@ pub const probe_give = 1 * mm
 
 pub type Obstacle = end_of_travel | end_of_jaw | gauge_bottomed | probe_jammed
 
+// Where the gauge reads 0 on the left end of the jaw.
+pub fn gauge_home(skew: Int) -> Point {
+  square = Point { x: -sweep_reach, y: vise.jaw_back - gauge_travel / 2 }
+  Point { ..square, y: square.y - vise.twist(square, skew).y }
+}
+
 // How far the jaw pushes the plunger in. A negative answer is a gap.
 pub fn gauge_press(spindle: Point, skew: Int) -> Int {
   vise.jaw_back - vise.on_vise(spindle, skew).y

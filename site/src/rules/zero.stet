@@ -9,6 +9,9 @@ pub data Pose { spindle: Point, wheels: Point, skew: Int }
 
 pub fn Pose.on_block(self, job: Job) -> Point { vise.on_block(job, @spindle, @skew) }
 
+// How far a handwheel is ahead of its table.
+pub fn Pose.slack(self, axis: Axis) -> Int { @wheels.along(axis) - @spindle.along(axis) }
+
 // The three numbers that a dial can be set to, counted in probe radii.
 pub table Preset | radii: Int {
   minus_radius   | -1

@@ -1,0 +1,152 @@
+// The instructor's method: given a mill in any state, what to do next with the tool that's fitted.
+import ./mill { Mill }
+import ./tool { Tool, gauge_travel, probe_give, sweep_reach }
+import ./units { Axis, Point, division, mm }
+import ./vise { Tap }
+import ./zero { Preset }
+
+// A `spot` is a point of the table, and a `way` is 1 or -1.
+pub type Step =
+  | reach_jaw(spot: Point)
+  | sweep(spot: Point)
+  | return_right(spot: Point)
+  | tap(Tap)
+  | squared
+  | raise
+  | lower
+  | reach_edge(axis: Axis, spot: Point)
+  | creep(axis: Axis, way: Int)
+  | back_off(axis: Axis, way: Int)
+  | set_dial(axis: Axis, preset: Preset)
+  | zeroed
+  | needs_edges
+  | approach(axis: Axis, reading: Int, way: Int)
+  | overshoot(axis: Axis, reading: Int, way: Int)
+  | drill
+  | finished
+
+pub fn Step.spot(self) -> Point? {
+  match self {
+    :reach_jaw(spot) | :sweep(spot) | :return_right(spot) | :reach_edge(_, spot) => spot
+    else => none
+  }
+}
+
+pub fn next_step(mill: Mill) -> Step {
+  match mill.tool {
+    :gauge => if mill.gauge_reading() is some(reading) {
+      squaring(mill, reading)
+    } else {
+      mounting(mill)
+    }
+    :probe => if axis_to_zero(mill) is some(axis) { touching(mill, axis) } else { :zeroed }
+    :drill => drilling(mill)
+  }
+}
+
+// Past this, the gauge counts as being at the right end of the jaw.
+const right_end = 45 * mm
+
+fn mounting(mill: Mill) -> Step {
+  spindle = mill.pose().spindle
+  is_over_jaw =
+    spindle.x.abs() <= sweep_reach and 0 <= tool.gauge_press(spindle, mill.skew) <= gauge_travel
+  if is_over_jaw { :lower } else { :reach_jaw(tool.gauge_home(mill.skew)) }
+}
+
+fn squaring(mill: Mill, reading: Int) -> Step {
+  here = mill.pose().spindle
+  (left, right) = (Point { x: -sweep_reach, y: here.y }, Point { x: sweep_reach, y: here.y })
+  if not [left, right].all(end => 0 <= tool.gauge_press(end, mill.skew) <= gauge_travel) {
+    return :reach_jaw(Point { x: here.x, y: here.y + reading })
+  }
+
+  far_end = if here.x >= right_end { left } else { right }
+  swept = mill.sweep else return :sweep(far_end)
+  if swept.is_current(mill.pose()) {
+    if swept.shows_square() { return :squared }
+    if not swept.is_complete() {
+      return :sweep(if swept.right.pose.spindle.x >= right_end { left } else { right })
+    }
+
+    if here.x < right_end { return :return_right(right) }
+  }
+
+  has_marker = swept.is_complete() and swept.left.pose.spindle.y == here.y
+  gap = reading - swept.left.reading
+  if has_marker and here.x >= right_end and gap.abs() > 15 {
+    :tap(tap_for(gap))
+  } else {
+    :sweep(far_end)
+  }
+}
+
+// `gap` is how far the needle is past the marker.
+fn tap_for(gap: Int) -> Tap {
+  if gap > 110 { return :firm_forward }
+  if gap < -110 { return :firm_back }
+  if gap > 0 { :light_forward } else { :light_back }
+}
+
+// A tap moves the block, so it spoils any zero that was set before it.
+fn axis_to_zero(mill: Mill) -> Axis? {
+  Axis.all.first_where(
+    axis => mill.zero(axis).basis != :edge or mill.zero(axis).pose.skew != mill.skew
+  )
+}
+
+fn touching(mill: Mill, axis: Axis) -> Step {
+  if not faces_edge(mill, axis) {
+    return if mill.is_down { :raise } else { :reach_edge(axis, beside_edge(mill, axis)) }
+  }
+
+  if not mill.is_down { return :lower }
+  inward = mill.job.datum.inward.along(axis)
+  press = mill.probe_press() else return :creep(axis, inward)
+  if press >= division or mill.slide(axis).play_toward(inward) > 0 {
+    return :back_off(axis, -inward)
+  }
+
+  :set_dial(axis, if inward > 0 { :minus_radius } else { :plus_radius })
+}
+
+// Whether cranking just this axis would bring the probe squarely against its datum edge.
+fn faces_edge(mill: Mill, axis: Axis) -> Bool {
+  job = mill.job
+  place = mill.pose().on_block(job)
+  nearest = if axis == :x { Point { x: 0, y: place.y } } else { Point { x: place.x, y: 0 } }
+  press = (place.along(axis) - job.touch_position(axis)) * job.datum.inward.along(axis)
+  job.distance_to(nearest) == 0 and press <= probe_give
+}
+
+// A little way off the middle of a datum edge.
+fn beside_edge(mill: Mill, axis: Axis) -> Point {
+  job = mill.job
+  clear = job.touch_position(axis) - 1500 * job.datum.inward.along(axis)
+  middle = job.center()
+  vise.datum(job)
+    .plus(if axis == :x { Point { ..middle, x: clear } } else { Point { ..middle, y: clear } })
+}
+
+fn drilling(mill: Mill) -> Step {
+  index = mill.aim() else return :finished
+  if axis_to_zero(mill) is not none { return :needs_edges }
+  target = mill.job.targets()[index]
+  for axis in Axis.all {
+    reading = target.along(axis)
+    way = way_when_set(mill, axis)
+    to_go = (reading - mill.readings().along(axis)) * way
+    if to_go < mill.slide(axis).play_toward(way) * division {
+      return :overshoot(axis, reading, way)
+    }
+
+    if to_go > 0 { return :approach(axis, reading, way) }
+  }
+
+  :drill
+}
+
+// The side of the nut that the screw was nearer to when the dial was set.
+fn way_when_set(mill: Mill, axis: Axis) -> Int {
+  if 2 * mill.zero(axis).pose.slack(axis) >= mill.slide(axis).play * division { 1 } else { -1 }
+}

@@ -1,0 +1,48 @@
+// Imaginary students, who work a mill from start to finish.
+import ./method { Step, next_step }
+import ./mill { Mill, Move }
+import ./units { Axis, division, mm }
+
+// A careful student does just what the instructor says. A hasty one makes the three classic
+// mistakes: trusting the vise, forgetting the radius, and cranking straight to each number.
+pub type Student = careful | hasty
+
+// This is empty once the part is drilled.
+pub fn Student.next_moves(self, mill: Mill) -> List<Move> {
+  step = next_step(mill)
+  if self == :hasty and shortcut(mill, step) is some(move) { [move] } else { obey(mill, step) }
+}
+
+fn obey(mill: Mill, step: Step) -> List<Move> {
+  match step {
+    :reach_jaw(spot) | :sweep(spot) | :return_right(spot) | :reach_edge(_, spot) => {
+      turns = mill.turns_to(spot)
+      [:crank(:x, turns.x), :crank(:y, turns.y)]
+    }
+    :tap(tap) => [:tap(tap)]
+    :squared | :needs_edges => [:fit(:probe)]
+    :raise => [:raise]
+    :lower => [:lower]
+    :creep(axis, way) | :back_off(axis, way) => [:crank(axis, way)]
+    :set_dial(axis, preset) => [:set_dial(axis, preset)]
+    :zeroed => [:fit(:drill)]
+    :approach(axis, reading, _) => [dial_to(mill, axis, reading)]
+    :overshoot(axis, reading, way) => [dial_to(mill, axis, reading - way * mm)]
+    :drill => [:drill]
+    :finished => []
+  }
+}
+
+fn shortcut(mill: Mill, step: Step) -> Move? {
+  if step is :tap(_) { return :fit(:probe) }
+  if step is :set_dial(axis, _) { return :set_dial(axis, :zero) }
+  if mill.tool != :drill { return none }
+  target = mill.job.targets()[try mill.aim()]
+  off = Axis.all.first_where(axis => mill.readings().along(axis) != target.along(axis))
+    else return :drill
+  dial_to(mill, off, target.along(off))
+}
+
+fn dial_to(mill: Mill, axis: Axis, reading: Int) -> Move {
+  :crank(axis, (reading - mill.readings().along(axis)) / division)
+}
