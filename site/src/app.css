@@ -11,6 +11,9 @@
 header { display: flex; flex-wrap: wrap; align-items: center; gap: 8px 20px }
 h1 { margin: 0; font-size: 1.15rem }
 
+.options { display: flex; flex-wrap: wrap; align-items: center; gap: 4px; margin-left: auto }
+.options label { margin-right: 8px }
+
 nav { display: flex; gap: 4px }
 nav button { border-color: transparent; border-radius: 99px; padding-inline: 7px 14px; background: none }
 nav b { width: 22px; border-radius: 50%; background: var(--panel-edge); font-size: 0.8rem; line-height: 22px }

@@ -1,6 +1,8 @@
+import ./logbook
 import ./shop { Stage }
 import ./views/axis_panel { AxisPanel }
 import ./views/drawing { Drawing }
+import ./views/instructor { Instructor }
 import ./views/notice { Notice }
 import ./views/report { Inspection }
 import ./views/scene { Scene }
@@ -11,6 +13,7 @@ view Page() {
     <header>
       <h1>"Milling Machine Setup"</h1>
       <Stages/>
+      <Options/>
     </header>
     if shop.stage == :inspect {
       <Inspection><button on.click={shop.go_to(:drill)}>"Back to the mill"</button></Inspection>
@@ -35,9 +38,24 @@ view Stages() {
   </nav>
 }
 
+view Options() {
+  <div class="options">
+    <label>
+      <input
+        type="checkbox"
+        role="switch"
+        checked={logbook.has_instructor}
+        on.change={logbook.set_instructor(checked)}
+      />
+      "Instructor"
+    </label>
+  </div>
+}
+
 view Workshop() {
   <main class="workshop">
     <div class="machine">
+      if shop.step is some(step) { <Instructor step={step}/> }
       <div class="window"><Scene/><Notice/></div>
       <div class="axes"><AxisPanel axis={:x}/><AxisPanel axis={:y}/></div>
     </div>

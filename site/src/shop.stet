@@ -1,11 +1,13 @@
 // The mill that the student is working at.
 import router
+import ./logbook
+import ./rules/method { Step, next_step }
 import ./rules/mill { Mill, Move, Refusal, faults_of }
 import ./rules/tool { Tool }
 import ./rules/units { Axis, Point }
 
 // The divisions that the power feed turns at a time. A round number would make the dials strobe.
-const feed_step = 23
+const feed_rate = 23
 
 pub table Stage | title: Str        | tool: Tool? {
   square        | "Square the vise" | :gauge
@@ -30,6 +32,8 @@ pub live stage: Stage = match @machine.tool {
   :drill => :drill
 }
 
+pub live step: Step? = if logbook.has_instructor { next_step(@machine) } else { none }
+
 pub fn go_to(next: Stage) {
   @is_inspecting = next == :inspect
   if next.tool is some(fitted) { perform(:fit(fitted)) }
@@ -53,16 +57,22 @@ pub action feed(turns: Point) {
   await spin_wheels(turns)
 }
 
+pub fn feed_to(spot: Point) { feed(@machine.turns_to(spot)) }
+
 fn spin_wheels(turns: Point) {
   var left = turns
   while left != Point {} {
-    step = Point { x: left.x.clamp(-feed_step, feed_step), y: left.y.clamp(-feed_step, feed_step) }
+    stride = Point {
+      x: left.x.clamp(-feed_rate, feed_rate),
+      y: left.y.clamp(-feed_rate, feed_rate),
+    }
+
     for axis in Axis.all {
-      apply(:crank(axis, step.along(axis)))
+      apply(:crank(axis, stride.along(axis)))
       if @refusal is not none { return }
     }
 
-    left = left.minus(step)
+    left = left.minus(stride)
     await sleep(20ms)
   }
 }

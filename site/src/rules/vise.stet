@@ -15,11 +15,11 @@ pub const pivot = Point { x: -72 * mm, y: -25 * mm }
 const million = 1_000_000
 
 // A tap on the right end of the vise. A firm one moves that end of the jaw by about 0.13 mm.
-pub table Tap   | swing: Int {
-  firm_forward  | -1000
-  light_forward | -200
-  light_back    | 200
-  firm_back     | 1000
+pub table Tap   | label: Str      | swing: Int {
+  firm_forward  | "Knock forward" | -1000
+  light_forward | "Tap forward"   | -200
+  light_back    | "Tap back"      | 200
+  firm_back     | "Knock back"    | 1000
 }
 
 fn millionths(amount: Int) -> Int { (amount + million / 2).floor_div(million) }

@@ -33,7 +33,7 @@ pub view AxisPanel(axis: Axis) {
         </button>
       }
     </div>
-    <Cutaway slide={shop.machine.slide(axis)}/>
+    if shop.step is not none { <Cutaway slide={shop.machine.slide(axis)}/> }
   </section>
 }
 

@@ -11,11 +11,13 @@ const view_top = -62.0
 const view_height = 152.0
 
 // A click feeds by whole millimeters, which leaves the fine work to the handwheels.
-fn feed_to(event: PointerEvent) {
+fn feed_to_click(event: PointerEvent) {
+  // The browser rounds a click down to a whole pixel, which on a phone is most of a millimeter.
+  (x, y) = (event.x + 0.5, event.y + 0.5)
   scale = view_height / event.height
   shop.feed(Point {
-    x: whole_mm_turn((event.x - event.width / 2.0) * scale),
-    y: whole_mm_turn(-view_top - event.y * scale),
+    x: whole_mm_turn((x - event.width / 2.0) * scale),
+    y: whole_mm_turn(-view_top - y * scale),
   })
 }
 
@@ -33,7 +35,7 @@ pub view Scene() {
     preserveAspectRatio="xMidYMid slice"
     role="img"
     aria-label="The mill's table, from above"
-    on.click={feed_to(event)}
+    on.click={feed_to_click(event)}
   >
     <Metals/>
     <g class="table" transform="translate({in_mm(-@spindle.x)} {in_mm(@spindle.y)})">
@@ -45,8 +47,23 @@ pub view Scene() {
         <Vise opening={in_mm(shop.machine.job.depth)}/>
         <Block job={shop.machine.job} holes={shop.machine.holes}/>
       </g>
+      if shop.step?.spot() is some(spot) { <Ring spot={spot}/> }
     </g>
     <Spindle/>
   </svg>
   <p class="hint">"Click anywhere to power-feed there"</p>
+}
+
+// Where the instructor wants the spindle next.
+view Ring(spot: Point) {
+  <circle
+    class="ring"
+    cx={in_mm(spot.x)}
+    cy={in_mm(-spot.y)}
+    r="6"
+    on.click={
+      event.stop_propagation()
+      shop.feed_to(spot)
+    }
+  />
 }

@@ -16,7 +16,7 @@ pub view ToolPanel() {
       :probe => {
         <header><h2 class="eyebrow">"Edge probe"</h2></header>
         <ProbeCloseUp/>
-        <QuillButton class="primary"/>
+        <QuillButton/>
       }
       :drill => {
         <header><h2 class="eyebrow">"6 mm drill"</h2></header>
@@ -38,15 +38,15 @@ view QuillButton(...button) {
 
 view Mallet() {
   <div class="mallet">
-    <TapButton tap={:firm_back} icon={icons.chevrons_up} label="Knock back"/>
-    <TapButton tap={:light_back} icon={icons.chevron_up} label="Tap back"/>
-    <TapButton tap={:firm_forward} icon={icons.chevrons_down} label="Knock forward"/>
-    <TapButton tap={:light_forward} icon={icons.chevron_down} label="Tap forward"/>
+    <TapButton tap={:firm_back} icon={icons.chevrons_up}/>
+    <TapButton tap={:light_back} icon={icons.chevron_up}/>
+    <TapButton tap={:firm_forward} icon={icons.chevrons_down}/>
+    <TapButton tap={:light_forward} icon={icons.chevron_down}/>
   </div>
 }
 
-view TapButton(tap: Tap, icon: icons.Drawing, label: Str) {
-  <button on.click={shop.perform(:tap(tap))}><Icon name={icon}/>{label}</button>
+view TapButton(tap: Tap, icon: icons.Drawing) {
+  <button on.click={shop.perform(:tap(tap))}><Icon name={icon}/>{tap.label}</button>
 }
 
 view DrillButton() {

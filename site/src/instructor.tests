@@ -1,0 +1,74 @@
+import test_tabs { BrowserTab, css, wait }
+import ./classroom { crank, dials, open_mill, set_up_plate }
+
+with test_tabs
+
+fn order(tab: BrowserTab) -> Text { tab.texts(css(".instructor strong"))[0] }
+
+fn hundredths(text: Str) -> Int {
+  text.replace("−", "-").replace(".", "").replace(",", "").to_int() else panic("that's no number")
+}
+
+// Does what the instructor's words say, knowing nothing else about the mill.
+fn obey(tab: BrowserTab) {
+  said = order(tab)
+  sign = if said.contains("up (+)") { 1 } else { -1 }
+  match said.split(' ').list() {
+    ["This", ..] | ["Sweep", ..] => tab.click("Sweep")
+    ["It's", ..] | ["Bring", ..] => tab.click("Feed there")
+    [blow, way, "until", ..] => tab.click("{blow} {way.replace(",", "")}")
+    ["That's", "square."] => tab.click("Fit the probe")
+    [verb, "the", "probe."] => tab.click("{verb} the probe")
+    ["Creep", axis, ..] => crank(tab, axis, 5 * sign)
+    ["That's", "the", "touch.", ..] =>
+      tab.click(said.replace("That's the touch. ", "").replace(".", ""))
+    ["Both", ..] => tab.click("Fit the drill")
+    ["Hole", _, "crank", axis, _, _, how_far, number, ..] => {
+      distance =
+        (hundredths(number) - hundredths(dials(tab)[if axis == "X" { 0 } else { 1 }])).abs()
+      crank(tab, axis, sign * (distance + if how_far == "past" { 50 } else { 0 }))
+    }
+    ["Drill", ..] => tab.click(said.replace(".", ""))
+    else => panic("the instructor said something unexpected")
+  }
+
+  wait(3s)
+}
+
+test "following the instructor's words makes a good part" {
+  set_time_limit(120s)
+  tab = open_mill()
+  while order(tab) != "That's the last hole." { obey(tab) }
+  tab.click("Inspect the part")
+  expect tab.texts(css(".stamp")) == ["accepted"]
+}
+
+test "a student who runs the probe in hard is told to back off and come again" {
+  tab = open_mill()
+  tab.click("Find the edges")
+  tab.click(css(".ring"))
+  wait(2s)
+  tab.click("Lower the probe")
+  crank(tab, "X", 500)
+  expect order(tab) == "Too far. Back X down (−) until the light goes out."
+  crank(tab, "X", -150)
+  expect order(tab) == "Creep X up (+) until the probe lights."
+}
+
+test "a tap after the dials are set sends the student back to the edges" {
+  tab = open_mill()
+  set_up_plate(tab, "−3")
+  expect order(tab) == "Hole A: crank X up (+) to 15.00."
+  tab.click("Square the vise")
+  tab.click("Tap back")
+  tab.click("Drill")
+  expect order(tab) == "Find the edges first."
+}
+
+test "without the instructor there's no advice, ring or cutaway, even after a reload" {
+  tab = open_mill()
+  expect tab.count(css(".instructor, .ring, .cutaway")) == 4
+  tab.click("Instructor")
+  tab.reload()
+  expect tab.count(css(".instructor, .ring, .cutaway")) == 0
+}

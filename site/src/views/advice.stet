@@ -1,0 +1,79 @@
+// What the instructor says at each step of the method.
+import ../rules/job { hole_name }
+import ../rules/method { Step }
+import ../rules/mill { Mill }
+import ../rules/units { mm_text, signed_mm_text }
+
+pub data Advice { order: Text, reason: Text }
+
+fn say(order: Str, reason: Str) -> Advice { Advice { order, reason } }
+
+fn direction(way: Int) -> Str {
+  if way > 0 { "up (+)" } else { "down (−)" }
+}
+
+pub fn advice(mill: Mill, step: Step) -> Advice {
+  datum = mill.job.datum
+  hole = mill.aim().map(hole_name) else ""
+  match step {
+    :reach_jaw(_) =>
+      say("Bring the gauge to the ring.", "Its plunger has to rest on the back of the fixed jaw.")
+    :sweep(_) if mill.sweep is none => say(
+      "This vise only looks straight. Sweep the gauge along its jaw.",
+      "Spin the X handwheel, or click the ring, and watch the needle.",
+    )
+    :sweep(_) => say(
+      "Sweep to the ring, and watch the needle.",
+      "On a square vise, it stands still from end to end.",
+    )
+    :return_right(_) => say(
+      "It's out of square. Go back to the right end.",
+      "The vise pivots on its left bolt, so taps show best on the right.",
+    )
+    :tap(tap) => say(
+      "{tap.label}, until the needle meets the green marker.",
+      "The marker is what the left end read. A knock is worth five taps.",
+    )
+    :squared => say(
+      "That's square.",
+      "Leave the mallet alone now. Another tap would move the block away from any zero you set.",
+    )
+    :raise =>
+      say("Raise the probe.", "Then it can pass over the block on its way to the next datum edge.")
+    :lower => say("Lower the {mill.tool.name}.", "It can't feel anything from up there.")
+    :reach_edge(axis, _) => say(
+      "Bring the probe beside the block's {datum.edge_name(axis)} edge.",
+      "The drawing measures every {axis.label} from that edge.",
+    )
+    :creep(axis, way) => say(
+      "Creep {axis.label} {direction(way)} until the probe lights.",
+      "Take the last bit 0.05 at a time, and stop at the first glow.",
+    )
+    :back_off(axis, way) => say(
+      "Too far. Back {axis.label} {direction(way)} until the light goes out.",
+      "The table won't budge until the play is taken up. Then creep in again.",
+    )
+    :set_dial(axis, preset) => say(
+      "That's the touch. Set the {axis.label} dial to {signed_mm_text(preset.radii * mill.job.probe_radius, places: 0)}.",
+      "Not to 0: the probe's side is on the edge, so its center is one radius short.",
+    )
+    :zeroed => say(
+      "Both dials are set.",
+      "Remember which way you were turning. Every move to a hole has to end that way.",
+    )
+    :needs_edges => say(
+      "Find the edges first.",
+      "A dial hasn't been set at its edge, or the vise has moved since.",
+    )
+    :approach(axis, reading, way) => say(
+      "Hole {hole}: crank {axis.label} {direction(way)} to {mm_text(reading)}.",
+      "That's the way you were turning when you set the dial, so the play can't cheat you.",
+    )
+    :overshoot(axis, reading, way) => say(
+      "Hole {hole}: crank {axis.label} {direction(-way)} past {mm_text(reading)}, by 0.5 or more.",
+      "Then come back to it. Arriving from this side would leave you out by the play.",
+    )
+    :drill => say("Drill hole {hole}.", "Both dials match the drawing, and the play is taken up.")
+    :finished => say("That's the last hole.", "Now see where they really landed.")
+  }
+}

@@ -1,0 +1,18 @@
+.instructor { display: flex; align-items: center; gap: 12px; min-height: 68px; padding-block: 6px }
+.badge-icon { flex: none; width: 30px; height: 30px; color: var(--amber) }
+p { display: grid; flex: 1; margin: 0; line-height: 1.35 }
+strong { font-size: 1.1rem }
+span { color: #b4c2c4; font-size: 0.93rem }
+button { flex: none }
+
+/* The strip has room for its longest advice, so the wheels don't shift under a finger. */
+@media (max-width: 1120px) {
+  .instructor { min-height: 96px }
+}
+
+@media (max-width: 760px) {
+  .instructor { min-height: 108px; padding-inline: 10px }
+  strong { font-size: 0.93rem }
+  span { font-size: 0.8rem }
+  button { max-width: 5.5rem; padding-inline: 10px; white-space: normal }
+}
