@@ -1,12 +1,16 @@
+import icons { Icon }
 import ./logbook
 import ./shop { Stage }
 import ./views/axis_panel { AxisPanel }
 import ./views/drawing { Drawing }
 import ./views/instructor { Instructor }
+import ./views/job_board { JobBoard }
 import ./views/notice { Notice }
 import ./views/report { Inspection }
 import ./views/scene { Scene }
 import ./views/tool_panel { ToolPanel }
+
+var is_choosing_job = false
 
 view Page() {
   <div class="app">
@@ -16,10 +20,11 @@ view Page() {
       <Options/>
     </header>
     if shop.stage == :inspect {
-      <Inspection><button on.click={shop.go_to(:drill)}>"Back to the mill"</button></Inspection>
+      <Inspection><WhatNext/></Inspection>
     } else {
       <Workshop/>
     }
+    if @is_choosing_job { <JobBoard on.close={@is_choosing_job = false}/> }
   </div>
 }
 
@@ -49,7 +54,13 @@ view Options() {
       />
       "Instructor"
     </label>
+    <button on.click={@is_choosing_job = true}><Icon name={icons.clipboard_list}/>"Jobs"</button>
   </div>
+}
+
+view WhatNext() {
+  <button on.click={shop.go_to(:drill)}>"Back to the mill"</button>
+  <button class="primary" on.click={@is_choosing_job = true}>"New part"</button>
 }
 
 view Workshop() {

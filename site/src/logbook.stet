@@ -1,8 +1,10 @@
 // What the browser remembers between evenings.
 import json { Json }
 import storage
+import ./rules/inspection { Report }
+import ./rules/job { Job }
 
-data Logbook { has_instructor: Bool = true }
+data Logbook { has_instructor: Bool = true, best_misses: Map<Text, Int> = Map() }
 Logbook is Json
 
 live saved = storage.slot("logbook", Logbook {})
@@ -10,3 +12,13 @@ live saved = storage.slot("logbook", Logbook {})
 pub live has_instructor = @saved.value.has_instructor
 
 pub fn set_instructor(is_on: Bool) { @saved.change(book => book.has_instructor = is_on) }
+
+// The worst miss on the best accepted part, in microns.
+pub fn best_miss(job: Job) -> Int? { @saved.value.best_misses.get(job.name) }
+
+pub fn record(report: Report) {
+  if report.verdict() != :accepted { return }
+  miss = report.worst()?.miss.length() else return
+  name = report.job.name
+  @saved.change(book => book.best_misses[name] = min(miss, book.best_misses.get(name) else miss))
+}

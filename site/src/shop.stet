@@ -1,6 +1,8 @@
 // The mill that the student is working at.
 import router
 import ./logbook
+import ./rules/inspection
+import ./rules/job { Job }
 import ./rules/method { Step, next_step }
 import ./rules/mill { Mill, Move, Refusal, faults_of }
 import ./rules/tool { Tool }
@@ -16,8 +18,7 @@ pub table Stage | title: Str        | tool: Tool? {
   inspect       | "Inspect"         | none
 }
 
-// An address such as ?mill=42 gives a whole class the same faults.
-pub var mill_number = router.query("mill")?.to_int() else (1 + Random.below(9999))
+pub var mill_number = assign_mill()
 pub var machine = Mill(:plate, faults_of(@mill_number))
 
 // Why the latest move was refused, if it was.
@@ -34,9 +35,29 @@ pub live stage: Stage = match @machine.tool {
 
 pub live step: Step? = if logbook.has_instructor { next_step(@machine) } else { none }
 
+// An address such as ?mill=42 gives a whole class the same faults.
+fn assign_mill() -> Int { router.query("mill")?.to_int() else (1 + Random.below(9999)) }
+
+pub fn start(job: Job) {
+  @mill_number = assign_mill()
+  take_over(Mill(job, faults_of(@mill_number)))
+}
+
+fn take_over(take mill: Mill) {
+  feed.stop()
+  @machine = mill
+  @refusal = none
+  @is_inspecting = false
+}
+
 pub fn go_to(next: Stage) {
+  feed.stop()
   @is_inspecting = next == :inspect
-  if next.tool is some(fitted) { perform(:fit(fitted)) }
+  if next.tool is some(fitted) {
+    apply(:fit(fitted))
+  } else {
+    logbook.record(inspection.inspect(@machine))
+  }
 }
 
 // A move of the student's own, which takes over from the power feed.

@@ -1,0 +1,54 @@
+import test_tabs { BrowserTab, css, open_tab, wait }
+import ./classroom { dials, drill_plate, open_mill, set_up_plate }
+
+with test_tabs
+
+fn make_plate(tab: BrowserTab, overshoot: Int) {
+  set_up_plate(tab, "−3")
+  drill_plate(tab, overshoot)
+  tab.click("Inspect")
+}
+
+test "another job has its own drawing and probe, and stops a feed that's running" {
+  tab = open_mill()
+  tab.click("Sweep")
+  tab.click("Jobs")
+  tab.click("Start the Gearbox cover")
+  wait(3s)
+  expect dials(tab) == ["0.00", "0.00"]
+  expect tab.texts(css(".drawing td"))[..3] == ["A", "10.50", "−9.50"]
+  tab.click("Set the Y dial to +5")
+  expect dials(tab) == ["0.00", "5.00"]
+}
+
+test "looking at the jobs loses no work" {
+  tab = open_mill()
+  tab.click("Crank X +5")
+  tab.click("Jobs")
+  tab.click("Keep working")
+  expect dials(tab) == ["5.00", "0.00"]
+}
+
+test "scrap isn't recorded" {
+  tab = open_mill()
+  make_plate(tab, 0)
+  tab.click("New part")
+  expect tab.texts(css(".record"))[0] == "To pass: within 0.15 mm"
+  tab.click("Start the Practice plate")
+  expect tab.is_visible("Not swept yet") and tab.count(css(".drilled")) == 0
+}
+
+test "a better part replaces the record, which outlasts a reload" {
+  tab = open_mill()
+  tab.store(:local, "logbook", `{"best_misses":{"plate":90,"cover":42}}`)
+  make_plate(tab, 50)
+  tab.reload()
+  tab.click("Jobs")
+  expect tab.texts(css(".record"))
+    == ["Passed: within 0.000 mm", "Passed: within 0.042 mm", "To pass: within 0.10 mm"]
+}
+
+test "an odd mill number in the address still gives a mill" {
+  tab = open_tab("/?mill={each("", "lathe", "-9223372036854775808")}")
+  expect dials(tab) == ["0.00", "0.00"]
+}
