@@ -1,9 +1,12 @@
 import icons { Icon }
+import ./demo
+import ./keys
 import ./logbook
 import ./shop { Stage }
 import ./views/axis_panel { AxisPanel }
 import ./views/drawing { Drawing }
-import ./views/instructor { Instructor }
+import ./views/help { Help }
+import ./views/instructor { Commentary, Instructor }
 import ./views/job_board { JobBoard }
 import ./views/notice { Notice }
 import ./views/report { Inspection }
@@ -11,9 +14,10 @@ import ./views/scene { Scene }
 import ./views/tool_panel { ToolPanel }
 
 var is_choosing_job = false
+var shows_help = false
 
 view Page() {
-  <div class="app">
+  <div class="app" on.keydown={if shop.stage != :inspect and not demo.is_on { keys.press(event) }}>
     <header>
       <h1>"Milling Machine Setup"</h1>
       <Stages/>
@@ -24,6 +28,7 @@ view Page() {
     } else {
       <Workshop/>
     }
+    if @shows_help { <Help on.close={@shows_help = false}/> }
     if @is_choosing_job { <JobBoard on.close={@is_choosing_job = false}/> }
   </div>
 }
@@ -34,6 +39,7 @@ view Stages() {
       <button
         aria-label={stage.title}
         aria-current={if stage == shop.stage { "step" } else { "false" }}
+        disabled={demo.is_on}
         on.click={shop.go_to(stage)}
       >
         <b>"{index + 1}"</b>
@@ -54,23 +60,42 @@ view Options() {
       />
       "Instructor"
     </label>
-    <button on.click={@is_choosing_job = true}><Icon name={icons.clipboard_list}/>"Jobs"</button>
+    <button disabled={demo.is_on} on.click={demo.watch(:hasty)}>
+      <Icon name={icons.play}/>"Watch it go wrong"
+    </button>
+    <button disabled={demo.is_on} on.click={@is_choosing_job = true}>
+      <Icon name={icons.clipboard_list}/>"Jobs"
+    </button>
+    <button class="ghost icon" aria-label="Help" on.click={@shows_help = true}>
+      <Icon name={icons.circle_question_mark}/>
+    </button>
   </div>
 }
 
 view WhatNext() {
-  <button on.click={shop.go_to(:drill)}>"Back to the mill"</button>
-  <button class="primary" on.click={@is_choosing_job = true}>"New part"</button>
+  if demo.student == :hasty {
+    <button on.click={demo.watch(:careful)}>"Watch it done right"</button>
+  }
+  if demo.is_on {
+    <button class="primary" on.click={demo.leave()}>"Your turn"</button>
+  } else {
+    <button on.click={shop.go_to(:drill)}>"Back to the mill"</button>
+    <button class="primary" on.click={@is_choosing_job = true}>"New part"</button>
+  }
 }
 
 view Workshop() {
   <main class="workshop">
     <div class="machine">
-      if shop.step is some(step) { <Instructor step={step}/> }
-      <div class="window"><Scene/><Notice/></div>
-      <div class="axes"><AxisPanel axis={:x}/><AxisPanel axis={:y}/></div>
+      if demo.student is some(student) {
+        <Commentary student={student}/>
+      } else if shop.step is some(step) {
+        <Instructor step={step}/>
+      }
+      <div class="window" inert={demo.is_on}><Scene/><Notice/></div>
+      <div class="axes" inert={demo.is_on}><AxisPanel axis={:x}/><AxisPanel axis={:y}/></div>
     </div>
-    <div class="bench">
+    <div class="bench" inert={demo.is_on}>
       <ToolPanel/>
       <Drawing/>
     </div>

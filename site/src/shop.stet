@@ -43,13 +43,16 @@ pub fn start(job: Job) {
   take_over(Mill(job, faults_of(@mill_number)))
 }
 
-fn take_over(take mill: Mill) {
+pub fn take_over(take mill: Mill) {
   feed.stop()
   @machine = mill
   @refusal = none
   @is_inspecting = false
 }
 
+pub fn show_report() { @is_inspecting = true }
+
+// Only a part that the student takes to inspection counts toward their record.
 pub fn go_to(next: Stage) {
   feed.stop()
   @is_inspecting = next == :inspect
@@ -80,7 +83,7 @@ pub action feed(turns: Point) {
 
 pub fn feed_to(spot: Point) { feed(@machine.turns_to(spot)) }
 
-fn spin_wheels(turns: Point) {
+pub fn spin_wheels(turns: Point) {
   var left = turns
   while left != Point {} {
     stride = Point {

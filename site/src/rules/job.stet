@@ -21,7 +21,7 @@ pub table Job | title: Str | width: Int | depth: Int | datum: Corner | probe_rad
 }
 
 pub table lesson(job: Job) -> Str {
-  :plate  => "Three holes on round numbers. The last one makes you reverse."
+  :plate  => "Three holes on round numbers. Sooner or later, you'll have to reverse."
   :cover  => "Measured from the back edge, so Y runs negative. The probe is fatter."
   :flange => "Six holes, both wheels reverse, and there's little room for error."
 }

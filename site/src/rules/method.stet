@@ -128,8 +128,16 @@ fn beside_edge(mill: Mill, axis: Axis) -> Point {
     .plus(if axis == :x { Point { ..middle, x: clear } } else { Point { ..middle, y: clear } })
 }
 
+// The instructor goes in the drawing's order, unless the student has clearly picked another hole.
+// Always taking the nearest would change the advice partway through a move.
+pub fn next_hole(mill: Mill) -> Int? {
+  nearest = try mill.aim()
+  if mill.job.targets()[nearest].minus(mill.readings()).length() <= 3 * mm { return nearest }
+  mill.undrilled().first()
+}
+
 fn drilling(mill: Mill) -> Step {
-  index = mill.aim() else return :finished
+  index = next_hole(mill) else return :finished
   if axis_to_zero(mill) is not none { return :needs_edges }
   target = mill.job.targets()[index]
   for axis in Axis.all {

@@ -120,13 +120,14 @@ pub fn Mill.probe_press(self) -> Int? {
 
 pub fn Mill.has_drilled(self, target: Int) -> Bool { @holes.any(hole => hole.target == target) }
 
+pub fn Mill.undrilled(self) -> List<Int> {
+  List.filled_by(@job.targets().size, index => index).filter(index => not @has_drilled(index))
+}
+
 // The hole that the drill would count as: of those still to do, the nearest by the dials.
 pub fn Mill.aim(self) -> Int? {
   targets = @job.targets()
-  List
-    .filled_by(targets.size, index => index)
-    .filter(index => not @has_drilled(index))
-    .min_by(index => targets[index].minus(@readings()).length_squared())
+  @undrilled().min_by(index => targets[index].minus(@readings()).length_squared())
 }
 
 // A crank that's refused has still gone as far as it could. Any other refusal changes nothing.

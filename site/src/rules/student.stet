@@ -1,5 +1,5 @@
 // Imaginary students, who work a mill from start to finish.
-import ./method { Step, next_step }
+import ./method { Step, next_hole, next_step }
 import ./mill { Mill, Move }
 import ./units { Axis, division, mm }
 
@@ -11,6 +11,16 @@ pub type Student = careful | hasty
 pub fn Student.next_moves(self, mill: Mill) -> List<Move> {
   step = next_step(mill)
   if self == :hasty and shortcut(mill, step) is some(move) { [move] } else { obey(mill, step) }
+}
+
+pub fn Student.finish(self, edit mill: Mill) {
+  for _ in 0..3000 {
+    moves = @next_moves(mill)
+    if moves.is_empty() { return }
+    for move in moves { mill.apply(move) }
+  }
+
+  panic("the instructor is going round in circles")
 }
 
 fn obey(mill: Mill, step: Step) -> List<Move> {
@@ -37,7 +47,7 @@ fn shortcut(mill: Mill, step: Step) -> Move? {
   if step is :tap(_) { return :fit(:probe) }
   if step is :set_dial(axis, _) { return :set_dial(axis, :zero) }
   if mill.tool != :drill { return none }
-  target = mill.job.targets()[try mill.aim()]
+  target = mill.job.targets()[try next_hole(mill)]
   off = Axis.all.first_where(axis => mill.readings().along(axis) != target.along(axis))
     else return :drill
   dial_to(mill, off, target.along(off))

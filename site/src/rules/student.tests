@@ -3,19 +3,9 @@ import ./job { Job }
 import ./mill { faults_of }
 import ./vise { Tap }
 
-fn finish(edit mill: Mill, student: Student) {
-  for _ in 0..3000 {
-    moves = student.next_moves(mill)
-    if moves.is_empty() { return }
-    for move in moves { mill.apply(move) }
-  }
-
-  panic("the instructor is going round in circles")
-}
-
 test "doing as the instructor says makes a good part, on any mill" (job: Job, number: u16) {
   var mill = Mill(job, faults_of(number))
-  finish(edit mill, :careful)
+  Student.careful.finish(edit mill)
   expect inspect(mill).verdict() == :accepted
 }
 
@@ -40,13 +30,13 @@ test "the instructor can rescue a student who has fumbled first" (
     mill.apply(move) catch _ { continue }
   }
 
-  finish(edit mill, :careful)
+  Student.careful.finish(edit mill)
   expect inspect(mill).verdict() == :accepted
 }
 
 test "a hasty student's part shows all three classic mistakes" (job: Job, number: u16) {
   var mill = Mill(job, faults_of(number))
-  finish(edit mill, :hasty)
+  Student.hasty.finish(edit mill)
   report = inspect(mill)
   expect report.verdict() == :scrap
   for cause in [Cause.vise, Cause.radius, Cause.backlash] {

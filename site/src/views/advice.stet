@@ -1,7 +1,9 @@
 // What the instructor says at each step of the method.
 import ../rules/job { hole_name }
-import ../rules/method { Step }
+import ../rules/method { Step, next_hole }
 import ../rules/mill { Mill }
+import ../rules/student { Student }
+import ../rules/tool { Tool }
 import ../rules/units { mm_text, signed_mm_text }
 
 pub data Advice { order: Text, reason: Text }
@@ -14,7 +16,7 @@ fn direction(way: Int) -> Str {
 
 pub fn advice(mill: Mill, step: Step) -> Advice {
   datum = mill.job.datum
-  hole = mill.aim().map(hole_name) else ""
+  hole = next_hole(mill).map(hole_name) else ""
   match step {
     :reach_jaw(_) =>
       say("Bring the gauge to the ring.", "Its plunger has to rest on the back of the fixed jaw.")
@@ -75,5 +77,34 @@ pub fn advice(mill: Mill, step: Step) -> Advice {
     )
     :drill => say("Drill hole {hole}.", "Both dials match the drawing, and the play is taken up.")
     :finished => say("That's the last hole.", "Now see where they really landed.")
+  }
+}
+
+pub fn narration(student: Student, tool: Tool) -> Advice {
+  match (student, tool) {
+    (:hasty, :gauge) => say(
+      "A hasty student sees the needle move, and shrugs.",
+      "Mistake one: the vise stays crooked.",
+    )
+    (:hasty, :probe) => say(
+      "They touch each edge, and set the dial to 0.",
+      "Mistake two: the spindle is still one probe radius outside the block.",
+    )
+    (:hasty, :drill) => say(
+      "They crank straight to each number. The dials look perfect.",
+      "Mistake three: after a reversal, the table lags by the play.",
+    )
+    (:careful, :gauge) => say(
+      "A careful student sweeps, taps, and sweeps again.",
+      "They stop only when the needle stands still from end to end.",
+    )
+    (:careful, :probe) => say(
+      "They creep up on each edge until the probe lights.",
+      "Then they set the dial one radius short of 0.",
+    )
+    (:careful, :drill) => say(
+      "They reach every hole from the same side.",
+      "Where that means reversing, they go past the number and come back.",
+    )
   }
 }

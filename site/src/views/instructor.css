@@ -3,7 +3,7 @@
 p { display: grid; flex: 1; margin: 0; line-height: 1.35 }
 strong { font-size: 1.1rem }
 span { color: #b4c2c4; font-size: 0.93rem }
-button { flex: none }
+.buttons { display: flex; flex: none; gap: 4px }
 
 /* The strip has room for its longest advice, so the wheels don't shift under a finger. */
 @media (max-width: 1120px) {
@@ -14,5 +14,6 @@ button { flex: none }
   .instructor { min-height: 108px; padding-inline: 10px }
   strong { font-size: 0.93rem }
   span { font-size: 0.8rem }
-  button { max-width: 5.5rem; padding-inline: 10px; white-space: normal }
+  .buttons { flex-direction: column }
+  button { max-width: 6.5rem; padding-inline: 10px; white-space: normal }
 }

@@ -1,16 +1,27 @@
 // The strip of advice above the mill.
 import icons { Icon }
+import ../demo
 import ../rules/method { Step }
+import ../rules/student { Student }
 import ../shop
-import ./advice { advice }
+import ./advice { Advice, advice, narration }
 
 pub view Instructor(step: Step) {
-  live said = advice(shop.machine, step)
+  <Strip said={advice(shop.machine, step)}><Shortcut step={step}/></Strip>
+}
 
+pub view Commentary(student: Student) {
+  <Strip said={narration(student, shop.machine.tool)}>
+    <button autofocus on.click={demo.skip_to_report()}>"Skip ahead"</button>
+    <button on.click={demo.leave()}>"Stop"</button>
+  </Strip>
+}
+
+view Strip(said: Advice, children: view()) {
   <section class="panel instructor" aria-label="Advice" tabindex="-1">
     <Icon name={icons.hard_hat} class="badge-icon wide-only"/>
-    <p role="status"><strong>{@said.order}</strong><span>{@said.reason}</span></p>
-    <Shortcut step={step}/>
+    <p role="status"><strong>{said.order}</strong><span>{said.reason}</span></p>
+    <div class="buttons">children()</div>
   </section>
 }
 

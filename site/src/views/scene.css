@@ -1,4 +1,4 @@
-.scene {
+.frame, .scene {
   position: absolute;
   inset: 0;
   width: 100%;

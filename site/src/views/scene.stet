@@ -25,7 +25,15 @@ fn whole_mm_turn(distance: F64) -> Int {
   distance.round().to_int_clamped(-400, 400) * mm / division
 }
 
+// Clicks here are only a shortcut. The keyboard has the arrows, and the instructor's buttons.
 pub view Scene() {
+  <div class="frame" role="presentation" on.click={feed_to_click(event)}>
+    <Picture/>
+    <p class="hint">"Click anywhere to power-feed there"</p>
+  </div>
+}
+
+view Picture() {
   live spindle = shop.machine.pose().spindle
   live degrees = (F64(shop.machine.skew) / 1e6).to_degrees()
 
@@ -35,7 +43,6 @@ pub view Scene() {
     preserveAspectRatio="xMidYMid slice"
     role="img"
     aria-label="The mill's table, from above"
-    on.click={feed_to_click(event)}
   >
     <Metals/>
     <g class="table" transform="translate({in_mm(-@spindle.x)} {in_mm(@spindle.y)})">
@@ -51,13 +58,13 @@ pub view Scene() {
     </g>
     <Spindle/>
   </svg>
-  <p class="hint">"Click anywhere to power-feed there"</p>
 }
 
 // Where the instructor wants the spindle next.
 view Ring(spot: Point) {
   <circle
     class="ring"
+    role="presentation"
     cx={in_mm(spot.x)}
     cy={in_mm(-spot.y)}
     r="6"

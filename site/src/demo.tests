@@ -1,0 +1,46 @@
+import test_tabs { css, wait }
+import ./classroom { dials, open_mill }
+
+with test_tabs
+
+test "the hasty student's part is scrap, and skipping ahead gives the same report" {
+  set_time_limit(120s)
+  tab = open_mill()
+  tab.click("Watch it go wrong")
+  wait(30s)
+
+  // X reverses from the middle of the front edge to A, and again from B to C.
+  expect tab.texts(css(".lessons h3"))
+    == ["Crooked vise: A, B", "Probe radius: A, B, C", "Backlash: A, C"]
+  watched = tab.screen()
+  tab.click("Your turn")
+  tab.click("Watch it go wrong")
+  wait(2s)
+  tab.click("Skip ahead")
+  wait(30s)
+  expect tab.screen() == watched
+}
+
+test "watching earns no record, and the student's own work comes back" {
+  tab = open_mill()
+  tab.click("Crank X +5")
+  tab.click("Watch it go wrong")
+  tab.click("Skip ahead")
+  tab.click("Watch it done right")
+  tab.click("Skip ahead")
+  expect tab.texts(css(".stamp")) == ["accepted"]
+  tab.click("Your turn")
+  expect dials(tab) == ["5.00", "0.00"]
+  tab.click("Jobs")
+  expect tab.texts(css(".record"))[0] == "To pass: within 0.15 mm"
+}
+
+test "the controls are locked until the demonstration is stopped" {
+  tab = open_mill()
+  tab.click("Watch it go wrong")
+  wait(2s)
+  expect tab.is_disabled("Drill") and tab.is_disabled("Jobs") and tab.count(css("[inert]")) == 3
+  tab.click("Stop")
+  wait(30s)
+  expect dials(tab) == ["0.00", "0.00"] and tab.count(css("[inert]")) == 0
+}
