@@ -12,6 +12,7 @@ header { display: flex; flex-wrap: wrap; align-items: center; gap: 8px 20px }
 h1 { margin: 0; font-size: 1.15rem }
 
 .options { display: flex; flex-wrap: wrap; align-items: center; gap: 4px; margin-left: auto }
+.extras { display: flex }
 .options label { margin-right: 8px }
 
 nav { display: flex; gap: 4px }

@@ -66,6 +66,16 @@ view Options() {
     <button disabled={demo.is_on} on.click={@is_choosing_job = true}>
       <Icon name={icons.clipboard_list}/>"Jobs"
     </button>
+  </div>
+  <div class="extras">
+    <button
+      class="ghost icon"
+      aria-label="Sound"
+      aria-pressed={logbook.has_sound}
+      on.click={logbook.set_sound(not logbook.has_sound)}
+    >
+      <Icon name={if logbook.has_sound { icons.volume_2 } else { icons.volume_x }}/>
+    </button>
     <button class="ghost icon" aria-label="Help" on.click={@shows_help = true}>
       <Icon name={icons.circle_question_mark}/>
     </button>

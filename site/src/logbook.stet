@@ -4,14 +4,22 @@ import storage
 import ./rules/inspection { Report }
 import ./rules/job { Job }
 
-data Logbook { has_instructor: Bool = true, best_misses: Map<Text, Int> = Map() }
+data Logbook {
+  has_instructor: Bool = true,
+  has_sound: Bool = false,
+  best_misses: Map<Text, Int> = Map(),
+}
+
 Logbook is Json
 
 live saved = storage.slot("logbook", Logbook {})
 
 pub live has_instructor = @saved.value.has_instructor
+pub live has_sound = @saved.value.has_sound
 
 pub fn set_instructor(is_on: Bool) { @saved.change(book => book.has_instructor = is_on) }
+
+pub fn set_sound(is_on: Bool) { @saved.change(book => book.has_sound = is_on) }
 
 // The worst miss on the best accepted part, in microns.
 pub fn best_miss(job: Job) -> Int? { @saved.value.best_misses.get(job.name) }

@@ -7,6 +7,7 @@ import ./rules/method { Step, next_step }
 import ./rules/mill { Mill, Move, Refusal, faults_of }
 import ./rules/tool { Tool }
 import ./rules/units { Axis, Point }
+import ./sound
 
 // The divisions that the power feed turns at a time. A round number would make the dials strobe.
 const feed_rate = 23
@@ -23,6 +24,9 @@ pub var machine = Mill(:plate, faults_of(@mill_number))
 
 // Why the latest move was refused, if it was.
 pub var refusal: Refusal? = none
+
+// The latest move, if it wasn't refused.
+pub var last_move: Move? = none
 
 var is_inspecting = false
 
@@ -47,6 +51,7 @@ pub fn take_over(take mill: Mill) {
   feed.stop()
   @machine = mill
   @refusal = none
+  @last_move = none
   @is_inspecting = false
 }
 
@@ -70,8 +75,11 @@ pub fn perform(move: Move) {
 }
 
 fn apply(move: Move) {
+  before = copy @machine
   @refusal = none
   @machine.apply(move) catch reason { @refusal = reason }
+  @last_move = if @refusal is none { move } else { none }
+  if logbook.has_sound { sound.play(move, before, @machine) }
 }
 
 // The power feed turns both handwheels by some divisions, so it has their backlash too.

@@ -77,3 +77,18 @@ test "the drawing lists each hole, and keeps up with the work" {
   expect tab.texts(css(".drawing td")).join(" ")
     == "A 15.00 12.00 to do B 65.00 12.00 drilled C 40.00 38.00 nearest"
 }
+
+test "the mallet and the chips show only for a tap or a hole, with the sound on" {
+  tab = open_mill()
+  tab.click("Sound")
+  expect tab.attribute("Sound", "aria-pressed") == "true"
+  tab.click("Tap back")
+  tab.click("Tap forward")
+  expect tab.count(css(".swing")) == 1
+  set_up_plate(tab, "−3")
+  tab.click("Drill hole A")
+  expect tab.is_visible("The drill isn't over the block.") and tab.count(css(".swarf, .swing")) == 0
+  crank(tab, "Y", 1500)
+  tab.click("Drill hole A")
+  expect tab.count(css(".swarf")) > 0
+}

@@ -3,6 +3,7 @@
 import ../rules/units { Point, division, in_mm, mm }
 import ../rules/vise
 import ../shop
+import ./effects { Chips, Mallet }
 import ./ironwork { Block, Metals, Table, Vise }
 import ./tooling { Spindle }
 
@@ -54,9 +55,11 @@ view Picture() {
         <Vise opening={in_mm(shop.machine.job.depth)}/>
         <Block job={shop.machine.job} holes={shop.machine.holes}/>
       </g>
+      if shop.last_move is some(:tap(tap)) { <Mallet key={shop.machine.skew} tap={tap}/> }
       if shop.step?.spot() is some(spot) { <Ring spot={spot}/> }
     </g>
     <Spindle/>
+    if shop.last_move == :drill { <Chips/> }
   </svg>
 }
 
