@@ -72,3 +72,12 @@ test "without the instructor there's no advice, ring or cutaway, even after a re
   tab.reload()
   expect tab.count(css(".instructor, .ring, .cutaway")) == 0
 }
+
+test "a dial that's reset by a slip of the finger sends the student back to that edge" {
+  tab = open_mill()
+  set_up_plate(tab, "−3")
+  tab.click("Set the X dial to 0")
+  expect order(tab) == "Find the edges first."
+  tab.click("Fit the probe")
+  expect order(tab) == "Bring the probe beside the block's left edge."
+}

@@ -88,11 +88,14 @@ fn tap_for(gap: Int) -> Tap {
   if gap > 0 { :light_forward } else { :light_back }
 }
 
-// A tap moves the block, so it spoils any zero that was set before it.
-fn axis_to_zero(mill: Mill) -> Axis? {
-  Axis.all.first_where(
-    axis => mill.zero(axis).basis != :edge or mill.zero(axis).pose.skew != mill.skew
-  )
+fn axis_to_zero(mill: Mill) -> Axis? { Axis.all.first_where(axis => needs_zero(mill, axis)) }
+
+// A tap moves the block, so it spoils any zero that was set before it. The instructor also catches
+// a dial that's wildly out, but leaves a forgotten radius for the inspector to find.
+fn needs_zero(mill: Mill, axis: Axis) -> Bool {
+  dial = mill.zero(axis)
+  is_wild = (dial.reading - mill.job.touch_position(axis)).abs() > mill.job.probe_radius
+  dial.basis != :edge or dial.pose.skew != mill.skew or is_wild
 }
 
 fn touching(mill: Mill, axis: Axis) -> Step {
