@@ -1,4 +1,4 @@
-import test_tabs
+import test_tabs { css }
 import ./classroom { open_mill, transform_of }
 
 with test_tabs
@@ -10,4 +10,25 @@ test "the page opens with the gauge on the left end of a crooked vise" {
 
   // The jaw is 0.133 mm too far back here, and the gauge is 0.1, so it reads 0.033.
   expect transform_of(tab, ".needle") == "rotate(5.94)"
+}
+
+test "the mill and the report fit a phone" {
+  tab = open_mill()
+  tab.resize(360, 740)
+  expect not tab.overflows_horizontally(css("html"))
+  tab.click("Watch it go wrong")
+  tab.click("Skip ahead")
+  expect not tab.overflows_horizontally(css("html"))
+}
+
+test "the handwheels are in sight on a small laptop" {
+  tab = open_mill()
+  tab.resize(1366, 650)
+  axes = tab.bounding_box(css(".axes"))
+  expect axes.y + axes.height <= 650.0
+}
+
+test "random clicks and keys break nothing" {
+  set_time_limit(120s)
+  open_mill().run_random_steps(60)
 }

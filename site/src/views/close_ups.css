@@ -23,3 +23,8 @@ text { fill: var(--muted-foreground); font-size: 4.2px; text-anchor: middle }
 .ball.lit { fill: #ff6a58cc }
 .dimension { stroke: #101517; stroke-width: 0.5 }
 .radius { fill: #101517; font-size: 5.5px; font-weight: 600 }
+
+@media (max-width: 760px) {
+  figure { display: grid; align-content: space-between }
+  figcaption { padding: 4px 6px; font-size: 0.68rem; white-space: nowrap }
+}

@@ -56,7 +56,7 @@ pub view ProbeCloseUp() {
   live radius = shop.machine.job.probe_radius
 
   <figure>
-    <Loupe reach={in_mm(@radius) * 1.3}>
+    <Loupe reach={in_mm(@radius) * 1.5}>
       <g transform="scale({in_mm(@radius) / 20.0})">
         <circle class="ball" class.lit={shop.machine.probe_press() is not none} r="20"/>
         <path class="dimension" d="M-3 0H20 M0 -3V3"/>

@@ -7,7 +7,7 @@ span { color: #b4c2c4; font-size: 0.93rem }
 
 /* The strip has room for its longest advice, so the wheels don't shift under a finger. */
 @media (max-width: 1120px) {
-  .instructor { min-height: 96px }
+  .instructor { grid-area: advice; min-height: 84px }
 }
 
 @media (max-width: 760px) {

@@ -39,7 +39,7 @@ pub view PartPlot(report: Report, times: Int, chosen: Int, on.choose: Int) {
         >
           <circle r={in_mm(drill_radius)}/>
           <path d="M-4.5 0H4.5 M0 -4.5V4.5"/>
-          <text x="3.6" y="-3.4">{hole_name(index)}</text>
+          <text x="3.8" y="6">{hole_name(index)}</text>
         </g>
       }
     </g>

@@ -1,5 +1,6 @@
 // The mill from above, drawn to scale in millimeters. The spindle stays at the origin while the
 // table slides under it. SVG's Y runs down the screen, so every Y from the rules is negated.
+import ../demo
 import ../rules/units { Point, division, in_mm, mm }
 import ../rules/vise
 import ../shop
@@ -30,7 +31,7 @@ fn whole_mm_turn(distance: F64) -> Int {
 pub view Scene() {
   <div class="frame" role="presentation" on.click={feed_to_click(event)}>
     <Picture/>
-    <p class="hint">"Click anywhere to power-feed there"</p>
+    if not demo.is_on { <p class="hint">"Click anywhere to power-feed there"</p> }
   </div>
 }
 

@@ -28,7 +28,7 @@ pub view ToolPanel() {
 }
 
 view QuillButton(...button) {
-  <button ... on.click={shop.raise_or_lower()}>
+  <button ... class.primary={shop.step is some(:raise | :lower)} on.click={shop.raise_or_lower()}>
     <Icon
       name={if shop.machine.is_down { icons.arrow_up_from_line } else { icons.arrow_down_to_line }}
     />
@@ -46,7 +46,9 @@ view Mallet() {
 }
 
 view TapButton(tap: Tap, icon: icons.Drawing) {
-  <button on.click={shop.perform(:tap(tap))}><Icon name={icon}/>{tap.label}</button>
+  <button class.primary={shop.step == :tap(tap)} on.click={shop.perform(:tap(tap))}>
+    <Icon name={icon}/>{tap.label}
+  </button>
 }
 
 view DrillButton() {
