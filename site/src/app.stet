@@ -89,7 +89,7 @@ view WhatNext() {
   if demo.is_on {
     <button class="primary" on.click={demo.leave()}>"Your turn"</button>
   } else {
-    <button on.click={shop.go_to(:drill)}>"Back to the mill"</button>
+    <button on.click={shop.close_report()}>"Back to the mill"</button>
     <button class="primary" on.click={@is_choosing_job = true}>"New part"</button>
   }
 }

@@ -48,6 +48,18 @@ test "a better part replaces the record, which outlasts a reload" {
     == ["Passed: within 0.000 mm", "Passed: within 0.042 mm", "To pass: within 0.10 mm"]
 }
 
+test "a worse part leaves the record alone" {
+  tab = open_mill()
+  tab.store(:local, "logbook", `{"best_misses":{"plate":20}}`)
+  set_up_plate(tab, "−3")
+  tab.click("Crank X +0.05")
+  drill_plate(tab, 50)
+  tab.click("Inspect")
+  expect tab.texts(css(".stamp")) == ["accepted"]
+  tab.click("New part")
+  expect tab.texts(css(".record"))[0] == "Passed: within 0.020 mm"
+}
+
 test "an odd mill number in the address still gives a mill" {
   tab = open_tab("/?mill={each("", "lathe", "-9223372036854775808")}")
   expect dials(tab) == ["0.00", "0.00"]

@@ -12,6 +12,22 @@ test "an undrilled block has nothing to measure" {
   tab = open_mill()
   tab.click("Inspect")
   expect tab.texts(css("h2, .stamp")) == ["There's nothing to measure yet.", "unfinished"]
+  tab.click("Back to the mill")
+  expect tab.is_visible("Raise the gauge")
+}
+
+test "a part can be checked after its first hole, and then carried on" {
+  tab = open_mill()
+  set_up_plate(tab, "−3")
+  crank(tab, "X", 1010)
+  crank(tab, "Y", 1500)
+  tab.click("Drill hole A")
+  tab.click("Inspect")
+  expect tab.texts(css("h2, .stamp")) == ["Good so far, with 2 still to drill.", "unfinished"]
+  expect tab.attribute(css(".tolerance"), "r") == "100"
+  expect tab.attribute(css(".measured"), "cx") == "66.7"
+  tab.click("Back to the mill")
+  expect tab.is_visible("1 of 3 drilled")
 }
 
 test "careful work is accepted" {

@@ -57,6 +57,8 @@ pub fn take_over(take mill: Mill) {
 
 pub fn show_report() { @is_inspecting = true }
 
+pub fn close_report() { @is_inspecting = false }
+
 // Only a part that the student takes to inspection counts toward their record.
 pub fn go_to(next: Stage) {
   feed.stop()

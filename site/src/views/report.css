@@ -1,7 +1,6 @@
 .report {
   --border: #d8d0ba;
   display: flex;
-  flex: 1;
   flex-direction: column;
   gap: 14px;
   width: min(100%, 1180px);
