@@ -98,12 +98,22 @@ pub data Report { job: Job, findings: List<Finding> }
 pub type Verdict = accepted | unfinished | scrap
 
 pub fn inspect(mill: Mill) -> Report {
+  // No hole escapes the inspector.
+  claim result.job == mill.job
+  claim is_permutation(
+    result.findings.map(found => found.target),
+    mill.holes.map(hole => hole.target),
+  )
+
   findings = mill.holes.map(hole => measure(mill.job, hole))
   Report { job: mill.job, findings: findings.sorted_by(finding => finding.target) }
 }
 
 pub fn Report.verdict(self) -> Verdict {
   claim (result == :scrap) == (any finding in @findings { not finding.is_good })
+  claim if result != :scrap {
+    (result == :accepted) == (@findings.size == @job.targets().size)
+  }
 
   if @findings.any(finding => not finding.is_good) { return :scrap }
   if @findings.size == @job.targets().size { :accepted } else { :unfinished }
