@@ -46,6 +46,7 @@ test "following the instructor's words makes a good part" {
 test "a student who runs the probe in hard is told to back off and come again" {
   tab = open_mill()
   tab.click("Find the edges")
+  expect tab.attribute(css(".ring"), "cx") == "-44.5" and tab.attribute(css(".ring"), "cy") == "25"
   tab.click(css(".ring"))
   wait(2s)
   tab.click("Lower the probe")

@@ -95,3 +95,13 @@ test "several causes are listed and drawn, and add up to the miss" {
   expect tab.attribute(css(".measured"), "cx") == "-36.5"
   expect tab.attribute(css(".measured"), "cy") == "75.3"
 }
+
+test "a part that's measured from its back edge is drawn and explained from there" {
+  tab = open_mill()
+  tab.click("Jobs")
+  tab.click("Start the Gearbox cover")
+  tab.click("Watch it go wrong")
+  tab.click("Skip ahead")
+  expect tab.attribute(css(".place", text: "C"), "transform") == "translate(79.5 40.5)"
+  expect tab.has_text(css(".lessons"), "Set X to −5 there, and Y to +5.")
+}

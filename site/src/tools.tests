@@ -9,6 +9,7 @@ test "a sweep shows how crooked the vise is, and another shows that taps have cu
   crank(tab, "X", 10_000)
   expect tab.texts(css(".sweep-result, .gauge-reading")) == ["0.60 out in 100 mm", "+0.63"]
   expect tab.attribute(css(".trace"), "d") == "M-50 0L50 -10.8V0z"
+  expect tab.attribute(css(".tip"), "cy") == "-10.8"
   expect transform_of(tab, ".marker") == "rotate(5.94)"
   expect transform_of(tab, ".needle") == "rotate(113.94)"
 
