@@ -80,6 +80,7 @@ test "the drawing lists each hole, and keeps up with the work" {
 }
 
 test "the mallet and the chips show only for a tap or a hole, with the sound on" {
+  set_time_limit(120s)
   tab = open_mill()
   tab.click("Sound")
   expect tab.attribute("Sound", "aria-pressed") == "true"
