@@ -11,6 +11,14 @@ pub fn transform_of(tab: BrowserTab, selector: Str) -> Text {
 
 pub fn dials(tab: BrowserTab) -> List<Text> { tab.texts(css(".reading")) }
 
+pub fn in_hundredths(text: Str) -> Int {
+  text.replace("−", "-").replace(".", "").replace(",", "").to_int() else panic("that's no number")
+}
+
+pub fn dial(tab: BrowserTab, axis: Str) -> Int {
+  in_hundredths(dials(tab)[if axis == "X" { 0 } else { 1 }])
+}
+
 pub fn click_times(tab: BrowserTab, target: Str, count: Int) {
   for _ in 0..count { tab.click(target) }
 }
@@ -21,6 +29,24 @@ pub fn crank(tab: BrowserTab, axis: Str, hundredths: Int) {
   click_times(tab, "{button}5", hundredths.abs() / 500)
   click_times(tab, "{button}0.5", hundredths.abs() % 500 / 50)
   click_times(tab, "{button}0.05", hundredths.abs() % 50 / 5)
+}
+
+// Cranks straight to a reading, in hundredths.
+pub fn crank_to(tab: BrowserTab, axis: Str, reading: Int) {
+  crank(tab, axis, reading - dial(tab, axis))
+}
+
+// Goes to a pair of readings, and takes up the play upward, or downward if `way` is -1.
+pub fn approach(tab: BrowserTab, x: Int, y: Int, way: Int = 1) {
+  for (axis, reading) in [("X", x), ("Y", y)] {
+    crank_to(tab, axis, reading - 50 * way)
+    crank_to(tab, axis, reading)
+  }
+}
+
+pub fn zero_both_dials(tab: BrowserTab) {
+  tab.click("Set the X dial to 0")
+  tab.click("Set the Y dial to 0")
 }
 
 // Squares mill 97's vise, and touches the plate's left and front edges, setting each dial to
@@ -36,6 +62,24 @@ pub fn set_up_plate(tab: BrowserTab, preset: Str) {
   crank(tab, "X", 800)
   crank(tab, "Y", 540)
   tab.click("Set the Y dial to {preset}")
+  tab.click("Drill")
+}
+
+// Starts the bolt circle, squares the vise, and sets each dial at its edge, turning downward.
+pub fn set_up_bolt_circle(tab: BrowserTab) {
+  tab.click("Jobs")
+  tab.click("Start the Bolt circle")
+  click_times(tab, "Knock forward", 6)
+  tab.click("Find the edges")
+  crank(tab, "X", 9000)
+  crank(tab, "Y", -2000)
+  tab.click("Lower the probe")
+  crank(tab, "X", -330)
+  tab.click("Set the X dial to +2")
+  crank(tab, "Y", 1500)
+  crank(tab, "X", -1000)
+  crank(tab, "Y", -500)
+  tab.click("Set the Y dial to +2")
   tab.click("Drill")
 }
 

@@ -1,13 +1,9 @@
 import test_tabs { BrowserTab, css, wait }
-import ./classroom { crank, dials, open_mill, set_up_plate }
+import ./classroom { crank, dial, in_hundredths, open_mill, set_up_plate }
 
 with test_tabs
 
 fn order(tab: BrowserTab) -> Text { tab.texts(css(".instructor strong"))[0] }
-
-fn hundredths(text: Str) -> Int {
-  text.replace("−", "-").replace(".", "").replace(",", "").to_int() else panic("that's no number")
-}
 
 // Does what the instructor's words say, knowing nothing else about the mill.
 fn obey(tab: BrowserTab) {
@@ -24,8 +20,7 @@ fn obey(tab: BrowserTab) {
       tab.click(said.replace("That's the touch. ", "").replace(".", ""))
     ["Both", ..] => tab.click("Fit the drill")
     ["Hole", _, "crank", axis, _, _, how_far, number, ..] => {
-      distance =
-        (hundredths(number) - hundredths(dials(tab)[if axis == "X" { 0 } else { 1 }])).abs()
+      distance = (in_hundredths(number) - dial(tab, axis)).abs()
       crank(tab, axis, sign * (distance + if how_far == "past" { 50 } else { 0 }))
     }
     ["Drill", ..] => tab.click(said.replace(".", ""))

@@ -1,5 +1,8 @@
 import test_tabs { BrowserTab, css }
-import ./classroom { click_times, crank, drill_plate, open_mill, set_up_plate, transform_of }
+import ./classroom {
+  approach, click_times, crank, drill_plate, open_mill, set_up_bolt_circle, set_up_plate,
+  transform_of, zero_both_dials,
+}
 
 with test_tabs
 
@@ -104,4 +107,50 @@ test "a part that's measured from its back edge is drawn and explained from ther
   tab.click("Skip ahead")
   expect tab.attribute(css(".place", text: "C"), "transform") == "translate(79.5 40.5)"
   expect tab.has_text(css(".lessons"), "Set X to −5 there, and Y to +5.")
+}
+
+// Zeroes both dials at the bolt circle's center, and drills A to E by their offsets from there.
+fn drill_five_from_center(tab: BrowserTab) {
+  set_up_bolt_circle(tab)
+  approach(tab, -3500, -2800, way: -1)
+  zero_both_dials(tab)
+  for (name, x, y) in [
+    ("A", 2000, 0), ("B", 1000, 1730), ("C", -1000, 1730), ("D", -2000, 0), ("E", -1000, -1730),
+  ] {
+    approach(tab, x, y, way: -1)
+    tab.click("Drill hole {name}")
+  }
+}
+
+test "a bolt circle that's drilled from a zero at its center is accepted" {
+  tab = open_mill()
+  drill_five_from_center(tab)
+  approach(tab, 1000, -1730, way: -1)
+  tab.click("Drill hole F")
+  tab.click("Inspect")
+  expect tab.texts(css(".stamp")) == ["accepted"]
+  expect rows(tab, "findings", 5) == [
+    "A −15.000 −28.000 0.000 In tolerance",
+    "B −25.000 −10.700 0.000 In tolerance",
+    "C −45.000 −10.700 0.000 In tolerance",
+    "D −55.000 −28.000 0.000 In tolerance",
+    "E −45.000 −45.300 0.000 In tolerance",
+    "F −25.000 −45.300 0.000 In tolerance",
+  ]
+}
+
+test "after a zero at one hole, the button and the drawing name the hole under the drill" {
+  tab = open_mill()
+  set_up_plate(tab, "−3")
+  approach(tab, 6500, 1200)
+  tab.click("Drill hole B")
+  zero_both_dials(tab)
+  approach(tab, -2500, 2600)
+  expect rows(tab, "drawing", 4)
+    == ["A 15.00 12.00 to do", "B 65.00 12.00 drilled", "C 40.00 38.00 nearest"]
+  tab.click("Drill hole C")
+  approach(tab, -5000, 0)
+  tab.click("Drill hole A")
+  tab.click("Inspect")
+  expect tab.texts(css(".stamp")) == ["accepted"]
 }
