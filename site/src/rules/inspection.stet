@@ -1,5 +1,6 @@
 // Measures each hole from the block's true edges, and traces its miss to five causes. Each cause
 // is worked out from what happened at the machine. None of them is a remainder.
+import ./good_part { good_part_has_right_letters, is_good_part }
 import ./job { Job }
 import ./mill { Hole, Mill }
 import ./units { Axis, Point }
@@ -104,6 +105,11 @@ pub fn inspect(mill: Mill) -> Report {
     result.findings.map(found => found.target),
     mill.holes.map(hole => hole.target),
   )
+
+  // A good part is accepted, whatever the dials read and in whatever order it was drilled.
+  claim if is_good_part(mill) { result.verdict() == :accepted } by {
+    good_part_has_right_letters(mill)
+  }
 
   findings = mill.holes.map(hole => measure(mill.job, hole))
   Report { job: mill.job, findings: findings.sorted_by(finding => finding.target) }

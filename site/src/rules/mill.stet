@@ -58,6 +58,28 @@ pub type Mill {
   x_zero: Zero,
   y_zero: Zero,
 }
+  // Each hole counts as a different one of the drawing's, by where it really is.
+  claim @holes.all_distinct(hole => hole.target)
+  claim every at, hole in @holes {
+    hole.pose.on_block(@job) returns _
+      and is_nearest_undrilled(@job, @holes[..at], hole.pose.on_block(@job), hole.target)
+  }
+
+pub spec fn squared_distance(from: Point, to: Point) -> Int {
+  (to.x - from.x) * (to.x - from.x) + (to.y - from.y) * (to.y - from.y)
+}
+
+// A tie goes to the earlier letter.
+spec fn is_nearest_undrilled(job: Job, drilled: [Hole], place: Point, target: Int) -> Bool {
+  targets = job.targets()
+  0 <= target < targets.size
+    and (every hole in drilled { hole.target != target })
+    and every other in 0..targets.size {
+      (any hole in drilled { hole.target == other })
+        or (squared_distance(targets[target], place), target)
+          <= (squared_distance(targets[other], place), other)
+    }
+}
 
 // The gauge starts on the left end of the jaw, within a division of reading 0.
 pub fn Mill.new(job: Job, faults: Faults) -> Mill {
@@ -128,6 +150,11 @@ pub fn Mill.undrilled(self) -> List<Int> {
 
 // The hole that the drill would count as: of those still to do, the nearest by the dials.
 pub fn Mill.aim(self) -> Int? {
+  claim match result {
+    some(target) => is_nearest_undrilled(@job, @holes, @pose().on_block(@job), target)
+    none => every target in 0..@job.targets().size { @has_drilled(target) }
+  }
+
   targets = @job.targets()
   @undrilled().min_by(index => targets[index].minus(@readings()).length_squared())
 }
