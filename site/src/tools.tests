@@ -52,7 +52,7 @@ test "the probe's lamp lights one radius from the edge" {
 test "the drill waits for the dials" {
   tab = open_mill()
   tab.click("Drill")
-  tab.click("Drill hole A")
+  tab.click("Drill hole C")
   expect tab.is_visible("Set both dials before you drill.") and tab.is_visible("0 of 3 drilled")
 }
 

@@ -148,7 +148,7 @@ pub fn Mill.undrilled(self) -> List<Int> {
   List.filled_by(@job.targets().size, index => index).filter(index => not @has_drilled(index))
 }
 
-// The hole that the drill would count as: of those still to do, the nearest by the dials.
+// The hole that the drill would count as: of those still to do, the nearest to where it really is.
 pub fn Mill.aim(self) -> Int? {
   claim match result {
     some(target) => is_nearest_undrilled(@job, @holes, @pose().on_block(@job), target)
@@ -156,7 +156,8 @@ pub fn Mill.aim(self) -> Int? {
   }
 
   targets = @job.targets()
-  @undrilled().min_by(index => targets[index].minus(@readings()).length_squared())
+  place = @pose().on_block(@job)
+  @undrilled().min_by(index => place.minus(targets[index]).length_squared())
 }
 
 // A crank that's refused has still gone as far as it could. Any other refusal changes nothing.

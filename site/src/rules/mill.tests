@@ -76,6 +76,13 @@ test "holes may be drilled in any order, and each only once" {
   expect mill.apply(:drill) fails Refusal.all_drilled
 }
 
+test "a hole that's halfway between two places counts as the earlier letter" {
+  (x, target) = each((40_000, 0), (40_050, 1))
+  var mill = zeroed_mill(0, :minus_radius)
+  drill_from_below(edit mill, x, 5000)
+  expect mill.holes[0].target == target
+}
+
 test "a sweep keeps its widest ends, and starts afresh after a tap or a move in Y" {
   upset = each(Move.tap(:firm_forward), Move.crank(:y, 1))
   var mill = worn_mill(5000)
