@@ -52,11 +52,19 @@ pub fn zero_both_dials(tab: BrowserTab) {
 // Squares mill 97's vise, and touches the plate's left and front edges, setting each dial to
 // `preset`. The drill ends up 5 mm right of the datum and 3 mm in front of it.
 pub fn set_up_plate(tab: BrowserTab, preset: Str) {
+  touch_left_edge(tab)
+  finish_setting_up(tab, preset)
+}
+
+pub fn touch_left_edge(tab: BrowserTab) {
   click_times(tab, "Knock forward", 6)
   tab.click("Find the edges")
   crank(tab, "Y", -2000)
   tab.click("Lower the probe")
   crank(tab, "X", 700)
+}
+
+pub fn finish_setting_up(tab: BrowserTab, preset: Str) {
   tab.click("Set the X dial to {preset}")
   crank(tab, "Y", -5000)
   crank(tab, "X", 800)

@@ -1,7 +1,7 @@
 import test_tabs { BrowserTab, css }
 import ./classroom {
-  approach, click_times, crank, drill_plate, open_mill, set_up_bolt_circle, set_up_plate,
-  transform_of, zero_both_dials,
+  approach, click_times, crank, crank_to, drill_plate, finish_setting_up, open_mill,
+  set_up_bolt_circle, set_up_plate, touch_left_edge, transform_of, zero_both_dials,
 }
 
 with test_tabs
@@ -10,6 +10,13 @@ fn rows(tab: BrowserTab, name: Str, width: Int) -> List<Text> {
   cells = tab.texts(css(".{name} td"))
   List.filled_by(cells.size / width, row => cells[row * width..(row + 1) * width].join(" "))
 }
+
+// The traced hole's shares and its miss, leaving out those that are nothing.
+fn shares(tab: BrowserTab) -> List<Text> {
+  rows(tab, "shares", 3).filter(row => not row.ends_with(" 0.000 0.000"))
+}
+
+fn lessons(tab: BrowserTab) -> List<Text> { tab.texts(css(".lessons h3")) }
 
 test "an undrilled block has nothing to measure" {
   tab = open_mill()
@@ -54,7 +61,7 @@ test "one reversal spoils one hole, and the report says which and why" {
     "B 65.000 12.000 0.000 In tolerance",
     "C 40.300 38.000 0.300 Backlash",
   ]
-  expect tab.texts(css(".lessons h3")) == ["Backlash: C"]
+  expect lessons(tab) == ["Backlash: C"]
   expect tab.has_text(css(".lessons"), "0.30 of play in X and 0.40 in Y")
 
   expect tab.is_visible("Misses exaggerated ×16")
@@ -153,4 +160,54 @@ test "after a zero at one hole, the button and the drawing name the hole under t
   tab.click("Drill hole A")
   tab.click("Inspect")
   expect tab.texts(css(".stamp")) == ["accepted"]
+}
+
+test "allowing too much for the play is blamed on the number, and not on a square vise" {
+  tab = open_mill()
+  set_up_plate(tab, "−3")
+  approach(tab, 6500, 1200)
+  tab.click("Drill hole B")
+  crank_to(tab, "X", 3950)
+  crank_to(tab, "Y", 3800)
+  tab.click("Drill hole C")
+  tab.click("Inspect")
+  expect rows(tab, "findings", 5)[1] == "C 39.800 38.000 0.200 Wrong number"
+  expect shares(tab)
+    == ["Backlash +0.300 0.000", "Wrong number −0.500 0.000", "Measured miss −0.200 0.000"]
+  expect lessons(tab) == ["Backlash: C", "Wrong number: C"]
+  expect not tab.has_text(css(".lessons"), "vise")
+}
+
+test "when no one cure would save a hole, the main cause is the one that pushed it furthest" {
+  tab = open_mill()
+  touch_left_edge(tab)
+  crank(tab, "X", 50)
+  crank(tab, "X", -30)
+  finish_setting_up(tab, "−3")
+  approach(tab, 1500, 1200)
+  tab.click("Drill hole A")
+  tab.click("Inspect")
+  expect rows(tab, "findings", 5) == ["A 15.200 12.000 0.200 Zero off the edge"]
+  expect shares(tab)
+    == ["Backlash −0.300 0.000", "Zero off the edge +0.500 0.000", "Measured miss +0.200 0.000"]
+  expect lessons(tab) == ["Backlash: A", "Zero off the edge: A"]
+}
+
+test "when one cure would save a hole, the main cause is the one whose cure is best" {
+  tab = open_mill()
+  touch_left_edge(tab)
+  crank(tab, "X", 20)
+  finish_setting_up(tab, "−3")
+  crank_to(tab, "X", 6500)
+  crank_to(tab, "X", 3970)
+  crank_to(tab, "Y", 3800)
+  tab.click("Drill hole C")
+  tab.click("Inspect")
+  expect rows(tab, "findings", 5) == ["C 40.200 38.000 0.200 Zero off the edge"]
+  expect shares(tab) == [
+    "Backlash +0.300 0.000",
+    "Zero off the edge +0.200 0.000",
+    "Wrong number −0.300 0.000",
+    "Measured miss +0.200 0.000",
+  ]
 }
