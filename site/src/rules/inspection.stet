@@ -26,6 +26,8 @@ pub type Finding {
   pub readonly is_good: Bool,
 }
   claim @miss.x == @landed.x - @wanted.x and @miss.y == @landed.y - @wanted.y
+  claim @is_good or @miss != Point {}
+  claim @shares.map(share => share.cause) == Cause.all
   // The listed causes add up to the measured miss.
   claim @shares.sum(share => share.amount.x) == @miss.x
   claim @shares.sum(share => share.amount.y) == @miss.y
@@ -87,9 +89,16 @@ pub fn measure(job: Job, hole: Hole) -> Finding {
   Finding { target: hole.target, wanted, landed, miss, shares, is_good }
 }
 
+spec fn has_share(finding: Finding, cause: Cause) -> Bool {
+  any share in finding.shares { share.cause == cause and share.amount != Point {} }
+}
+
 // The cause whose cure would bring the hole nearest to its place. That isn't always the largest,
 // since two large ones can cancel.
 pub fn Finding.main_cause(self) -> Cause {
+  // A cause that has no share in a miss is never blamed for it.
+  claim @is_good or has_share(self, result)
+
   @shares.min_by(share => @miss.minus(share.amount).length_squared())?.cause
     else panic("every finding lists its causes")
 }
@@ -129,6 +138,13 @@ pub fn Report.worst(self) -> Finding? { @findings.max_by(finding => finding.miss
 
 // The misplaced holes that a cause led, or would have spoiled by itself.
 pub fn Report.spoiled_by(self, cause: Cause) -> List<Int> {
+  // A lesson names only misplaced holes in which its cause has a share.
+  claim every target in result {
+    any finding in @findings {
+      finding.target == target and not finding.is_good and has_share(finding, cause)
+    }
+  }
+
   @findings
     .filter(finding => not finding.is_good and finding.blames(cause, @job.tolerance))
     .map(finding => finding.target)
