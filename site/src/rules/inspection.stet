@@ -24,9 +24,10 @@ pub type Finding {
   pub readonly miss: Point,
   pub readonly shares: List<Share>,
   pub readonly is_good: Bool,
+  tolerance: Int,
 }
   claim @miss.x == @landed.x - @wanted.x and @miss.y == @landed.y - @wanted.y
-  claim @is_good or @miss != Point {}
+  claim @is_good == (@miss.x * @miss.x + @miss.y * @miss.y <= @tolerance * @tolerance)
   claim @shares.map(share => share.cause) == Cause.all
   // The listed causes add up to the measured miss.
   claim @shares.sum(share => share.amount.x) == @miss.x
@@ -85,22 +86,35 @@ pub fn measure(job: Job, hole: Hole) -> Finding {
     Share { cause: :edge, amount: Point { x: x.edge, y: y.edge } },
     Share { cause: :dialing, amount: Point { x: x.dialing, y: y.dialing } },
   ]
-  is_good = miss.length_squared() <= job.tolerance * job.tolerance
-  Finding { target: hole.target, wanted, landed, miss, shares, is_good }
+  is_good = miss.is_within(job.tolerance)
+  Finding { target: hole.target, wanted, landed, miss, shares, is_good, tolerance: job.tolerance }
 }
 
 spec fn has_share(finding: Finding, cause: Cause) -> Bool {
   any share in finding.shares { share.cause == cause and share.amount != Point {} }
 }
 
-// The cause whose cure would bring the hole nearest to its place. That isn't always the largest,
-// since two large ones can cancel.
-pub fn Finding.main_cause(self) -> Cause {
-  // A cause that has no share in a miss is never blamed for it.
-  claim @is_good or has_share(self, result)
+// If one cure would save the hole, this is the cause whose cure brings it nearest. Otherwise it's
+// the one that pushes it furthest in the direction of its miss. A tie goes to the first listed.
+pub fn Finding.main_cause(self) -> Cause? {
+  claim (result is none) == @is_good
 
-  @shares.min_by(share => @miss.minus(share.amount).length_squared())?.cause
-    else panic("every finding lists its causes")
+  // A cause that has no share in a miss is never blamed for it.
+  claim if result is some(cause) { has_share(self, cause) }
+
+  if @is_good { return none }
+  best_cure = try @shares.min_by(share => @miss.minus(share.amount).length_squared())
+  if @miss.minus(best_cure.amount).is_within(@tolerance) { return best_cure.cause }
+  proof some_share_pushes(@shares, @miss)
+  @shares.max_by(share => share.amount.dot(@miss))?.cause
+}
+
+// If the shares together push some way, so does one of them.
+proof fn some_share_pushes(shares: [Share], way: Point) {
+  spec (x, y) = (shares.sum(share => share.amount.x), shares.sum(share => share.amount.y))
+  claim if x * way.x + y * way.y > 0 {
+    any share in shares { share.amount.x * way.x + share.amount.y * way.y > 0 }
+  }
 }
 
 pub data Report { job: Job, findings: List<Finding> }
@@ -146,11 +160,11 @@ pub fn Report.spoiled_by(self, cause: Cause) -> List<Int> {
   }
 
   @findings
-    .filter(finding => not finding.is_good and finding.blames(cause, @job.tolerance))
+    .filter(finding => not finding.is_good and finding.blames(cause))
     .map(finding => finding.target)
 }
 
-fn Finding.blames(self, cause: Cause, tolerance: Int) -> Bool {
+fn Finding.blames(self, cause: Cause) -> Bool {
   @main_cause() == cause
-    or @shares.any(share => share.cause == cause and share.amount.length() > tolerance)
+    or @shares.any(share => share.cause == cause and not share.amount.is_within(@tolerance))
 }

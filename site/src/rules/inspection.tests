@@ -110,3 +110,38 @@ test "a hole on the limit is good, and one a division further isn't" {
   expect causes(mill) == [(:dialing, over, 0)]
   expect inspect(mill).findings[0].is_good == is_good
 }
+
+// The main cause of a hole with these shares, in the order that they're listed, and 0.15 allowed.
+fn main_cause_of(amounts: List<(Int, Int)>) -> Cause? {
+  shares = Cause.all.map(cause => {
+    (x, y) = amounts[Int(cause)]
+    Share { cause, amount: Point { x, y } }
+  })
+
+  miss = Point { x: amounts.sum(amount => amount.0), y: amounts.sum(amount => amount.1) }
+  is_good = miss.is_within(150)
+  Finding {
+    target: 0,
+    wanted: Point {},
+    landed: miss,
+    miss,
+    shares,
+    is_good,
+    tolerance: 150,
+  }.main_cause()
+}
+
+test main_cause_of {
+  // A good hole has none.
+  [(0, 0), (0, 0), (300, 0), (0, 0), (-150, 0)]       => none
+  // The best cure beats a harder push, even if it only just saves the hole.
+  [(0, 0), (0, 0), (400, 0), (50, 0), (-250, 0)]      => :edge
+  [(0, 0), (0, 0), (400, 0), (49, 0), (-249, 0)]      => :backlash
+  // A push counts along the miss, so large shares across it or against it don't lead.
+  [(0, 0), (-3000, 0), (0, 300), (0, 400), (3000, 0)] => :edge
+  [(500, 0), (0, 0), (300, 400), (0, 500), (0, 0)]    => :backlash
+  [(700, 0), (0, 0), (450, 0), (0, 0), (-900, 0)]     => :vise
+  // A tie goes to the first listed, between cures and between pushes.
+  [(0, 0), (0, 0), (150, 0), (250, 0), (-200, 0)]     => :backlash
+  [(0, 0), (0, 0), (0, 300), (0, 0), (300, 0)]        => :backlash
+}

@@ -22,7 +22,11 @@ pub fn Point.plus(self, other: Point) -> Point { Point { x: @x + other.x, y: @y 
 
 pub fn Point.minus(self, other: Point) -> Point { Point { x: @x - other.x, y: @y - other.y } }
 
+pub fn Point.dot(self, other: Point) -> Int { @x * other.x + @y * other.y }
+
 pub fn Point.length_squared(self) -> Int { @x * @x + @y * @y }
+
+pub fn Point.is_within(self, limit: Int) -> Bool { @length_squared() <= limit * limit }
 
 // This rounds up, so a miss that's over a limit never prints as if it were on the limit.
 pub fn Point.length(self) -> Int { F64(@length_squared()).sqrt().ceil().to_int_clamped() }

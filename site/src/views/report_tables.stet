@@ -15,7 +15,7 @@ fn finding_row(finding: Finding) -> FindingRow {
     x: mm_text(finding.landed.x, places: 3),
     y: mm_text(finding.landed.y, places: 3),
     miss: mm_text(finding.miss.length(), places: 3),
-    blame: if finding.is_good { none } else { finding.main_cause() },
+    blame: finding.main_cause(),
   }
 }
 
