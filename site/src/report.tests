@@ -130,6 +130,7 @@ fn drill_five_from_center(tab: BrowserTab) {
 }
 
 test "a bolt circle that's drilled from a zero at its center is accepted" {
+  set_time_limit(120s)
   tab = open_mill()
   drill_five_from_center(tab)
   approach(tab, 1000, -1730, way: -1)
@@ -144,6 +145,23 @@ test "a bolt circle that's drilled from a zero at its center is accepted" {
     "E −45.000 −45.300 0.000 In tolerance",
     "F −25.000 −45.300 0.000 In tolerance",
   ]
+  for name in ["A", "B", "C", "D", "E", "F"] {
+    tab.click("Trace hole {name}")
+    expect shares(tab) == []
+  }
+}
+
+test "a reversal after a zero at the circle's center is blamed on the play alone" {
+  set_time_limit(120s)
+  tab = open_mill()
+  drill_five_from_center(tab)
+  crank_to(tab, "X", 1000)
+  tab.click("Drill hole F")
+  tab.click("Inspect")
+  expect tab.texts(css(".stamp")) == ["scrap"]
+  expect rows(tab, "findings", 5)[5] == "F −25.300 −45.300 0.300 Backlash"
+  expect shares(tab) == ["Backlash −0.300 0.000", "Measured miss −0.300 0.000"]
+  expect lessons(tab) == ["Backlash: F"]
 }
 
 test "after a zero at one hole, the button and the drawing name the hole under the drill" {
@@ -210,4 +228,33 @@ test "when one cure would save a hole, the main cause is the one whose cure is b
     "Wrong number −0.300 0.000",
     "Measured miss +0.200 0.000",
   ]
+}
+
+// Sets 0 at each touch, and drills A with the X dial at `x`. Adding the radius would make that 18.
+fn inspect_from_zero_at_touch(x: Int) -> BrowserTab {
+  tab = open_mill()
+  set_up_plate(tab, "0")
+  approach(tab, x, 1500)
+  tab.click("Drill hole A")
+  tab.click("Inspect")
+  tab
+}
+
+test "a slip while adding the radius to every number is only a wrong number" {
+  tab = inspect_from_zero_at_touch(1820)
+  expect rows(tab, "findings", 5) == ["A 15.200 12.000 0.200 Wrong number"]
+  expect shares(tab) == ["Wrong number +0.200 0.000", "Measured miss +0.200 0.000"]
+  expect lessons(tab) == ["Wrong number: A"]
+}
+
+test "a dial that's halfway between its two numbers hasn't allowed for the radius" {
+  tab = inspect_from_zero_at_touch(1650)
+  expect rows(tab, "findings", 5) == ["A 13.500 12.000 1.500 Probe radius"]
+  expect shares(tab)
+    == ["Probe radius −3.000 0.000", "Wrong number +1.500 0.000", "Measured miss −1.500 0.000"]
+}
+
+test "a dial that's one division past halfway has allowed for the radius" {
+  tab = inspect_from_zero_at_touch(1655)
+  expect shares(tab) == ["Wrong number −1.450 0.000", "Measured miss −1.450 0.000"]
 }
