@@ -52,6 +52,25 @@ fn trace_axis(job: Job, dial: Zero, drilled: Pose, axis: Axis, wanted: Int) -> T
   claim if dial.pose.slack(axis) == drilled.slack(axis) { result.backlash == 0 }
   claim if dial.reading_at(drilled, axis) == wanted { result.dialing == 0 }
 
+  // After a clean touch, work that's right has no shares, however the dial was numbered.
+  spec touch_error = dial.pose.on_block(job).along(axis) - job.touch_position(axis)
+  claim if dial.basis == :edge
+      and touch_error == 0
+      and drilled.on_block(job).along(axis) == wanted
+      and result.vise == 0
+      and result.backlash == 0 {
+    result.radius == 0 and result.edge == 0 and result.dialing == 0
+  }
+
+  // A setting that was allowed for has no share, and only then does the right number change.
+  spec shown = dial.reading_at(drilled, axis)
+  spec second_number = wanted + dial.reading - job.touch_position(axis)
+  claim if dial.basis == :edge and (shown - second_number).abs() < (shown - wanted).abs() {
+    result.radius == 0 and result.edge == touch_error and result.dialing == shown - second_number
+  } else {
+    result.dialing == shown - wanted
+  }
+
   radius = radius_error(job, dial, axis)
   dialing = dial.reading_at(drilled, axis) - wanted
 

@@ -45,6 +45,53 @@ test "zeroing again after moving over by the radius isn't a mistake" {
   expect causes(mill) == []
 }
 
+type Millimeters = Int where 0 <= it <= 50
+type Slip = Int where -9 <= it <= 9
+type Resets = List<(Axis, Millimeters, Preset)> where it.size <= 4
+
+// The student keeps count of every setting, and so takes the table to the right place but for a
+// slip. That's under half a millimeter, and a dial's two numbers are whole millimeters apart.
+test "however the dials are set and set again, allowing for it leaves only the slip" (
+  at_touch: Preset,
+  resets: Resets,
+  slip: (Slip, Slip),
+) {
+  var mill = zeroed_mill(0, at_touch)
+  mill.apply(:fit(:drill))
+  datum = vise.datum(mill.job)
+  for (axis, from_edge, preset) in resets {
+    move_table(edit mill, axis, datum.along(axis) + 1000 * from_edge)
+    mill.apply(:set_dial(axis, preset))
+  }
+
+  miss = Point { x: 50 * slip.0, y: 50 * slip.1 }
+  spot = datum.plus(mill.job.targets()[2]).plus(miss)
+  for axis in Axis.all {
+    move_table(edit mill, axis, spot.along(axis) - 1000)
+    move_table(edit mill, axis, spot.along(axis))
+  }
+
+  mill.apply(:drill)
+  expect causes(mill) == if miss == Point {} { [] } else { [(:dialing, miss.x, miss.y)] }
+}
+
+test "a late touch is still off the edge when its setting is allowed for" {
+  var mill = zeroed_mill(0, :zero)
+  mill.apply(:crank(:y, 4))
+  mill.apply(:set_dial(:y, :zero))
+  drill_from_below(edit mill, 18_000, 15_000)
+  expect causes(mill) == [(:edge, 0, 200)]
+}
+
+test "a second zero that isn't allowed for is off the edge" {
+  var mill = zeroed_mill(0, :minus_radius)
+  mill.apply(:raise)
+  dial_to(edit mill, :y, 5000)
+  mill.apply(:set_dial(:y, :zero))
+  drill_from_below(edit mill, 15_000, 12_000)
+  expect causes(mill) == [(:edge, 0, 5000)]
+}
+
 test "arriving backward leaves a hole short by the play" {
   var mill = zeroed_mill(0, :minus_radius)
   drill_from_below(edit mill, 40_000, 38_000)
@@ -101,6 +148,10 @@ test "a zero that's set by eye isn't blamed on the radius" {
   mill.apply(:set_dial(:y, :minus_radius))
   drill_from_below(edit mill, 15_000, 12_000)
   expect causes(mill) == [(:edge, 500, 0)]
+
+  // Nor does it have a second number, since there was no touch to count from.
+  drill_from_below(edit mill, 68_000, 12_000)
+  expect causes(mill) == [(:edge, 500, 0), (:dialing, 3000, 0)]
 }
 
 test "a hole on the limit is good, and one a division further isn't" {
