@@ -45,6 +45,13 @@ fn radius_error(job: Job, dial: Zero, axis: Axis) -> Int {
   if dial.basis == :edge and is_radius_slip { proper - dial.reading } else { 0 }
 }
 
+// What the student added to the drawing's number to allow for how the dial was set, if anything.
+// This is a guess at what they meant, from which of the two numbers the dial was nearer to.
+fn allowance(job: Job, dial: Zero, axis: Axis, past_drawing: Int) -> Int {
+  shift = dial.reading - job.touch_position(axis)
+  if dial.basis == :edge and (past_drawing - shift).abs() < past_drawing.abs() { shift } else { 0 }
+}
+
 fn trace_axis(job: Job, dial: Zero, drilled: Pose, axis: Axis, wanted: Int) -> Trace {
   // Nobody is blamed for a mistake that they didn't make.
   claim if dial.pose.skew == 0 and drilled.skew == 0 { result.vise == 0 }
@@ -52,13 +59,11 @@ fn trace_axis(job: Job, dial: Zero, drilled: Pose, axis: Axis, wanted: Int) -> T
   claim if dial.pose.slack(axis) == drilled.slack(axis) { result.backlash == 0 }
   claim if dial.reading_at(drilled, axis) == wanted { result.dialing == 0 }
 
-  // After a clean touch, work that's right has no shares, however the dial was numbered.
+  // After a clean touch, work that's right is never listed as mistakes that cancel, however the
+  // dial was numbered.
   spec touch_error = dial.pose.on_block(job).along(axis) - job.touch_position(axis)
-  claim if dial.basis == :edge
-      and touch_error == 0
-      and drilled.on_block(job).along(axis) == wanted
-      and result.vise == 0
-      and result.backlash == 0 {
+  spec is_clean_touch = dial.basis == :edge and touch_error == 0
+  claim if is_clean_touch and result.radius + result.edge + result.dialing == 0 {
     result.radius == 0 and result.edge == 0 and result.dialing == 0
   }
 
@@ -71,17 +76,15 @@ fn trace_axis(job: Job, dial: Zero, drilled: Pose, axis: Axis, wanted: Int) -> T
     result.dialing == shown - wanted
   }
 
-  radius = radius_error(job, dial, axis)
-  dialing = dial.reading_at(drilled, axis) - wanted
-
-  // Someone who zeroes at the touch and adds the radius to each number hasn't forgotten it.
-  is_allowed_for = radius + dialing == 0
+  past_drawing = dial.reading_at(drilled, axis) - wanted
+  allowed = allowance(job, dial, axis, past_drawing)
+  radius = if allowed == 0 { radius_error(job, dial, axis) } else { 0 }
   Trace {
     vise: twist(drilled, axis) - twist(dial.pose, axis),
-    radius: if is_allowed_for { 0 } else { radius },
+    radius,
     backlash: dial.pose.slack(axis) - drilled.slack(axis),
-    edge: dial.pose.on_block(job).along(axis) - (dial.reading + radius),
-    dialing: if is_allowed_for { 0 } else { dialing },
+    edge: dial.pose.on_block(job).along(axis) - (dial.reading + radius - allowed),
+    dialing: past_drawing - allowed,
   }
 }
 

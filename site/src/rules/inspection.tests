@@ -46,15 +46,14 @@ test "zeroing again after moving over by the radius isn't a mistake" {
 }
 
 type Millimeters = Int where 0 <= it <= 50
-type Slip = Int where -9 <= it <= 9
 type Resets = List<(Axis, Millimeters, Preset)> where it.size <= 4
 
 // The student keeps count of every setting, and so takes the table to the right place but for a
-// slip. That's under half a millimeter, and a dial's two numbers are whole millimeters apart.
+// slip. If that goes halfway to the drawing's own number, it no longer looks like an allowance.
 test "however the dials are set and set again, allowing for it leaves only the slip" (
   at_touch: Preset,
   resets: Resets,
-  slip: (Slip, Slip),
+  slip: (i8, i8),
 ) {
   var mill = zeroed_mill(0, at_touch)
   mill.apply(:fit(:drill))
@@ -65,14 +64,37 @@ test "however the dials are set and set again, allowing for it leaves only the s
   }
 
   miss = Point { x: 50 * slip.0, y: 50 * slip.1 }
-  spot = datum.plus(mill.job.targets()[2]).plus(miss)
+  wanted = mill.job.targets()[2]
+  spot = datum.plus(wanted).plus(miss)
   for axis in Axis.all {
     move_table(edit mill, axis, spot.along(axis) - 1000)
     move_table(edit mill, axis, spot.along(axis))
   }
 
   mill.apply(:drill)
-  expect causes(mill) == if miss == Point {} { [] } else { [(:dialing, miss.x, miss.y)] }
+  for axis in Axis.all {
+    amounts = inspect(mill).findings[0].shares.map(share => share.amount.along(axis))
+    past_drawing = mill.readings().minus(wanted).along(axis)
+    if miss.along(axis).abs() < past_drawing.abs() {
+      expect amounts == [0, 0, 0, 0, miss.along(axis)]
+    } else {
+      expect amounts[Int(Cause.dialing)] == past_drawing
+      expect amounts[Int(Cause.vise)] == 0 and amounts[Int(Cause.backlash)] == 0
+    }
+  }
+}
+
+test "a dial that's set again after a reversal counts from its touch, by the wheel" {
+  var mill = zeroed_mill(0, :plus_radius)
+  mill.apply(:raise)
+
+  // The spindle is 4.00 from the edge and the wheel 3.70, so the dial now reads 0.70 low.
+  move_table(edit mill, :x, -36_000)
+  mill.apply(:set_dial(:x, :plus_radius))
+  drill_from_below(edit mill, 14_600, 18_000)
+  expect causes(mill) == [(:dialing, 300, 0)]
+  drill_from_below(edit mill, 39_650, 44_000)
+  expect causes(mill) == [(:edge, 700, 0), (:dialing, -350, 0)]
 }
 
 test "a late touch is still off the edge when its setting is allowed for" {
