@@ -25,8 +25,8 @@ Each new part gets a mill with its own skew and play. Add `?mill=42` to the addr
 | The table moves in whole dial divisions. | The table is always on a multiple of 0.05 mm. Only cranking an axis moves it, and never against the wheel or further than it. A crank that isn't refused turns the wheel by all that was asked. | When a crank is refused: at the end of the travel or the jaw, or with a tool hard against the work. Turning drags, clicks and keys into divisions. |
 | After a reversal, it stays still until all the play is taken up. | The table stands still for exactly the play, and then follows the wheel division for division. That holds however a turn is cut into steps. | The cutaway that shows the play. |
 | Holes are judged from the block's true edges. | A hole goes where the spindle really is, and no later move changes it. Its measured place depends only on the table and the vise at that moment, and not on the dials. It's good exactly when it's within the job's tolerance. The report lists every hole, and says scrap exactly when one is bad. Each hole counts as the nearest one that was still undrilled. A part with a hole within tolerance of every place on the drawing is accepted, whatever the dials read and in whatever order it was drilled. | The geometry that turns a point on the table into a point on the block, which is compared with sines and cosines to a micron. |
-| The listed causes add up to the measured miss. | They add up exactly, in X and in Y. A square vise, a radius that's allowed for, play that's taken up the same way and the right number on the dial each give a share of zero. So does a setting that was allowed for, by the rule below, which leaves just the touch's error and the slip from the second number. | The size of the other shares when there is a mistake, and the label that each is listed under. Keeping track of a dial's touch when it's set again. |
-| A cause whose share of a miss is zero is never blamed for that hole. | Every misplaced hole has a main cause, whose share isn't zero. A lesson names only misplaced holes in which its cause has a share. | Which of the other causes is the main one, and which get a lesson. |
+| The listed causes add up to the measured miss. | They add up exactly, in X and in Y. A square vise, a radius that's allowed for, play that's taken up the same way and the right number on the dial each give a share of zero. So does a setting that was allowed for, by the rule below, which leaves just the touch's error and the slip from the second number. | The size of the other shares when there is a mistake, and the label and axis that any share is listed under. Keeping track of a dial's touch when it's set again. |
+| A cause whose share of a miss is zero is never blamed for that hole. | Every misplaced hole has a main cause, whose share isn't zero. A lesson names only misplaced holes in which its cause has a share. | Of the causes that have a share, which is the main one and which get a lesson. |
 
 The proofs cover calls that return, so they say nothing about numbers that overflow 64 bits. Everything that the page draws or prints is only tested. So is the instructor: on generated mills, following the advice makes an accepted part of each job. Nobody has listened to the sounds.
 

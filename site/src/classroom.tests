@@ -56,6 +56,7 @@ pub fn set_up_plate(tab: BrowserTab, preset: Str) {
   finish_setting_up(tab, preset)
 }
 
+// The first half of `set_up_plate`, which stops at the lamp's first glow.
 pub fn touch_left_edge(tab: BrowserTab) {
   click_times(tab, "Knock forward", 6)
   tab.click("Find the edges")

@@ -59,8 +59,7 @@ fn trace_axis(job: Job, dial: Zero, drilled: Pose, axis: Axis, wanted: Int) -> T
   claim if dial.pose.slack(axis) == drilled.slack(axis) { result.backlash == 0 }
   claim if dial.reading_at(drilled, axis) == wanted { result.dialing == 0 }
 
-  // After a clean touch, work that's right is never listed as mistakes that cancel, however the
-  // dial was numbered.
+  // After a clean touch, a dial's setting and its number are never listed as mistakes that cancel.
   spec touch_error = dial.pose.on_block(job).along(axis) - job.touch_position(axis)
   spec is_clean_touch = dial.basis == :edge and touch_error == 0
   claim if is_clean_touch and result.radius + result.edge + result.dialing == 0 {
