@@ -8,7 +8,7 @@ spec fn is_in_tolerance(job: Job, place: Point, target: Int) -> Bool {
   squared_distance(job.targets()[target], place) <= job.tolerance * job.tolerance
 }
 
-spec fn hits(job: Job, hole: Hole, target: Int) -> Bool {
+pub spec fn hits(job: Job, hole: Hole, target: Int) -> Bool {
   is_in_tolerance(job, hole.pose.on_block(job), target)
 }
 
@@ -34,6 +34,14 @@ pub proof fn good_part_has_right_letters(mill: Mill) {
   }
 
   pigeonhole(range_list(0, places), target => target, mill.holes.map(hole => hole.target))
+}
+
+pub proof fn right_letters_make_a_good_part(mill: Mill) {
+  require every hole in mill.holes { hits(mill.job, hole, hole.target) }
+  require mill.holes.size == mill.job.targets().size
+  claim is_good_part(mill)
+
+  pigeonhole_in_range(mill.holes, hole => hole.target, 0, mill.job.targets().size)
 }
 
 // This works back from the last hole, since one that took a later hole's letter would leave that

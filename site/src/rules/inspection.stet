@@ -1,6 +1,8 @@
 // Measures each hole from the block's true edges, and traces its miss to five causes. Each cause
 // is worked out from what happened at the machine. None of them is a remainder.
-import ./good_part { good_part_has_right_letters, is_good_part }
+import ./good_part {
+  good_part_has_right_letters, hits, is_good_part, right_letters_make_a_good_part,
+}
 import ./job { Job }
 import ./mill { Hole, Mill }
 import ./units { Axis, Point }
@@ -90,7 +92,7 @@ fn trace_axis(job: Job, dial: Zero, drilled: Pose, axis: Axis, wanted: Int) -> T
 pub fn measure(job: Job, hole: Hole) -> Finding {
   // A hole is judged by where it is on the block. The dials have no say in that.
   claim result.landed == vise.on_block(job, hole.pose.spindle, hole.pose.skew)
-  claim result.wanted == job.targets()[hole.target]
+  claim result.target == hole.target and result.wanted == job.targets()[hole.target]
   claim result.is_good
     == (result.miss.x * result.miss.x + result.miss.y * result.miss.y
       <= job.tolerance * job.tolerance)
@@ -150,13 +152,42 @@ pub fn inspect(mill: Mill) -> Report {
     mill.holes.map(hole => hole.target),
   )
 
+  // Each finding is the measurement of its own hole, and they're listed by letter.
+  claim every found in result.findings {
+    any hole in mill.holes { found == measure(mill.job, hole) }
+  }
+
+  claim every at in 1..result.findings.size {
+    result.findings[at - 1].target < result.findings[at].target
+  }
+
   // A good part is accepted, whatever the dials read and in whatever order it was drilled.
   claim if is_good_part(mill) { result.verdict() == :accepted } by {
     good_part_has_right_letters(mill)
   }
 
-  findings = mill.holes.map(hole => measure(mill.job, hole))
-  Report { job: mill.job, findings: findings.sorted_by(finding => finding.target) }
+  // No other part is accepted, and a part is scrap just when one of its holes is out of place.
+  claim if result.verdict() == :accepted { is_good_part(mill) } by {
+    right_letters_make_a_good_part(mill)
+  }
+
+  claim (result.verdict() == :scrap)
+    == (any hole in mill.holes { not hits(mill.job, hole, hole.target) })
+
+  var findings = mill.holes.map(hole => measure(mill.job, hole))
+  spec measured = findings
+  prove every at, hole in mill.holes {
+    measured[at].target == hole.target and measured[at].is_good == hits(mill.job, hole, hole.target)
+  }
+
+  prove measured.all_distinct(finding => finding.target)
+  findings.sort_by(finding => finding.target)
+  prove findings.all_distinct(finding => finding.target)
+  prove (any found in findings { not found.is_good })
+    == (any found in measured { not found.is_good })
+  prove (any found in measured { not found.is_good })
+    == (any hole in mill.holes { not hits(mill.job, hole, hole.target) })
+  Report { job: mill.job, findings }
 }
 
 pub fn Report.verdict(self) -> Verdict {

@@ -184,6 +184,22 @@ test "a hole on the limit is good, and one a division further isn't" {
   expect inspect(mill).findings[0].is_good == is_good
 }
 
+test "one bad hole scraps a finished part, whichever it is, and the report goes by letter" {
+  bad = each(0..3)
+  var mill = zeroed_mill(0, :minus_radius)
+  for target in [2, 0, 1] {
+    wanted = mill.job.targets()[target]
+
+    // Neither axis is over the limit by itself.
+    drill_from_below(edit mill, wanted.x + 150, wanted.y + if target == bad { 50 } else { 0 })
+  }
+
+  report = inspect(mill)
+  expect report.verdict() == :scrap
+  expect report.findings.map(found => (found.target, found.is_good))
+    == [(0, bad != 0), (1, bad != 1), (2, bad != 2)]
+}
+
 // The main cause of a hole with these shares, in the order that they're listed, and 0.15 allowed.
 fn main_cause_of(amounts: List<(Int, Int)>) -> Cause? {
   shares = Cause.all.map(cause => {
