@@ -2,7 +2,7 @@
 // of the fixed jaw's gripping face would be if the vise were square. A skew is an angle in
 // millionths of a radian, and is positive when the vise's right end is too far back.
 import ./job { Job }
-import ./units { Point, mm }
+import ./units { Axis, Point, mm }
 
 pub const jaw_half_width = 55 * mm
 
@@ -35,12 +35,48 @@ pub fn twist(point: Point, skew: Int) -> Point {
   }
 }
 
-pub fn on_vise(point: Point, skew: Int) -> Point { point.plus(twist(point, skew)) }
+pub fn on_vise(point: Point, skew: Int) -> Point {
+  claim result.x == along_vise(point.x, point.y, skew, :x)
+  claim result.y == along_vise(point.x, point.y, skew, :y)
+
+  point.plus(twist(point, skew))
+}
 
 // Where the datum is in the vise. The block is centered, with its back against the fixed jaw.
 pub fn datum(job: Job) -> Point { Point { x: 0, y: -job.depth / 2 }.minus(job.center()) }
 
 // A point on the table, measured from the block's true datum edges.
 pub fn on_block(job: Job, point: Point, skew: Int) -> Point {
+  claim result.x == along_block(job, point.x, point.y, skew, :x)
+  claim result.y == along_block(job, point.x, point.y, skew, :y)
+
   on_vise(point, skew).minus(datum(job))
+}
+
+// The rest of this file says the same for proofs, in numbers that can't overflow.
+spec fn rounded(in_millionths: Int) -> Int { (in_millionths + 500_000).floor_div(million) }
+
+pub spec fn along_vise(x: Int, y: Int, skew: Int, axis: Axis) -> Int {
+  opaque
+
+  claim if skew == 0 {
+    result == if axis == :x { x } else { y }
+  }
+
+  (across, back) = (x - pivot.x, y - pivot.y)
+  cosine = million - rounded(skew * skew / 2)
+  match axis {
+    :x => pivot.x + rounded(across * cosine + back * skew)
+    :y => pivot.y + rounded(back * cosine - across * skew)
+  }
+}
+
+// A job is measured from the two edges that meet at its drawing's corner.
+pub spec fn along_block(job: Job, x: Int, y: Int, skew: Int, axis: Axis) -> Int {
+  edge = match axis {
+    :x => if job.datum == :back_right { job.width / 2 } else { -job.width / 2 }
+    :y => if job.datum == :front_left { -job.depth } else { 0 }
+  }
+
+  along_vise(x, y, skew, axis) - edge
 }
