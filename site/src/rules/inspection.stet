@@ -5,9 +5,10 @@ import ./good_part {
 }
 import ./job { Job }
 import ./mill { Hole, Mill }
+import ./shares { has_due_shares }
 import ./units { Axis, Point }
 import ./vise
-import ./zero { Pose, Zero }
+import ./zero { Pose, Zero, true_place }
 
 pub table Cause | label: Str {
   vise          | "Crooked vise"
@@ -55,28 +56,6 @@ fn allowance(job: Job, dial: Zero, axis: Axis, past_drawing: Int) -> Int {
 }
 
 fn trace_axis(job: Job, dial: Zero, drilled: Pose, axis: Axis, wanted: Int) -> Trace {
-  // Nobody is blamed for a mistake that they didn't make.
-  claim if dial.pose.skew == 0 and drilled.skew == 0 { result.vise == 0 }
-  claim if dial.reading == job.touch_position(axis) { result.radius == 0 }
-  claim if dial.pose.slack(axis) == drilled.slack(axis) { result.backlash == 0 }
-  claim if dial.reading_at(drilled, axis) == wanted { result.dialing == 0 }
-
-  // After a clean touch, a dial's setting and its number are never listed as mistakes that cancel.
-  spec touch_error = dial.pose.on_block(job).along(axis) - job.touch_position(axis)
-  spec is_clean_touch = dial.basis == :edge and touch_error == 0
-  claim if is_clean_touch and result.radius + result.edge + result.dialing == 0 {
-    result.radius == 0 and result.edge == 0 and result.dialing == 0
-  }
-
-  // A setting that was allowed for has no share, and only then does the right number change.
-  spec shown = dial.reading_at(drilled, axis)
-  spec second_number = wanted + dial.reading - job.touch_position(axis)
-  claim if dial.basis == :edge and (shown - second_number).abs() < (shown - wanted).abs() {
-    result.radius == 0 and result.edge == touch_error and result.dialing == shown - second_number
-  } else {
-    result.dialing == shown - wanted
-  }
-
   past_drawing = dial.reading_at(drilled, axis) - wanted
   allowed = allowance(job, dial, axis, past_drawing)
   radius = if allowed == 0 { radius_error(job, dial, axis) } else { 0 }
@@ -97,6 +76,9 @@ pub fn measure(job: Job, hole: Hole) -> Finding {
     == (result.miss.x * result.miss.x + result.miss.y * result.miss.y
       <= job.tolerance * job.tolerance)
 
+  // Each share has the right size, and is under the right label and axis.
+  claim has_due_shares(job, hole, result)
+
   wanted = job.targets()[hole.target]
   landed = hole.pose.on_block(job)
   miss = landed.minus(wanted)
@@ -111,6 +93,15 @@ pub fn measure(job: Job, hole: Hole) -> Finding {
   ]
   is_good = miss.is_within(job.tolerance)
   Finding { target: hole.target, wanted, landed, miss, shares, is_good, tolerance: job.tolerance }
+}
+
+spec fn is_measurement(job: Job, hole: Hole, found: Finding) -> Bool {
+  has_due_shares(job, hole, found)
+    and found.target == hole.target
+    and job.targets().get(hole.target) == found.wanted
+    and found.landed.x == true_place(job, hole.pose, :x)
+    and found.landed.y == true_place(job, hole.pose, :y)
+    and found.tolerance == job.tolerance
 }
 
 spec fn has_share(finding: Finding, cause: Cause) -> Bool {
@@ -154,7 +145,7 @@ pub fn inspect(mill: Mill) -> Report {
 
   // Each finding is the measurement of its own hole, and they're listed by letter.
   claim every found in result.findings {
-    any hole in mill.holes { found == measure(mill.job, hole) }
+    any hole in mill.holes { is_measurement(mill.job, hole, found) }
   }
 
   claim every at in 1..result.findings.size {
@@ -174,7 +165,14 @@ pub fn inspect(mill: Mill) -> Report {
   claim (result.verdict() == :scrap)
     == (any hole in mill.holes { not hits(mill.job, hole, hole.target) })
 
-  var findings = mill.holes.map(hole => measure(mill.job, hole))
+  var findings = List<Finding>()
+  for done, hole in mill.holes {
+    invariant findings.size == done
+    invariant every at in 0..done { is_measurement(mill.job, mill.holes[at], findings[at]) }
+
+    findings.push(measure(mill.job, hole))
+  }
+
   spec measured = findings
   prove every at, hole in mill.holes {
     measured[at].target == hole.target and measured[at].is_good == hits(mill.job, hole, hole.target)

@@ -9,6 +9,11 @@ pub data Pose { spindle: Point, wheels: Point, skew: Int }
 
 pub fn Pose.on_block(self, job: Job) -> Point { vise.on_block(job, @spindle, @skew) }
 
+// How far the spindle really is from a datum edge.
+pub spec fn true_place(job: Job, pose: Pose, axis: Axis) -> Int {
+  vise.along_block(job, pose.spindle.x, pose.spindle.y, pose.skew, axis)
+}
+
 // How far a handwheel is ahead of its table.
 pub fn Pose.slack(self, axis: Axis) -> Int { @wheels.along(axis) - @spindle.along(axis) }
 

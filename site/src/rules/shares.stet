@@ -1,0 +1,106 @@
+// What the report has to list under each cause, on each axis. This file is only for proofs, and
+// uses none of the code that works the shares out.
+import ./inspection { Cause, Finding, measure }
+import ./job { Job }
+import ./mill { Hole }
+import ./units { Axis }
+import ./zero { Zero, true_place }
+
+// The figure that a reader finds by a cause's label and an axis.
+pub spec fn listed(finding: Finding, cause: Cause, axis: Axis) -> Int {
+  finding.shares.sum(share => if share.cause == cause { share.amount.along(axis) } else { 0 })
+}
+
+spec fn dial_of(hole: Hole, axis: Axis) -> Zero {
+  if axis == :x { hole.x_zero } else { hole.y_zero }
+}
+
+// How far the wheel turned, between the moment that its dial counts from and the drilling.
+spec fn wheel_travel(hole: Hole, axis: Axis) -> Int {
+  hole.pose.wheels.along(axis) - dial_of(hole, axis).pose.wheels.along(axis)
+}
+
+// How far the dial was past the drawing's number when the drill went in.
+spec fn past_drawing(job: Job, hole: Hole, axis: Axis) -> Int {
+  dial_of(hole, axis).reading + wheel_travel(hole, axis) - job.targets()[hole.target].along(axis)
+}
+
+// At a touch, the spindle is one radius outside the block.
+spec fn proper_setting(job: Job, axis: Axis) -> Int {
+  if job.datum.inward.along(axis) > 0 { -job.probe_radius } else { job.probe_radius }
+}
+
+spec fn due_share(job: Job, hole: Hole, cause: Cause, axis: Axis) -> Int {
+  dial = dial_of(hole, axis)
+  set_at = true_place(job, dial.pose, axis)
+  block_travel = true_place(job, hole.pose, axis) - set_at
+  table_travel = hole.pose.spindle.along(axis) - dial.pose.spindle.along(axis)
+
+  proper = proper_setting(job, axis)
+  setting_error = proper - dial.reading
+  past_first = past_drawing(job, hole, axis)
+  past_second = past_first + setting_error
+  is_allowed_for = dial.basis == :edge and past_second.abs() < past_first.abs()
+  is_radius_slip = dial.basis == :edge
+    and (dial.reading == 0 or dial.reading == -proper or dial.reading == 2 * proper)
+
+  match cause {
+    :vise => block_travel - table_travel
+    :radius => if is_radius_slip and not is_allowed_for { setting_error } else { 0 }
+    :backlash => table_travel - wheel_travel(hole, axis)
+    :edge => set_at - if is_radius_slip or is_allowed_for { proper } else { dial.reading }
+    :dialing => if is_allowed_for { past_second } else { past_first }
+  }
+}
+
+// `measure` claims this of every finding, so the lemmas that require it are about the report.
+pub spec fn has_due_shares(job: Job, hole: Hole, found: Finding) -> Bool {
+  opaque
+  0 <= hole.target < job.targets().size and every cause: Cause {
+    every axis: Axis {
+      listed(found, cause, axis) == due_share(job, hole, cause, axis)
+    }
+  }
+}
+
+// Nobody is blamed for a mistake that they didn't make.
+pub proof fn only_real_mistakes_have_a_share(job: Job, hole: Hole, found: Finding, axis: Axis) {
+  require has_due_shares(job, hole, found)
+
+  spec dial = dial_of(hole, axis)
+  claim if dial.pose.skew == 0 and hole.pose.skew == 0 { listed(found, :vise, axis) == 0 }
+  claim if dial.reading == proper_setting(job, axis) { listed(found, :radius, axis) == 0 }
+  claim if dial.pose.slack(axis) == hole.pose.slack(axis) { listed(found, :backlash, axis) == 0 }
+  claim if past_drawing(job, hole, axis) == 0 { listed(found, :dialing, axis) == 0 }
+
+  // After a clean touch, a dial's setting and its number are never listed as mistakes that cancel.
+  spec is_clean_touch =
+    dial.basis == :edge and true_place(job, dial.pose, axis) == proper_setting(job, axis)
+  spec (radius, edge) = (listed(found, :radius, axis), listed(found, :edge, axis))
+  claim if is_clean_touch and radius + edge + listed(found, :dialing, axis) == 0 {
+    radius == 0 and edge == 0
+  }
+
+  // Nor is a clean touch called off the edge, whichever of its three numbers the dial was set to.
+  claim if is_clean_touch and (dial.reading == 0 or dial.reading.abs() == job.probe_radius) {
+    edge == 0
+  }
+}
+
+// A setting that was allowed for has no share, and only then does the right number change.
+pub proof fn allowed_setting_has_no_share(job: Job, hole: Hole, found: Finding, axis: Axis) {
+  require has_due_shares(job, hole, found)
+
+  spec dial = dial_of(hole, axis)
+  spec touch_error = true_place(job, dial.pose, axis) - proper_setting(job, axis)
+  spec wanted = job.targets()[hole.target].along(axis)
+  spec shown = dial.reading + wheel_travel(hole, axis)
+  spec second_number = wanted + dial.reading - proper_setting(job, axis)
+  claim if dial.basis == :edge and (shown - second_number).abs() < (shown - wanted).abs() {
+    listed(found, :radius, axis) == 0
+      and listed(found, :edge, axis) == touch_error
+      and listed(found, :dialing, axis) == shown - second_number
+  } else {
+    listed(found, :dialing, axis) == shown - wanted
+  }
+}
