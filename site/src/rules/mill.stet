@@ -101,6 +101,7 @@ fn pose_of(x: Slide, y: Slide, skew: Int) -> Pose {
 pub fn Mill.pose(self) -> Pose {
   // The table is always on a whole division of 0.05 mm.
   claim result.spindle.x == @x.table * 50 and result.spindle.y == @y.table * 50
+  claim result.wheels.x == @x.wheel * 50 and result.wheels.y == @y.wheel * 50
   claim result.skew == @skew
 
   pose_of(@x, @y, @skew)

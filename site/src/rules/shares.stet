@@ -3,8 +3,10 @@
 import ./inspection { Cause, Finding, measure }
 import ./job { Job }
 import ./mill { Hole }
+import ./slide { Slide, follows_its_wheel }
 import ./units { Axis }
-import ./zero { Zero, true_place }
+import ./vise
+import ./zero { Pose, Zero, true_place }
 
 // The figure that a reader finds by a cause's label and an axis.
 pub spec fn listed(finding: Finding, cause: Cause, axis: Axis) -> Int {
@@ -102,5 +104,73 @@ pub proof fn allowed_setting_has_no_share(job: Job, hole: Hole, found: Finding, 
       and listed(found, :dialing, axis) == shown - second_number
   } else {
     listed(found, :dialing, axis) == shown - wanted
+  }
+}
+
+// A crooked vise costs its skew times how far the table has gone along the other axis since the
+// touch. The 13 microns are for the cosine, at the bolts' limit and over the table's whole travel.
+pub proof fn crooked_vise_costs_skew_times_distance(
+  job: Job,
+  hole: Hole,
+  found: Finding,
+  axis: Axis,
+) {
+  require has_due_shares(job, hole, found)
+  require dial_of(hole, axis).pose.skew == hole.pose.skew, hole.pose.skew.abs() <= 12_000
+  require (hole.pose.spindle.along(axis) - dial_of(hole, axis).pose.spindle.along(axis)).abs()
+    <= 160_000
+
+  spec (from, to) = (dial_of(hole, axis).pose.spindle, hole.pose.spindle)
+  spec lever = if axis == :x { to.y - from.y } else { from.x - to.x }
+  claim (listed(found, :vise, axis) * 1_000_000 - lever * hole.pose.skew).abs() <= 13 * 1_000_000
+
+  spec skew = hole.pose.skew
+  prove listed(found, :vise, axis) == due_share(job, hole, :vise, axis)
+  vise.skew_shifts_sideways(from, to, skew, axis)
+}
+
+// At the drawing's own number, a forgotten radius leaves a hole one radius too near its datum edge,
+// and a reversed one leaves it two.
+pub proof fn forgotten_radius_costs_one_radius(job: Job, hole: Hole, found: Finding, axis: Axis) {
+  require has_due_shares(job, hole, found)
+  require dial_of(hole, axis).basis == :edge, past_drawing(job, hole, axis) == 0
+
+  spec setting = dial_of(hole, axis).reading
+  spec radius_inward = job.datum.inward.along(axis) * job.probe_radius
+  claim if setting == 0 { listed(found, :radius, axis) == -radius_inward }
+  claim if setting == radius_inward { listed(found, :radius, axis) == -2 * radius_inward }
+}
+
+// A slide before and after a crank.
+pub spec data Travel { from: Slide, to: Slide }
+
+spec fn Travel.is_forward(self) -> Bool { @to.table > @from.table }
+
+spec fn Travel.ends_at(self, pose: Pose, axis: Axis, play: Int) -> Bool {
+  follows_its_wheel(@from, @to)
+    and @to.table != @from.table
+    and @to.play == play
+    and pose.spindle.along(axis) == @to.table * 50
+    and pose.wheels.along(axis) == @to.wheel * 50
+}
+
+// A hole that's reached the other way from the touch falls short by the screw's whole play, and one
+// that's reached the same way loses nothing, whatever was done in between.
+pub proof fn reversal_costs_the_play(
+  job: Job,
+  hole: Hole,
+  found: Finding,
+  axis: Axis,
+  play: Int,
+  to_touch: Travel,
+  to_hole: Travel,
+) {
+  require has_due_shares(job, hole, found)
+  require to_touch.ends_at(dial_of(hole, axis).pose, axis, play),
+    to_hole.ends_at(hole.pose, axis, play)
+  claim listed(found, :backlash, axis) == match (to_touch.is_forward(), to_hole.is_forward()) {
+    (true, false) => play * 50
+    (false, true) => -play * 50
+    else => 0
   }
 }

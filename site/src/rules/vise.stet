@@ -80,3 +80,18 @@ pub spec fn along_block(job: Job, x: Int, y: Int, skew: Int, axis: Axis) -> Int 
 
   along_vise(x, y, skew, axis) - edge
 }
+
+// A move along one axis of the table also goes a little way along the other axis of the vise.
+pub proof fn skew_shifts_sideways(from: Point, to: Point, skew: Int, axis: Axis) {
+  require skew.abs() <= 12_000, (to.along(axis) - from.along(axis)).abs() <= 160 * mm
+
+  spec on_table = to.along(axis) - from.along(axis)
+  spec shift =
+    along_vise(to.x, to.y, skew, axis) - along_vise(from.x, from.y, skew, axis) - on_table
+  spec lever = if axis == :x { to.y - from.y } else { from.x - to.x }
+  claim (shift * million - lever * skew).abs() <= 13 * million
+
+  spec droop = rounded(skew * skew / 2)
+  prove 0 <= droop <= 72
+  prove (on_table * droop).abs() <= 72 * 160 * mm
+}
