@@ -1,10 +1,11 @@
 // Measures each hole from the block's true edges, and traces its miss to five causes. Each cause
 // is worked out from what happened at the machine. None of them is a remainder.
+import ./blame { leads, push, spoils_alone }
 import ./good_part {
   good_part_has_right_letters, hits, is_good_part, right_letters_make_a_good_part,
 }
 import ./job { Job }
-import ./mill { Hole, Mill }
+import ./mill { Hole, Mill, squared_distance }
 import ./shares { has_due_shares }
 import ./units { Axis, Point }
 import ./vise
@@ -112,9 +113,15 @@ spec fn has_share(finding: Finding, cause: Cause) -> Bool {
 // the one that pushes it furthest in the direction of its miss. A tie goes to the first listed.
 pub fn Finding.main_cause(self) -> Cause? {
   claim (result is none) == @is_good
+  claim if result is some(cause) { leads(@shares, @miss, @tolerance, cause) }
 
   // A cause that has no share in a miss is never blamed for it.
   claim if result is some(cause) { has_share(self, cause) }
+
+  // Nor does one lead that only pushed the hole across its miss, or back toward its place.
+  claim every share in @shares {
+    if result == share.cause { push(share, @miss) > 0 }
+  }
 
   if @is_good { return none }
   best_cure = try @shares.min_by(share => @miss.minus(share.amount).length_squared())
@@ -198,7 +205,22 @@ pub fn Report.verdict(self) -> Verdict {
   if @findings.size == @job.targets().size { :accepted } else { :unfinished }
 }
 
-pub fn Report.worst(self) -> Finding? { @findings.max_by(finding => finding.miss.length_squared()) }
+pub fn Report.worst(self) -> Finding? {
+  claim (result is none) == @findings.is_empty()
+  claim if result is some(worst) {
+    @findings.has(worst) and every other in @findings {
+      squared_distance(Point {}, other.miss) <= squared_distance(Point {}, worst.miss)
+    }
+  }
+
+  @findings.max_by(finding => finding.miss.length_squared())
+}
+
+spec fn earns_lesson(finding: Finding, cause: Cause) -> Bool {
+  not finding.is_good
+    and (leads(finding.shares, finding.miss, finding.tolerance, cause)
+      or spoils_alone(finding.shares, finding.tolerance, cause))
+}
 
 // The misplaced holes that a cause led, or would have spoiled by itself.
 pub fn Report.spoiled_by(self, cause: Cause) -> List<Int> {
@@ -209,12 +231,18 @@ pub fn Report.spoiled_by(self, cause: Cause) -> List<Int> {
     }
   }
 
+  // It names all the holes that it should, in the report's order.
+  claim result
+    == @findings.filter(finding => earns_lesson(finding, cause)).map(finding => finding.target)
+
   @findings
     .filter(finding => not finding.is_good and finding.blames(cause))
     .map(finding => finding.target)
 }
 
 fn Finding.blames(self, cause: Cause) -> Bool {
+  claim if not @is_good { result == earns_lesson(self, cause) }
+
   @main_cause() == cause
     or @shares.any(share => share.cause == cause and not share.amount.is_within(@tolerance))
 }

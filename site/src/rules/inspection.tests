@@ -200,6 +200,23 @@ test "one bad hole scraps a finished part, whichever it is, and the report goes 
     == [(0, bad != 0), (1, bad != 1), (2, bad != 2)]
 }
 
+test "a cause that didn't lead gets a lesson only if it's over the limit by itself" {
+  (slip, lesson_holes) = each((150, 0), (200, 1))
+  var mill = zeroed_mill(0, :zero)
+  drill_from_below(edit mill, 15_000 + slip, 12_000)
+  expect inspect(mill).spoiled_by(:radius) == [0]
+  expect inspect(mill).spoiled_by(:dialing).size == lesson_holes
+}
+
+test "a hole that two small causes spoil together gets a lesson for the one that led" {
+  var mill = zeroed_mill(0, :minus_radius)
+  mill.apply(:crank(:y, 2))
+  mill.apply(:set_dial(:y, :minus_radius))
+  drill_from_below(edit mill, 15_000, 12_150)
+  expect causes(mill) == [(:edge, 0, 100), (:dialing, 0, 150)]
+  expect inspect(mill).spoiled_by(:dialing) == [0] and inspect(mill).spoiled_by(:edge) == []
+}
+
 // The main cause of a hole with these shares, in the order that they're listed, and 0.15 allowed.
 fn main_cause_of(amounts: List<(Int, Int)>) -> Cause? {
   shares = Cause.all.map(cause => {

@@ -1,0 +1,32 @@
+// Which causes the report has to blame for a misplaced hole. This file is only for proofs.
+import ./inspection { Cause, Share }
+import ./mill { squared_distance }
+import ./units { Point }
+
+// The square of the miss that's left once a share is cured.
+spec fn left_by_cure(share: Share, miss: Point) -> Int { squared_distance(share.amount, miss) }
+
+pub spec fn push(share: Share, miss: Point) -> Int {
+  share.amount.x * miss.x + share.amount.y * miss.y
+}
+
+// The best cure leads if any one cure saves the hole, and otherwise the hardest push along the miss
+// does. A tie goes to the first listed.
+pub spec fn leads(shares: [Share], miss: Point, tolerance: Int, cause: Cause) -> Bool {
+  can_be_saved = any share in shares { left_by_cure(share, miss) <= tolerance * tolerance }
+  any at, main in shares {
+    main.cause == cause and every other_at, other in shares {
+      if can_be_saved {
+        (left_by_cure(main, miss), at) <= (left_by_cure(other, miss), other_at)
+      } else {
+        (-push(main, miss), at) <= (-push(other, miss), other_at)
+      }
+    }
+  }
+}
+
+pub spec fn spoils_alone(shares: [Share], tolerance: Int, cause: Cause) -> Bool {
+  any share in shares {
+    share.cause == cause and squared_distance(Point {}, share.amount) > tolerance * tolerance
+  }
+}
