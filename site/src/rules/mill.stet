@@ -6,7 +6,7 @@ import ./sweep { Sample, Sweep, extended }
 import ./tool { Obstacle, Tool }
 import ./units { Axis, Point, division }
 import ./vise { Tap }
-import ./zero { Pose, Preset, Zero }
+import ./zero { Pose, Preset, Zero, was_set }
 
 // What the last class left behind: the vise's skew, and each screw's play in divisions.
 pub data Faults { skew: Int, x_play: Size, y_play: Size }
@@ -117,6 +117,10 @@ pub fn Mill.zero(self, axis: Axis) -> Zero {
 
 // Where the dials say the spindle is.
 pub fn Mill.readings(self) -> Point {
+  // A dial follows its own handwheel, and knows nothing of the table.
+  claim result.x == @x_zero.reading + @x.wheel * 50 - @x_zero.pose.wheels.x
+  claim result.y == @y_zero.reading + @y.wheel * 50 - @y_zero.pose.wheels.y
+
   Point { x: @x_zero.reading_at(@pose(), :x), y: @y_zero.reading_at(@pose(), :y) }
 }
 
@@ -173,12 +177,40 @@ pub fn Mill.apply(edit self, move: Move) {
   claim if move is not :crank(:y, _) { @y == old @y }
   claim if fails and move is not :crank(_, _) { identical(self, old self) }
 
+  // Only a tap moves the vise.
+  claim @skew == old @skew + if move is :tap(tap) and succeeds { tap.swing } else { 0 }
+
+  // Only setting a dial changes its zero.
+  claim if move is not :set_dial(:x, _) { @x_zero == old @x_zero }
+  claim if move is not :set_dial(:y, _) { @y_zero == old @y_zero }
+  claim if move is :set_dial(axis, preset) {
+    was_set(
+      (old self).zero(axis),
+      @zero(axis),
+      @job,
+      axis,
+      old @pose(),
+      preset.radii * @job.probe_radius,
+    )
+  }
+
+  // A tool that's newly fitted starts raised, and stays as the student leaves it.
+  claim @tool == if move is :fit(fitted) { fitted } else { old @tool }
+  claim @is_down == match move {
+    :fit(fitted) => old @is_down and fitted == old @tool
+    :lower => old @is_down or succeeds
+    :raise => false
+    else => old @is_down
+  }
+
   // A hole goes where the spindle really is, and nothing moves it afterward.
   claim @job == old @job
   claim if move == :drill and succeeds {
     @holes.size == old @holes.size + 1
       and @holes[..old @holes.size] == old @holes
       and @holes[old @holes.size].pose == old @pose()
+      and @holes[old @holes.size].x_zero == @x_zero
+      and @holes[old @holes.size].y_zero == @y_zero
   } else {
     @holes == old @holes
   }

@@ -94,3 +94,14 @@ test "a sweep keeps its widest ends, and starts afresh after a tap or a move in 
   mill.apply(:crank(:x, -200))
   expect mill.sweep?.span() == 10_000
 }
+
+test "a dial that's set again keeps its touch, unless it's within 1 mm of it" {
+  (offset, keeps_touch) = each((-1050, true), (-1000, false), (1000, false), (1050, true))
+  var mill = zeroed_mill(0, :minus_radius)
+  touched = mill.pose()
+  mill.apply(:raise)
+  move_table(edit mill, :y, touched.spindle.y + offset)
+  mill.apply(:set_dial(:y, :zero))
+  expect mill.readings().y == 0 and mill.zero(:y).basis == :edge
+  expect mill.zero(:y).pose == if keeps_touch { touched } else { mill.pose() }
+}

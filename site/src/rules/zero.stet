@@ -36,8 +36,27 @@ pub fn Zero.reading_at(self, pose: Pose, axis: Axis) -> Int {
   @reading + pose.wheels.along(axis) - @pose.wheels.along(axis)
 }
 
+// A dial that's been set reads what it was set to. It counts from there, unless it had a touch and
+// has been set again more than 1 mm from the edge's touch.
+pub spec fn was_set(
+  before: Zero,
+  after: Zero,
+  job: Job,
+  axis: Axis,
+  pose: Pose,
+  reading: Int,
+) -> Bool {
+  is_at_edge =
+    (true_place(job, pose, axis) + job.datum.inward.along(axis) * job.probe_radius).abs() <= 1000
+  keeps_touch = before.basis == :edge and not is_at_edge
+  after.reading + pose.wheels.along(axis) - after.pose.wheels.along(axis) == reading
+    and after.basis == (if is_at_edge or keeps_touch { Basis.edge } else { Basis.by_eye })
+    and after.pose == if keeps_touch { before.pose } else { pose }
+}
+
 pub fn Zero.set(edit self, job: Job, axis: Axis, pose: Pose, reading: Int) {
   claim @reading_at(pose, axis) == reading
+  claim was_set(old self, self, job, axis, pose, reading)
 
   if (pose.on_block(job).along(axis) - job.touch_position(axis)).abs() <= edge_reach {
     self = Zero { basis: :edge, pose, reading }
