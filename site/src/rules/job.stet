@@ -48,8 +48,18 @@ pub fn Job.center(self) -> Point {
   Point { x: @datum.inward.x * @width / 2, y: @datum.inward.y * @depth / 2 }
 }
 
+pub spec fn squared_gap(job: Job, x: Int, y: Int) -> Int {
+  (across, deep) = (x * job.datum.inward.x, y * job.datum.inward.y)
+  x_gap = across - across.clamp(0, job.width)
+  y_gap = deep - deep.clamp(0, job.depth)
+  x_gap * x_gap + y_gap * y_gap
+}
+
 // How far a point is outside the block, which is 0 for any point on it.
 pub fn Job.distance_to(self, point: Point) -> Int {
+  claim result >= 0 and squared_gap(self, point.x, point.y) <= result * result
+  claim result == 0 or (result - 1) * (result - 1) < squared_gap(self, point.x, point.y)
+
   offset = point.minus(@center())
   Point { x: max(0, offset.x.abs() - @width / 2), y: max(0, offset.y.abs() - @depth / 2) }.length()
 }

@@ -29,7 +29,13 @@ pub fn Point.length_squared(self) -> Int { @x * @x + @y * @y }
 pub fn Point.is_within(self, limit: Int) -> Bool { @length_squared() <= limit * limit }
 
 // This rounds up, so a miss that's over a limit never prints as if it were on the limit.
-pub fn Point.length(self) -> Int { F64(@length_squared()).sqrt().ceil().to_int_clamped() }
+pub fn Point.length(self) -> Int {
+  claim result >= 0 and @x * @x + @y * @y <= result * result
+  claim result == 0 or (result - 1) * (result - 1) < @x * @x + @y * @y
+
+  squared = @length_squared()
+  if squared == 0 { 0 } else { (squared - 1).isqrt() + 1 }
+}
 
 pub fn in_mm(microns: Int) -> F64 { F64(microns) / 1000.0 }
 
@@ -45,6 +51,7 @@ pub fn signed_mm_text(microns: Int, places: Int = 2) -> Text {
   "{sign}{mm_text(microns, places: places)}"
 }
 
+expect Point {}.length() == 0
 expect Point { x: -300, y: 400 }.length() == 500
 expect Point { x: 150, y: 1 }.length() == 151
 expect mm_text(-3050) == "−3.05"
