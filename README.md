@@ -35,6 +35,7 @@ The proofs cover calls that return, so they say nothing about numbers that overf
 - **There are five causes, and not three.** A student can also set a zero off the edge, or crank to the wrong number, and blaming those on the other three would be false. Each is worked out by itself, and none is a remainder.
 - **The main cause.** If curing one cause alone would bring a hole within tolerance, it's the one whose cure brings the hole nearest. Otherwise it's the one that pushes the hole furthest in the direction of its miss. A tie goes to the cause that's listed first.
 - A turn is 5 mm, in 100 divisions. A mill has 0.25 to 0.45 mm of play in each screw, and its vise starts 0.6 to 0.8 mm out in 100.
+- A crank stops one division short of whatever is in its way. From the middle of the fixed jaw, the spindle can go 80 mm to each side, 75 forward and 30 back. A lowered gauge stays within 50 mm of the middle, and presses in 5 mm at most. A lowered probe gives 1 mm.
 - A dial can be set to 0, or to one probe radius either side of it. Zeroing at the touch is no mistake if you then move over and zero again, or add the radius to every number.
 - **Whether you allowed for a setting is a guess at what you meant,** made on each axis by itself. A dial that was set at a datum edge (within 1 mm of the touch), and perhaps set again elsewhere since, has two numbers for a hole: the drawing's own, and the one that allows for how the dial was set. If it was strictly nearer to the second when the drill went in, you allowed for the setting. The setting then gets no share, and Wrong number is measured from that second number. An error in the touch itself stays under Zero off the edge. Otherwise, and for a dial that was never set at a datum edge, Wrong number is measured from the drawing's number, and the setting goes under Probe radius or Zero off the edge.
 - A drilled hole counts as the undrilled hole of the drawing that's nearest to where it really is on the block. A tie goes to the earlier letter. The drill's button and the drawing's "nearest" mark name that same hole.

@@ -165,12 +165,37 @@ pub fn Mill.aim(self) -> Int? {
   @undrilled().min_by(index => place.minus(targets[index]).length_squared())
 }
 
+// What the spindle would meet, after a turn of one wheel.
+spec fn Mill.obstacle_after(self, axis: Axis, turn: Int) -> Obstacle? {
+  x = @x.table_after(if axis == :x { turn } else { 0 })
+  y = @y.table_after(if axis == :y { turn } else { 0 })
+  tool.in_the_way(@job, if @is_down { some(@tool) } else { none }, x * 50, y * 50, @skew)
+}
+
+// Nothing is in the way at any division of a turn.
+spec fn Mill.is_clear_for(self, axis: Axis, turn: Int) -> Bool {
+  every part in min(0, turn)..=max(0, turn) { part == 0 or @obstacle_after(axis, part) is none }
+}
+
 // A crank that's refused has still gone as far as it could. Any other refusal changes nothing.
 pub fn Mill.apply(edit self, move: Move) {
   // Whatever the move, each slide has done just what its handwheel made it do.
   claim follows_its_wheel(old @x, @x) and follows_its_wheel(old @y, @y)
   claim if move is :crank(axis, divisions) and succeeds {
     @slide(axis).wheel == (old self).slide(axis).wheel + divisions
+  }
+
+  // A crank is refused just when something is in its way, and it stops one division short of that.
+  claim if move is :crank(axis, divisions) {
+    turned = @slide(axis).wheel - (old self).slide(axis).wheel
+    succeeds == (old self).is_clear_for(axis, divisions)
+      and min(0, divisions) <= turned <= max(0, divisions)
+      and (old self).is_clear_for(axis, turned)
+  }
+
+  claim if move is :crank(axis, divisions) and fails {
+    fails Refusal.blocked(found)
+      and @obstacle_after(axis, if divisions < 0 { -1 } else { 1 }) == found
   }
 
   claim if move is not :crank(:x, _) { @x == old @x }
@@ -241,8 +266,16 @@ fn Mill.crank(edit self, axis: Axis, divisions: Int) {
 // How much of a turn can be made, and what stops the rest. This tries every division on the way,
 // so that a long turn can't carry the probe through the block.
 fn Mill.clear_run(self, axis: Axis, divisions: Int) -> (Int, Obstacle?) {
+  claim @is_clear_for(axis, result.0) and min(0, divisions) <= result.0 <= max(0, divisions)
+  claim (result.1 is none) == (result.0 == divisions)
+  claim if result.1 is some(found) {
+    @obstacle_after(axis, result.0 + if divisions < 0 { -1 } else { 1 }) == found
+  }
+
   way = if divisions < 0 { -1 } else { 1 }
   for done in 0..divisions.abs() {
+    invariant @is_clear_for(axis, way * done)
+
     next = @slide(axis).turned(way * (done + 1))
     pose = if axis == :x { pose_of(next, @y, @skew) } else { pose_of(@x, next, @skew) }
     if tool.obstacle(@job, @lowered(), pose.spindle, @skew) is some(found) {

@@ -105,3 +105,13 @@ test "a dial that's set again keeps its touch, unless it's within 1 mm of it" {
   expect mill.readings().y == 0 and mill.zero(:y).basis == :edge
   expect mill.zero(:y).pose == if keeps_touch { touched } else { mill.pose() }
 }
+
+test "the table reaches each end of its travel, and the next division is refused" {
+  (axis, end) = each((Axis.x, 80_000), (Axis.x, -80_000), (Axis.y, 30_000), (Axis.y, -75_000))
+  var mill = worn_mill(0)
+  mill.apply(:raise)
+  mill.apply(:crank(axis, mill.slide(axis).turn_needed(end / 50)))
+  expect mill.pose().spindle.along(axis) == end
+  expect mill.apply(:crank(axis, end.clamp(-1, 1))) fails Refusal.blocked(:end_of_travel)
+  expect mill.pose().spindle.along(axis) == end
+}

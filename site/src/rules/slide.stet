@@ -25,6 +25,10 @@ pub spec fn follows_its_wheel(before: Slide, after: Slide) -> Bool {
   after.table == before.table + forward - backward and after.play == before.play
 }
 
+pub spec fn Slide.table_after(self, turn: Int) -> Int {
+  max(min(@table, @wheel + turn), @wheel + turn - @play)
+}
+
 // Turns the handwheel, backward if `divisions` is negative.
 pub fn Slide.turn(edit self, divisions: Int) {
   claim @wheel == old @wheel + divisions and follows_its_wheel(old self, self)

@@ -1,5 +1,5 @@
 // What's in the spindle, what it feels, and what stops it.
-import ./job { Job }
+import ./job { Job, squared_gap }
 import ./units { Point, mm }
 import ./vise
 
@@ -33,8 +33,28 @@ pub fn probe_press(job: Job, spindle: Point, skew: Int) -> Int {
   job.probe_radius - job.distance_to(vise.on_block(job, spindle, skew))
 }
 
+// The limits that README.md gives, in microns.
+pub spec fn in_the_way(job: Job, lowered: Tool?, x: Int, y: Int, skew: Int) -> Obstacle? {
+  opaque
+  gap = squared_gap(
+    job,
+    vise.along_block(job, x, y, skew, :x),
+    vise.along_block(job, x, y, skew, :y),
+  )
+  too_near = job.probe_radius - 1001
+  if not (-80_000 <= x <= 80_000 and -75_000 <= y <= 30_000) { return :end_of_travel }
+  if lowered == :gauge and not (-50_000 <= x <= 50_000) { return :end_of_jaw }
+  if lowered == :gauge and vise.along_vise(x, y, skew, :y) < vise.jaw_back - 5000 {
+    return :gauge_bottomed
+  }
+
+  if lowered == :probe and gap <= too_near * too_near { :probe_jammed } else { none }
+}
+
 // Why the spindle can't be at a point, given the tool that's lowered, if any is.
 pub fn obstacle(job: Job, lowered: Tool?, spindle: Point, skew: Int) -> Obstacle? {
+  claim result == in_the_way(job, lowered, spindle.x, spindle.y, skew)
+
   if spindle.x.abs() > 80 * mm or not (-75 * mm <= spindle.y <= 30 * mm) { return :end_of_travel }
   match lowered {
     some(:gauge) if spindle.x.abs() > sweep_reach => :end_of_jaw
