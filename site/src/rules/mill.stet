@@ -1,12 +1,12 @@
 // The whole machine, and everything that a student can do to it.
 import random
-import ./job { Job, drill_radius }
+import ./job { Job, drill_radius, squared_gap }
 import ./slide { Slide, follows_its_wheel }
 import ./sweep { Sample, Sweep, extended }
 import ./tool { Obstacle, Tool }
 import ./units { Axis, Point, division }
 import ./vise { Tap }
-import ./zero { Pose, Preset, Zero, was_set }
+import ./zero { Pose, Preset, Zero, true_place, was_set }
 
 // What the last class left behind: the vise's skew, and each screw's play in divisions.
 pub data Faults { skew: Int, x_play: Size, y_play: Size }
@@ -177,6 +177,33 @@ spec fn Mill.is_clear_for(self, axis: Axis, turn: Int) -> Bool {
   every part in min(0, turn)..=max(0, turn) { part == 0 or @obstacle_after(axis, part) is none }
 }
 
+// Whether a reason for refusing a move is true of the mill.
+spec fn Mill.has_grounds(self, move: Move, reason: Refusal) -> Bool {
+  (x, y) = (@x.table * 50, @y.table * 50)
+  (across, deep) =
+    (vise.along_block(@job, x, y, @skew, :x), vise.along_block(@job, x, y, @skew, :y))
+  match (move, reason) {
+    (:tap(_), :wrong_tool) => @tool != :gauge
+    (:tap(tap), :bolt_limit) => (@skew + tap.swing).abs() > 12_000
+    (:tap(tap), :blocked(found)) =>
+      tool.in_the_way(@job, @lowered(), x, y, @skew + tap.swing) == found
+    (:lower, :wrong_tool) => @tool == :drill
+    (:lower, :no_room(found)) => tool.in_the_way(@job, @tool, x, y, @skew) == found
+    (:drill, :wrong_tool) => @tool != :drill
+    (:drill, :all_drilled) => every target in 0..@job.targets().size { @has_drilled(target) }
+    (:drill, :dials_unset) => @x_zero.basis == :unset or @y_zero.basis == :unset
+    (:drill, :off_block) => squared_gap(@job, across, deep) > 0
+    (:drill, :hole_in_the_way) => any hole in @holes { overlaps(@job, hole, across, deep) }
+    else => false
+  }
+}
+
+// Holes are 6 mm wide, and a length is rounded up to a whole micron.
+spec fn overlaps(job: Job, hole: Hole, x: Int, y: Int) -> Bool {
+  (across, deep) = (x - true_place(job, hole.pose, :x), y - true_place(job, hole.pose, :y))
+  across * across + deep * deep <= 5999 * 5999
+}
+
 // A crank that's refused has still gone as far as it could. Any other refusal changes nothing.
 pub fn Mill.apply(edit self, move: Move) {
   // Whatever the move, each slide has done just what its handwheel made it do.
@@ -196,6 +223,15 @@ pub fn Mill.apply(edit self, move: Move) {
   claim if move is :crank(axis, divisions) and fails {
     fails Refusal.blocked(found)
       and @obstacle_after(axis, if divisions < 0 { -1 } else { 1 }) == found
+  }
+
+  // Any other move is refused just when there are grounds, and the reason that's given is true.
+  claim if move is not :crank(_, _) and fails Refusal(reason) {
+    (old self).has_grounds(move, reason)
+  }
+
+  claim if succeeds {
+    every reason: Refusal { not (old self).has_grounds(move, reason) }
   }
 
   claim if move is not :crank(:x, _) { @x == old @x }

@@ -115,3 +115,10 @@ test "the table reaches each end of its travel, and the next division is refused
   expect mill.apply(:crank(axis, end.clamp(-1, 1))) fails Refusal.blocked(:end_of_travel)
   expect mill.pose().spindle.along(axis) == end
 }
+
+test "a hole may touch another, but not cut into it" {
+  var mill = zeroed_mill(0, :minus_radius)
+  drill_from_below(edit mill, 15_000, 12_000)
+  expect drill_from_below(edit mill, 20_950, 12_000) fails Refusal.hole_in_the_way
+  expect drill_from_below(edit mill, 21_000, 12_000) succeeds
+}
