@@ -8,11 +8,18 @@ import ./units { Axis, Point, division }
 import ./vise { Tap }
 import ./zero { Pose, Preset, Zero, true_place, was_set }
 
+const max_skew = 12_000
+
+pub type Skew = Int where -max_skew <= it <= max_skew
+
 // What the last class left behind: the vise's skew, and each screw's play in divisions.
-pub data Faults { skew: Int, x_play: Size, y_play: Size }
+pub data Faults { skew: Skew, x_play: Size, y_play: Size }
 
 // Each numbered mill has its own faults, any one of which is enough to spoil a part.
 pub fn faults_of(mill_number: Int) -> Faults {
+  claim 6000 <= result.skew.abs() <= 8000
+  claim 250 <= result.x_play * 50 <= 450 and 250 <= result.y_play * 50 <= 450
+
   var rng = random.new(mill_number)
   way = if rng.chance(0.5) { 1 } else { -1 }
   Faults {
@@ -44,8 +51,6 @@ pub type Refusal =
   | hole_in_the_way
   | all_drilled
 
-const max_skew = 12_000
-
 pub type Mill {
   pub readonly job: Job,
   pub readonly x: Slide,
@@ -63,6 +68,21 @@ pub type Mill {
   claim every at, hole in @holes {
     hole.pose.on_block(@job) returns _
       and is_nearest_undrilled(@job, @holes[..at], hole.pose.on_block(@job), hole.target)
+  }
+  // The vise is within its bolts, the table is within its travel, and no tool is crushed.
+  claim @skew.abs() <= 12_000
+  claim tool.in_the_way(
+    @job,
+    if @is_down { some(@tool) } else { none },
+    @x.table * 50,
+    @y.table * 50,
+    @skew,
+  ) is none
+  // Every hole is centered on the block, and none cuts into another.
+  claim every at, hole in @holes {
+    (x, y) = (true_place(@job, hole.pose, :x), true_place(@job, hole.pose, :y))
+    squared_gap(@job, x, y) == 0
+      and every earlier in @holes[..at] { not overlaps(@job, earlier, x, y) }
   }
 
 pub spec fn squared_distance(from: Point, to: Point) -> Int {
@@ -83,6 +103,10 @@ spec fn is_nearest_undrilled(job: Job, drilled: [Hole], place: Point, target: In
 
 // The gauge starts on the left end of the jaw, within a division of reading 0.
 pub fn Mill.new(job: Job, faults: Faults) -> Mill {
+  claim result.job == job and result.holes.is_empty()
+  claim (result.skew, result.x.play, result.y.play) == (faults.skew, faults.x_play, faults.y_play)
+  claim result.x_zero.basis == :unset and result.y_zero.basis == :unset
+
   start = tool.gauge_home(faults.skew)
   x = Slide(start.x / division, faults.x_play)
   y = Slide(start.y / division, faults.y_play)
