@@ -78,6 +78,8 @@ pub type Mill {
     @y.table * 50,
     @skew,
   ) is none
+  // A sweep holds only what the gauge really showed.
+  claim if @sweep is some(swept) { swept.is_true() }
   // Every hole is centered on the block, and none cuts into another.
   claim every at, hole in @holes {
     (x, y) = (true_place(@job, hole.pose, :x), true_place(@job, hole.pose, :y))
@@ -159,6 +161,10 @@ pub fn Mill.lowered(self) -> Tool? {
 
 // None unless the plunger is on the jaw.
 pub fn Mill.gauge_reading(self) -> Int? {
+  spec needle = tool.true_reading(@x.table * 50, @y.table * 50, @skew)
+  claim (result is not none) == (@tool == :gauge and @is_down and needle >= -2500)
+  claim if result is some(reading) { reading == needle }
+
   press = tool.gauge_press(@pose().spindle, @skew)
   if @lowered() == :gauge and press >= 0 { press - tool.gauge_travel / 2 } else { none }
 }
@@ -167,6 +173,10 @@ fn Mill.gauge_sample(self) -> Sample? { Sample { pose: @pose(), reading: try @ga
 
 // None unless the probe is touching the block, which is when its lamp is lit.
 pub fn Mill.probe_press(self) -> Int? {
+  spec gap = squared_gap(@job, true_place(@job, @pose(), :x), true_place(@job, @pose(), :y))
+  claim (result is not none)
+    == (@tool == :probe and @is_down and gap <= @job.probe_radius * @job.probe_radius)
+
   press = tool.probe_press(@job, @pose().spindle, @skew)
   if @lowered() == :probe and press >= 0 { press } else { none }
 }

@@ -122,3 +122,10 @@ test "a hole may touch another, but not cut into it" {
   expect drill_from_below(edit mill, 20_950, 12_000) fails Refusal.hole_in_the_way
   expect drill_from_below(edit mill, 21_000, 12_000) succeeds
 }
+
+test "a sweep has to cover 90 mm before it shows a vise to be square" {
+  (divisions, shows_square) = each((1799, false), (1800, true))
+  var mill = worn_mill(0)
+  mill.apply(:crank(:x, divisions))
+  expect mill.sweep?.shows_square() == shows_square
+}

@@ -27,6 +27,10 @@ pub fn gauge_press(spindle: Point, skew: Int) -> Int {
   vise.jaw_back - vise.on_vise(spindle, skew).y
 }
 
+pub spec fn true_reading(x: Int, y: Int, skew: Int) -> Int {
+  vise.jaw_back - 2500 - vise.along_vise(x, y, skew, :y)
+}
+
 // How far the block pushes the ball aside. A negative answer is a gap. The block stands proud of
 // the jaws, so the probe passes over those.
 pub fn probe_press(job: Job, spindle: Point, skew: Int) -> Int {
