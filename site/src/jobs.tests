@@ -1,5 +1,5 @@
 import test_tabs { BrowserTab, css, open_tab, wait }
-import ./classroom { dials, drill_plate, open_mill, set_up_plate }
+import ./classroom { approach, dials, drill_plate, open_mill, set_up_plate }
 
 with test_tabs
 
@@ -21,6 +21,30 @@ test "another job has its own drawing and probe, and stops a feed that's running
   expect dials(tab) == ["0.00", "5.00"]
 }
 
+test "each job has its own tolerance, and the cover's holes make a rectangle" {
+  tab = open_mill()
+  tab.click("Jobs")
+  expect tab.texts(css(".record"))
+    == ["To pass: within 0.15 mm", "To pass: within 0.12 mm", "To pass: within 0.10 mm"]
+  tab.click("Start the Gearbox cover")
+  expect tab.texts(css(".drawing td")).join(" ")
+    == "A 10.50 −9.50 to do B 79.50 −9.50 to do C 79.50 −40.50 to do D 10.50 −40.50 to do"
+}
+
+test "a new part gets a new mill, unless the address names one" {
+  (address, is_same) = each(("/", false), ("/?mill=42", true))
+  tab = open_tab(address)
+  var headings = Set<Text>()
+  for _ in 0..3 {
+    tab.click("Inspect")
+    headings.add(tab.texts(css(".report .eyebrow"))[0])
+    tab.click("New part")
+    tab.click("Start the Practice plate")
+  }
+
+  expect (headings.size == 1) == is_same
+}
+
 test "looking at the jobs loses no work" {
   tab = open_mill()
   tab.click("Crank X +5")
@@ -36,6 +60,25 @@ test "scrap isn't recorded" {
   expect tab.texts(css(".record"))[0] == "To pass: within 0.15 mm"
   tab.click("Start the Practice plate")
   expect tab.is_visible("Not swept yet") and tab.count(css(".drilled")) == 0
+}
+
+test "a part is recorded only once it's finished, and by its worst hole" {
+  tab = open_mill()
+  set_up_plate(tab, "−3")
+  approach(tab, 1500, 1200)
+  tab.click("Drill hole A")
+  tab.click("Inspect")
+  tab.click("New part")
+  expect tab.texts(css(".record"))[0] == "To pass: within 0.15 mm"
+  tab.click("Keep working")
+  tab.click("Back to the mill")
+  approach(tab, 6510, 1205)
+  tab.click("Drill hole B")
+  approach(tab, 4005, 3800)
+  tab.click("Drill hole C")
+  tab.click("Inspect")
+  tab.click("New part")
+  expect tab.texts(css(".record"))[0] == "Passed: within 0.112 mm"
 }
 
 test "a better part replaces the record, which outlasts a reload" {

@@ -40,6 +40,20 @@ test "a part can be checked after its first hole, and then carried on" {
   expect tab.is_visible("1 of 3 drilled")
 }
 
+test "a hole is traced by its letter when an earlier one is still undrilled" {
+  tab = open_mill()
+  set_up_plate(tab, "−3")
+  approach(tab, 6505, 1200)
+  tab.click("Drill hole B")
+  approach(tab, 4000, 3820)
+  tab.click("Drill hole C")
+  tab.click("Inspect")
+  expect shares(tab) == ["Wrong number 0.000 +0.200", "Measured miss 0.000 +0.200"]
+  tab.click("Trace hole B")
+  expect tab.is_visible("Hole B, wanted at X 65.00, Y 12.00")
+  expect shares(tab) == ["Wrong number +0.050 0.000", "Measured miss +0.050 0.000"]
+}
+
 test "careful work is accepted" {
   tab = open_mill()
   set_up_plate(tab, "−3")
@@ -149,6 +163,11 @@ test "a bolt circle that's drilled from a zero at its center is accepted" {
     tab.click("Trace hole {name}")
     expect shares(tab) == []
   }
+
+  expect tab.has_text(css(".traced"), "The green circle is the 0.10 mm allowed.")
+  tab.click("New part")
+  expect tab.texts(css(".record"))
+    == ["To pass: within 0.15 mm", "To pass: within 0.12 mm", "Passed: within 0.000 mm"]
 }
 
 test "a reversal after a zero at the circle's center is blamed on the play alone" {
