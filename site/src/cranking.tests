@@ -22,6 +22,26 @@ test "after a reversal the dial turns, but the table waits for the play" {
   expect not tab.is_visible("table stands still")
 }
 
+test "Y has its own play, and its handwheel turns while that's taken up" {
+  tab = open_mill()
+  expect transform_of(tab, ".axis-y .spokes") == "rotate(864)"
+  click_times(tab, "Crank Y −0.05", 5)
+  expect tab.texts(css(".play")) == ["← 0.30", "0.00 →", "← 0.15", "0.25 →"]
+  expect transform_of(tab, ".axis-y .spokes") == "rotate(846)"
+  expect transform_of(tab, ".table") == "translate(50 11.6)"
+}
+
+test "going to inspection stops the feed" {
+  tab = open_mill()
+  tab.click("Sweep")
+  wait(100ms)
+  before = dials(tab)
+  tab.click("Inspect")
+  wait(3s)
+  tab.click("Back to the mill")
+  expect before[0] != "100.00" and dials(tab) == before
+}
+
 test "setting a dial slips its collar, and moves nothing else" {
   tab = open_mill()
   spokes = transform_of(tab, ".axis-y .spokes")

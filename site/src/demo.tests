@@ -1,4 +1,4 @@
-import test_tabs { css, wait }
+import test_tabs { css, open_tab, wait }
 import ./classroom { dials, open_mill }
 
 with test_tabs
@@ -43,4 +43,25 @@ test "the controls are locked until the demonstration is stopped" {
   tab.click("Stop")
   wait(30s)
   expect dials(tab) == ["0.00", "0.00"] and tab.count(css("[inert]")) == 0
+}
+
+test "a demonstration is given on the student's own mill" {
+  tab = open_tab("/?mill=42")
+  faults = tab.texts(css(".play, .gauge-reading"))
+  tab.click("Watch it go wrong")
+  expect tab.texts(css(".play, .gauge-reading")) == faults
+}
+
+test "a button that's still held when a demonstration starts doesn't crank its mill" {
+  tab = open_mill()
+  tab.hover("Crank X +5")
+  tab.pointer_down()
+  wait(600ms)
+  tab.press_in("Watch it go wrong", "enter")
+  wait(500ms)
+  expect dials(tab) == ["0.00", "0.00"]
+  tab.pointer_up()
+  tab.click("Stop")
+  wait(1s)
+  expect dials(tab) == ["15.00", "0.00"]
 }

@@ -30,8 +30,12 @@ test "R raises and lowers, and D drills" {
 }
 
 test "keys do nothing to a mill that's out of sight or on loan" {
-  (leave, come_back) =
-    each(("Help", "Close"), ("Inspect", "Back to the mill"), ("Watch it go wrong", ""))
+  (leave, come_back) = each(
+    ("Help", "Close"),
+    ("Jobs", "Keep working"),
+    ("Inspect", "Back to the mill"),
+    ("Watch it go wrong", ""),
+  )
   tab = open_mill()
   tab.click(leave)
   tab.press("right")
