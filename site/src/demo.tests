@@ -1,4 +1,4 @@
-import test_tabs { css, open_tab, wait }
+import test_tabs { css, open_blank_tab, open_tab, wait }
 import ./classroom { dials, open_mill }
 
 with test_tabs
@@ -61,6 +61,21 @@ test "a button that's still held when a demonstration starts doesn't crank its m
   wait(500ms)
   expect dials(tab) == ["0.00", "0.00"]
   tab.pointer_up()
+  tab.click("Stop")
+  wait(1s)
+  expect dials(tab) == ["15.00", "0.00"]
+}
+
+test "a finger that's still held on a button doesn't crank a demonstration's mill" {
+  tab = open_blank_tab()
+  tab.add_touch_screen()
+  tab.visit("/?mill=97")
+  tab.finger_down("Crank X +5", 10.0, 10.0)
+  wait(600ms)
+  tab.press_in("Watch it go wrong", "enter")
+  wait(500ms)
+  expect dials(tab) == ["0.00", "0.00"]
+  tab.finger_up()
   tab.click("Stop")
   wait(1s)
   expect dials(tab) == ["15.00", "0.00"]

@@ -1,4 +1,5 @@
 // Everything for one axis: its handwheel, its readout, and a look inside its nut.
+import ../demo
 import ../rules/slide { Slide }
 import ../rules/units { Axis, division, mm_text, signed_mm_text }
 import ../rules/zero { Preset }
@@ -49,10 +50,14 @@ view CrankButton(axis: Axis, divisions: Int) {
 
     await sleep(350ms)
     @has_repeated = true
-    loop {
+
+    // A demonstration locks the controls, but that doesn't lift a finger that's already down.
+    while not demo.is_on {
       shop.perform(:crank(axis, divisions))
       await sleep(100ms)
     }
+
+    @is_held = false
   }
 
   // A button that's let go while another window has the focus is never reported.
