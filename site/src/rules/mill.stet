@@ -224,7 +224,9 @@ spec fn Mill.has_grounds(self, move: Move, reason: Refusal) -> Bool {
     (:lower, :wrong_tool) => @tool == :drill
     (:lower, :no_room(found)) => tool.in_the_way(@job, @tool, x, y, @skew) == found
     (:drill, :wrong_tool) => @tool != :drill
-    (:drill, :all_drilled) => every target in 0..@job.targets().size { @has_drilled(target) }
+    (:drill, :all_drilled) => every target in 0..@job.targets().size {
+      any hole in @holes { hole.target == target }
+    }
     (:drill, :dials_unset) => @x_zero.basis == :unset or @y_zero.basis == :unset
     (:drill, :off_block) => squared_gap(@job, across, deep) > 0
     (:drill, :hole_in_the_way) => any hole in @holes { overlaps(@job, hole, across, deep) }
@@ -344,6 +346,7 @@ fn Mill.clear_run(self, axis: Axis, divisions: Int) -> (Int, Obstacle?) {
 
   way = if divisions < 0 { -1 } else { 1 }
   for done in 0..divisions.abs() {
+    // Every division so far has been tried, and was clear.
     invariant @is_clear_for(axis, way * done)
 
     next = @slide(axis).turned(way * (done + 1))

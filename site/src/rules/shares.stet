@@ -1,6 +1,6 @@
 // What the report has to list under each cause, on each axis. This file is only for proofs, and
 // uses none of the code that works the shares out.
-import ./inspection { Cause, Finding, measure }
+import ./inspection { Cause, Finding }
 import ./job { Job }
 import ./mill { Hole }
 import ./slide { Slide, follows_its_wheel }
@@ -9,7 +9,7 @@ import ./vise
 import ./zero { Pose, Zero, true_place }
 
 // The figure that a reader finds by a cause's label and an axis.
-pub spec fn listed(finding: Finding, cause: Cause, axis: Axis) -> Int {
+spec fn listed(finding: Finding, cause: Cause, axis: Axis) -> Int {
   finding.shares.sum(share => if share.cause == cause { share.amount.along(axis) } else { 0 })
 }
 
@@ -124,9 +124,8 @@ pub proof fn crooked_vise_costs_skew_times_distance(
   spec lever = if axis == :x { to.y - from.y } else { from.x - to.x }
   claim (listed(found, :vise, axis) * 1_000_000 - lever * hole.pose.skew).abs() <= 13 * 1_000_000
 
-  spec skew = hole.pose.skew
   prove listed(found, :vise, axis) == due_share(job, hole, :vise, axis)
-  vise.skew_shifts_sideways(from, to, skew, axis)
+  vise.skew_shifts_sideways(from, to, hole.pose.skew, axis)
 }
 
 // At the drawing's own number, a forgotten radius leaves a hole one radius too near its datum edge,
