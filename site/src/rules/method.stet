@@ -66,7 +66,10 @@ fn squaring(mill: Mill, reading: Int) -> Step {
   if swept.is_current(mill.pose()) {
     if swept.shows_square() { return :squared }
     if not swept.is_complete() {
-      return :sweep(if swept.right.pose.spindle.x >= right_end { left } else { right })
+      unswept_end = if swept.right.pose.spindle.x >= right_end { left } else { right }
+
+      // The gauge may be there already, if it came while it was off the jaw.
+      return :sweep(if unswept_end == here { far_end } else { unswept_end })
     }
 
     if here.x < right_end { return :return_right(right) }

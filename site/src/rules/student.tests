@@ -11,12 +11,7 @@ test "doing as the instructor says makes a good part, on any mill" (job: Job, nu
 
 type Fumble = crank(axis: Axis, divisions: i8, is_wild: Bool) | tap(Tap) | raise | lower
 
-test "the instructor can rescue a student who has fumbled first" (
-  job: Job,
-  number: u16,
-  fumbles: List<Fumble>,
-) {
-  var mill = Mill(job, faults_of(number))
+fn fumble_with(edit mill: Mill, fumbles: [Fumble]) {
   for fumble in fumbles {
     move: Move = match fumble {
       :crank(axis, divisions, is_wild) =>
@@ -29,7 +24,28 @@ test "the instructor can rescue a student who has fumbled first" (
     // Running into something is part of fumbling.
     mill.apply(move) catch _ { continue }
   }
+}
 
+test "the instructor can rescue a student who has fumbled first" (
+  job: Job,
+  number: u16,
+  fumbles: List<Fumble>,
+) {
+  var mill = Mill(job, faults_of(number))
+  fumble_with(edit mill, fumbles)
+  Student.careful.finish(edit mill)
+  expect inspect(mill).verdict() == :accepted
+}
+
+test "a gauge that reached an end without touching the jaw is sent to the other end" {
+  var mill = Mill(:cover, faults_of(0))
+  moves: List<Move> = if each(true, false) {
+    [:crank(:x, 220), :tap(:light_back), :crank(:x, 1680), :crank(:y, 37)]
+  } else {
+    [:crank(:x, 100), :raise, :crank(:x, 1900), :lower]
+  }
+
+  for move in moves { mill.apply(move) }
   Student.careful.finish(edit mill)
   expect inspect(mill).verdict() == :accepted
 }
