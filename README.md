@@ -37,7 +37,7 @@ The three classic mistakes are proved to cost this much, on each axis:
 - **A forgotten radius** leaves a hole one probe radius too near its datum edge, if the dial showed the drawing's number. A reversed one costs two.
 - **A reversal** leaves a hole short by the screw's whole play, if the table came to it the other way from the touch. It costs nothing if the table came the same way. Both suppose that the wheel wasn't then eased back inside the play.
 
-The proofs stop at the edge of site/src/rules. Those about what a move changes are about `Mill.apply`, which is the only method that the page can change a mill by. Starting a new part and lending the mill to a demonstration are only tested. The proofs cover calls that return, so they say nothing about numbers that overflow 64 bits, which are checked at run time. Everything that the page draws or prints is only tested. So is the instructor: on generated mills, following the advice makes an accepted part of each job. Nobody has listened to the sounds.
+The proofs stop at the edge of site/src/rules. Those about what a move changes are about `Mill.apply`, which is the only method that the page can change a mill by. Starting a new part and lending the mill to a demonstration are only tested. The proofs cover calls that return, so they say nothing about numbers that overflow 64 bits, which are checked at run time. Everything that the page draws or prints is only tested. So is the instructor: on generated mills, following the advice makes an accepted part of each job, even after stray cranks and taps on the way. Nobody has listened to the sounds.
 
 ## Where the brief was silent
 

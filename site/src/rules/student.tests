@@ -37,6 +37,24 @@ test "the instructor can rescue a student who has fumbled first" (
   expect inspect(mill).verdict() == :accepted
 }
 
+test "the instructor can rescue a student who fumbles partway through" (
+  job: Job,
+  number: u16,
+  spells: List<(u8, List<Fumble>)>,
+) {
+  var mill = Mill(job, faults_of(number))
+  for (obeyed, fumbles) in spells {
+    for _ in 0..Int(obeyed) {
+      for move in Student.careful.next_moves(mill) { mill.apply(move) }
+    }
+
+    fumble_with(edit mill, fumbles)
+  }
+
+  Student.careful.finish(edit mill)
+  expect inspect(mill).verdict() == :accepted
+}
+
 test "a gauge that reached an end without touching the jaw is sent to the other end" {
   var mill = Mill(:cover, faults_of(0))
   moves: List<Move> = if each(true, false) {
