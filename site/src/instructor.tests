@@ -1,5 +1,5 @@
 import test_tabs { BrowserTab, css, wait }
-import ./classroom { crank, dial, in_hundredths, open_mill, set_up_plate }
+import ./classroom { click_times, crank, dial, in_hundredths, open_mill, set_up_plate }
 
 with test_tabs
 
@@ -75,5 +75,15 @@ test "a dial that's reset by a slip of the finger sends the student back to that
   tab.click("Set the X dial to 0")
   expect order(tab) == "Find the edges first."
   tab.click("Fit the probe")
+  expect order(tab) == "Bring the probe beside the block's left edge."
+}
+
+test "a dial that's zeroed at the start of the sweep doesn't pass for a found edge" {
+  tab = open_mill()
+  tab.click("Jobs")
+  tab.click("Start the Gearbox cover")
+  click_times(tab, "Knock forward", 6)
+  tab.click("Set the X dial to 0")
+  tab.click("Find the edges")
   expect order(tab) == "Bring the probe beside the block's left edge."
 }

@@ -277,3 +277,18 @@ test "a dial that's one division past halfway has allowed for the radius" {
   tab = inspect_from_zero_at_touch(1655)
   expect shares(tab) == ["Wrong number −1.450 0.000", "Measured miss −1.450 0.000"]
 }
+
+// The gauge starts 5 mm left of the cover, which is just where its probe would touch.
+test "the probe's radius isn't blamed when the probe was never fitted" {
+  tab = open_mill()
+  tab.click("Jobs")
+  tab.click("Start the Gearbox cover")
+  click_times(tab, "Knock forward", 6)
+  tab.click("Drill")
+  zero_both_dials(tab)
+  approach(tab, 1050, -4050)
+  tab.click("Drill hole D")
+  tab.click("Inspect")
+  expect shares(tab) == ["Zero off the edge −5.000 +11.600", "Measured miss −5.000 +11.600"]
+  expect lessons(tab) == ["Zero off the edge: D"]
+}
