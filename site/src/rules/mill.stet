@@ -6,7 +6,7 @@ import ./sweep { Sample, Sweep, extended }
 import ./tool { Obstacle, Tool }
 import ./units { Axis, Point, division }
 import ./vise { Tap }
-import ./zero { Pose, Preset, Zero, true_place, was_set }
+import ./zero { Pose, Preset, Zero, edge_reach, is_in_line, true_place, was_set }
 
 const max_skew = 12_000
 
@@ -62,7 +62,17 @@ pub type Mill {
   pub readonly sweep: Sweep? = none,
   x_zero: Zero,
   y_zero: Zero,
+  has_probed_x: Bool = false,
+  has_probed_y: Bool = false,
 }
+  // A dial counts from a touch only if the probe has been to that edge.
+  claim every axis: Axis {
+    if @zero(axis).basis == :edge { @has_probed(axis) }
+  }
+  claim every hole in @holes {
+    (if hole.x_zero.basis == :edge { @has_probed_x })
+      and (if hole.y_zero.basis == :edge { @has_probed_y })
+  }
   // Each hole counts as a different one of the drawing's, by where it really is.
   claim @holes.all_distinct(hole => hole.target)
   claim every at, hole in @holes {
@@ -141,6 +151,11 @@ pub fn Mill.zero(self, axis: Axis) -> Zero {
   if axis == :x { @x_zero } else { @y_zero }
 }
 
+// Whether the lowered probe has ever stood at an axis's datum edge.
+pub fn Mill.has_probed(self, axis: Axis) -> Bool {
+  if axis == :x { @has_probed_x } else { @has_probed_y }
+}
+
 // Where the dials say the spindle is.
 pub fn Mill.readings(self) -> Point {
   // A dial follows its own handwheel, and knows nothing of the table.
@@ -197,6 +212,13 @@ pub fn Mill.aim(self) -> Int? {
   targets = @job.targets()
   place = @pose().on_block(@job)
   @undrilled().min_by(index => place.minus(targets[index]).length_squared())
+}
+
+// The probe is down beside a datum edge, and no more than 1 mm from lighting.
+spec fn Mill.is_probing(self, axis: Axis) -> Bool {
+  gap = squared_gap(@job, true_place(@job, @pose(), :x), true_place(@job, @pose(), :y))
+  reach = @job.probe_radius + 1000
+  @tool == :probe and @is_down and gap <= reach * reach and is_in_line(@job, @pose(), axis)
 }
 
 // What the spindle would meet, after a turn of one wheel.
@@ -291,6 +313,12 @@ pub fn Mill.apply(edit self, move: Move) {
     )
   }
 
+  // An edge is probed by cranking or lowering the probe to it, and in no other way.
+  claim every axis: Axis {
+    has_arrived = move is :crank(_, _) or (move == :lower and succeeds)
+    @has_probed(axis) == ((old self).has_probed(axis) or (has_arrived and @is_probing(axis)))
+  }
+
   // A tool that's newly fitted starts raised, and stays as the student leaves it.
   claim @tool == if move is :fit(fitted) { fitted } else { old @tool }
   claim @is_down == match move {
@@ -332,7 +360,15 @@ fn Mill.crank(edit self, axis: Axis, divisions: Int) {
     @sweep = extended(extended(@sweep, from), to)
   }
 
+  @note_probed_edges()
   if obstacle is some(found) { fail Refusal.blocked(found) }
+}
+
+fn Mill.note_probed_edges(edit self) {
+  pose = @pose()
+  if @lowered() != :probe or tool.probe_press(@job, pose.spindle, @skew) < -edge_reach { return }
+  if pose.lines_up_with_touch(@job, :x) { @has_probed_x = true }
+  if pose.lines_up_with_touch(@job, :y) { @has_probed_y = true }
 }
 
 // How much of a turn can be made, and what stops the rest. This tries every division on the way,
@@ -377,6 +413,7 @@ fn Mill.lower(edit self) {
   }
 
   @is_down = true
+  @note_probed_edges()
 }
 
 fn Mill.set_dial(edit self, axis: Axis, preset: Preset) {

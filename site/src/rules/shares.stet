@@ -2,7 +2,7 @@
 // uses none of the code that works the shares out.
 import ./inspection { Cause, Finding }
 import ./job { Job }
-import ./mill { Hole }
+import ./mill { Hole, Mill }
 import ./slide { Slide, follows_its_wheel }
 import ./units { Axis }
 import ./vise
@@ -87,6 +87,12 @@ pub proof fn only_real_mistakes_have_a_share(job: Job, hole: Hole, found: Findin
   claim if is_clean_touch and (dial.reading == 0 or dial.reading.abs() == job.probe_radius) {
     edge == 0
   }
+}
+
+// Nobody is blamed for the probe's radius at an edge that they never took the probe to.
+pub proof fn unused_probe_has_no_share(mill: Mill, hole: Hole, found: Finding, axis: Axis) {
+  require mill.holes.has(hole), has_due_shares(mill.job, hole, found)
+  claim if not mill.has_probed(axis) { listed(found, :radius, axis) == 0 }
 }
 
 // A setting that was allowed for has no share, and only then does the right number change.

@@ -30,7 +30,15 @@ pub type Basis = unset | by_eye | edge
 pub data Zero { basis: Basis, pose: Pose, reading: Int }
 
 // A dial that's set this close to where the probe touches was meant to be set on the edge.
-const edge_reach = 1 * mm
+pub const edge_reach = 1 * mm
+
+pub fn Pose.lines_up_with_touch(self, job: Job, axis: Axis) -> Bool {
+  (@on_block(job).along(axis) - job.touch_position(axis)).abs() <= edge_reach
+}
+
+pub spec fn is_in_line(job: Job, pose: Pose, axis: Axis) -> Bool {
+  (true_place(job, pose, axis) + job.datum.inward.along(axis) * job.probe_radius).abs() <= 1000
+}
 
 pub fn Zero.reading_at(self, pose: Pose, axis: Axis) -> Int {
   @reading + pose.wheels.along(axis) - @pose.wheels.along(axis)
@@ -46,8 +54,7 @@ pub spec fn was_set(
   pose: Pose,
   reading: Int,
 ) -> Bool {
-  is_at_edge =
-    (true_place(job, pose, axis) + job.datum.inward.along(axis) * job.probe_radius).abs() <= 1000
+  is_at_edge = is_in_line(job, pose, axis)
   keeps_touch = before.basis == :edge and not is_at_edge
   after.reading + pose.wheels.along(axis) - after.pose.wheels.along(axis) == reading
     and after.basis == (if is_at_edge or keeps_touch { Basis.edge } else { Basis.by_eye })
@@ -58,7 +65,7 @@ pub fn Zero.set(edit self, job: Job, axis: Axis, pose: Pose, reading: Int) {
   claim @reading_at(pose, axis) == reading
   claim was_set(old self, self, job, axis, pose, reading)
 
-  if (pose.on_block(job).along(axis) - job.touch_position(axis)).abs() <= edge_reach {
+  if pose.lines_up_with_touch(job, axis) {
     self = Zero { basis: :edge, pose, reading }
   } else if @basis == :edge {
     // Many machinists zero at the touch, move over by one radius and zero again. That zero still
