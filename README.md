@@ -24,11 +24,11 @@ Each new part gets a mill with its own skew and play. Add `?mill=42` to the addr
 |-|-|-|
 | The table moves in whole dial divisions. | The table is always on a multiple of 0.05 mm. Only cranking an axis moves it, and never against the wheel or further than it. A crank that isn't refused turns the wheel by all that was asked. | Turning drags, clicks and keys into divisions, and the power feed. |
 | After a reversal, it stays still until all the play is taken up. | The table stands still for exactly the play, and then follows the wheel division for division. That holds however a turn is cut into steps. | The cutaway that shows the play. |
-| Only a tap moves the vise, and only setting a dial changes its zero. | Both, for every move. A dial reads what it was set to, and then follows its wheel. It keeps its touch when it's set again more than 1 mm from the edge's touch. | How far each tap swings the vise, and the three numbers that a dial can be set to. |
+| Only a tap moves the vise, and only setting a dial changes its zero. | Both, for every move. A dial reads what it was set to, and then follows its wheel. It counts from a touch only if the lowered probe has been to that edge. It keeps its touch when it's set again more than 1 mm from the edge's touch. | How far each tap swings the vise, and the three numbers that a dial can be set to. |
 | A move is refused only for a true reason. | A crank is refused exactly when something is in its way, and stops one division short of it. Any other move is refused exactly when one of the reasons below holds, and then changes nothing. The reason that's given is true. No tool is ever crushed, and no hole is centered off the block or cuts into another. | The wording of the commoner refusals. |
 | The gauge and the probe tell the truth. | The gauge reads where the jaw really is. A lowered probe lights exactly when it's within its radius of the block. A vise that a current sweep shows as square is out by no more than 0.035 mm in 100. | That a sweep keeps its widest ends, and that a square vise does show as square. How far the probe is pressed in. |
 | Holes are judged from the block's true edges. | A hole goes where the spindle really is, and no later move changes it. The report lists every hole once, by letter, measured from the two edges at the drawing's corner. That place depends only on the table and the vise at that moment, and not on the dials. Each hole counts as the nearest one that was still undrilled, and is good exactly when it's within the job's tolerance. A part is scrap exactly when a hole is bad. It's accepted exactly when there's a hole within tolerance of every place on the drawing, whatever the dials read and in whatever order it was drilled. | That the formula for a skewed vise is a true rotation, which is compared with sines and cosines to a micron. The jobs' own figures. That only an accepted part is saved as your best. |
-| The listed causes add up to the measured miss. | They add up exactly, in X and in Y. Each share in the report has the size that's given below, under its own label and axis, from the dials as they were when the hole was drilled. A square vise, a radius that's allowed for, play that's taken up the same way and the right number on the dial each give a share of zero. So does a setting that was allowed for, which leaves just the touch's error and the slip from the second number. | The table and the arrows that show the shares. |
+| The listed causes add up to the measured miss. | They add up exactly, in X and in Y. Each share in the report has the size that's given below, under its own label and axis, from the dials as they were when the hole was drilled. A square vise, a radius that's allowed for, a probe that never went to that edge, play that's taken up the same way and the right number on the dial each give a share of zero. So does a setting that was allowed for, which leaves just the touch's error and the slip from the second number. | The table and the arrows that show the shares. |
 | A cause whose share of a miss is zero is never blamed for that hole. | Every misplaced hole has a main cause, which is chosen by the rule below, and which pushed it some way along its miss. A lesson names exactly the misplaced holes that its cause led, or would have spoiled by itself. | Printing them. |
 
 The three classic mistakes are proved to cost this much, on each axis:
@@ -47,7 +47,8 @@ The proofs stop at the edge of site/src/rules. Those about what a move changes a
 - A turn is 5 mm, in 100 divisions. A mill has 0.25 to 0.45 mm of play in each screw, and its vise starts 0.6 to 0.8 mm out in 100.
 - A crank stops one division short of whatever is in its way. From the middle of the fixed jaw, the spindle can go 80 mm to each side, 75 forward and 30 back. A lowered gauge stays within 50 mm of the middle, and presses in 5 mm at most. A lowered probe gives 1 mm.
 - A dial can be set to 0, or to one probe radius either side of it. Zeroing at the touch is no mistake if you then move over and zero again, or add the radius to every number.
-- **Whether you allowed for a setting is a guess at what you meant,** made on each axis by itself. A dial that was set at a datum edge (within 1 mm of the touch), and perhaps set again elsewhere since, has two numbers for a hole: the drawing's own, and the one that allows for how the dial was set. If it was strictly nearer to the second when the drill went in, you allowed for the setting. The setting then gets no share, and Wrong number is measured from that second number. An error in the touch itself stays under Zero off the edge. Otherwise, and for a dial that was never set at a datum edge, Wrong number is measured from the drawing's number, and the setting goes under Probe radius or Zero off the edge.
+- A dial is set *at a datum edge* if its axis is within 1 mm of the touch, and the lowered probe has at some time stood beside that edge, within 1 mm of lighting. So you can raise the probe or change tools before you set the dial.
+- **Whether you allowed for a setting is a guess at what you meant,** made on each axis by itself. A dial that was set at a datum edge, and perhaps set again elsewhere since, has two numbers for a hole: the drawing's own, and the one that allows for how the dial was set. If it was strictly nearer to the second when the drill went in, you allowed for the setting. The setting then gets no share, and Wrong number is measured from that second number. An error in the touch itself stays under Zero off the edge. Otherwise, and for a dial that was never set at a datum edge, Wrong number is measured from the drawing's number, and the setting goes under Probe radius or Zero off the edge.
 - A drilled hole counts as the undrilled hole of the drawing that's nearest to where it really is on the block. A tie goes to the earlier letter. The drill's button and the drawing's "nearest" mark name that same hole.
 - A tap needs the gauge fitted, and can't crush it or swing the vise past 1.2 mm in 100. The gauge and the probe can't be lowered where they couldn't be cranked to, and the drill goes down only to drill.
 - The drill has to be fitted, and needs both dials set and a hole still to do. It won't cut off the block or into another hole.

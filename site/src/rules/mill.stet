@@ -6,7 +6,7 @@ import ./sweep { Sample, Sweep, extended }
 import ./tool { Obstacle, Tool }
 import ./units { Axis, Point, division }
 import ./vise { Tap }
-import ./zero { Pose, Preset, Zero, edge_reach, is_in_line, true_place, was_set }
+import ./zero { Pose, Preset, Zero, is_near_touch, true_place, was_set }
 
 const max_skew = 12_000
 
@@ -214,13 +214,6 @@ pub fn Mill.aim(self) -> Int? {
   @undrilled().min_by(index => place.minus(targets[index]).length_squared())
 }
 
-// The probe is down beside a datum edge, and no more than 1 mm from lighting.
-spec fn Mill.is_probing(self, axis: Axis) -> Bool {
-  gap = squared_gap(@job, true_place(@job, @pose(), :x), true_place(@job, @pose(), :y))
-  reach = @job.probe_radius + 1000
-  @tool == :probe and @is_down and gap <= reach * reach and is_in_line(@job, @pose(), axis)
-}
-
 // What the spindle would meet, after a turn of one wheel.
 spec fn Mill.obstacle_after(self, axis: Axis, turn: Int) -> Obstacle? {
   x = @x.table_after(if axis == :x { turn } else { 0 })
@@ -310,13 +303,15 @@ pub fn Mill.apply(edit self, move: Move) {
       axis,
       old @pose(),
       preset.radii * @job.probe_radius,
+      @has_probed(axis),
     )
   }
 
   // An edge is probed by cranking or lowering the probe to it, and in no other way.
   claim every axis: Axis {
     has_arrived = move is :crank(_, _) or (move == :lower and succeeds)
-    @has_probed(axis) == ((old self).has_probed(axis) or (has_arrived and @is_probing(axis)))
+    is_probing = @tool == :probe and @is_down and is_near_touch(@job, @pose(), axis)
+    @has_probed(axis) == ((old self).has_probed(axis) or (has_arrived and is_probing))
   }
 
   // A tool that's newly fitted starts raised, and stays as the student leaves it.
@@ -365,10 +360,9 @@ fn Mill.crank(edit self, axis: Axis, divisions: Int) {
 }
 
 fn Mill.note_probed_edges(edit self) {
-  pose = @pose()
-  if @lowered() != :probe or tool.probe_press(@job, pose.spindle, @skew) < -edge_reach { return }
-  if pose.lines_up_with_touch(@job, :x) { @has_probed_x = true }
-  if pose.lines_up_with_touch(@job, :y) { @has_probed_y = true }
+  if @lowered() != :probe { return }
+  if @pose().is_beside_edge(@job, :x) { @has_probed_x = true }
+  if @pose().is_beside_edge(@job, :y) { @has_probed_y = true }
 }
 
 // How much of a turn can be made, and what stops the rest. This tries every division on the way,
@@ -417,9 +411,9 @@ fn Mill.lower(edit self) {
 }
 
 fn Mill.set_dial(edit self, axis: Axis, preset: Preset) {
-  pose = @pose()
+  (pose, has_probed) = (@pose(), @has_probed(axis))
   edit dial = if axis == :x { @x_zero } else { @y_zero }
-  dial.set(@job, axis, pose, preset.radii * @job.probe_radius)
+  dial.set(@job, axis, pose, preset.radii * @job.probe_radius, has_probed)
 }
 
 fn Mill.drill(edit self) {

@@ -106,6 +106,14 @@ test "a dial that's set again keeps its touch, unless it's within 1 mm of it" {
   expect mill.zero(:y).pose == if keeps_touch { touched } else { mill.pose() }
 }
 
+test "a touch still counts once the probe is raised, put away or run off the end of the edge" {
+  var mill = worn_mill(0)
+  touch(edit mill, :x)
+  mill.apply(each(Move.raise, Move.fit(:drill), Move.crank(:y, 1000)))
+  mill.apply(:set_dial(:x, :zero))
+  expect mill.zero(:x).basis == :edge
+}
+
 test "the table reaches each end of its travel, and the next division is refused" {
   (axis, end) = each((Axis.x, 80_000), (Axis.x, -80_000), (Axis.y, 30_000), (Axis.y, -75_000))
   var mill = worn_mill(0)

@@ -1,5 +1,5 @@
 // What a dial has been set to. A dial turns with its handwheel, and knows nothing of the table.
-import ./job { Job }
+import ./job { Job, squared_gap }
 import ./units { Axis, Point, mm }
 import ./vise
 
@@ -30,14 +30,29 @@ pub type Basis = unset | by_eye | edge
 pub data Zero { basis: Basis, pose: Pose, reading: Int }
 
 // A dial that's set this close to where the probe touches was meant to be set on the edge.
-pub const edge_reach = 1 * mm
+const edge_reach = 1 * mm
 
-pub fn Pose.lines_up_with_touch(self, job: Job, axis: Axis) -> Bool {
+fn Pose.lines_up_with_touch(self, job: Job, axis: Axis) -> Bool {
   (@on_block(job).along(axis) - job.touch_position(axis)).abs() <= edge_reach
 }
 
-pub spec fn is_in_line(job: Job, pose: Pose, axis: Axis) -> Bool {
+spec fn is_in_line(job: Job, pose: Pose, axis: Axis) -> Bool {
   (true_place(job, pose, axis) + job.datum.inward.along(axis) * job.probe_radius).abs() <= 1000
+}
+
+// A probe here would be within reach of lighting on a datum edge, and not just in line with it.
+pub fn Pose.is_beside_edge(self, job: Job, axis: Axis) -> Bool {
+  claim result == is_near_touch(job, self, axis)
+
+  job.distance_to(@on_block(job)) <= job.probe_radius + edge_reach
+    and @lines_up_with_touch(job, axis)
+}
+
+pub spec fn is_near_touch(job: Job, pose: Pose, axis: Axis) -> Bool {
+  opaque
+  gap = squared_gap(job, true_place(job, pose, :x), true_place(job, pose, :y))
+  reach = job.probe_radius + 1000
+  gap <= reach * reach and is_in_line(job, pose, axis)
 }
 
 pub fn Zero.reading_at(self, pose: Pose, axis: Axis) -> Int {
@@ -53,19 +68,21 @@ pub spec fn was_set(
   axis: Axis,
   pose: Pose,
   reading: Int,
+  has_probed: Bool,
 ) -> Bool {
-  is_at_edge = is_in_line(job, pose, axis)
+  is_at_edge = has_probed and is_in_line(job, pose, axis)
   keeps_touch = before.basis == :edge and not is_at_edge
   after.reading + pose.wheels.along(axis) - after.pose.wheels.along(axis) == reading
     and after.basis == (if is_at_edge or keeps_touch { Basis.edge } else { Basis.by_eye })
     and after.pose == if keeps_touch { before.pose } else { pose }
 }
 
-pub fn Zero.set(edit self, job: Job, axis: Axis, pose: Pose, reading: Int) {
+// The probe has to have been to the edge, but may have been raised or put away since.
+pub fn Zero.set(edit self, job: Job, axis: Axis, pose: Pose, reading: Int, has_probed: Bool) {
   claim @reading_at(pose, axis) == reading
-  claim was_set(old self, self, job, axis, pose, reading)
+  claim was_set(old self, self, job, axis, pose, reading, has_probed)
 
-  if pose.lines_up_with_touch(job, axis) {
+  if has_probed and pose.lines_up_with_touch(job, axis) {
     self = Zero { basis: :edge, pose, reading }
   } else if @basis == :edge {
     // Many machinists zero at the touch, move over by one radius and zero again. That zero still
