@@ -80,3 +80,12 @@ test "a finger that's still held on a button doesn't crank a demonstration's mil
   wait(1s)
   expect dials(tab) == ["15.00", "0.00"]
 }
+
+test "a handwheel that's still held doesn't crank a demonstration's mill" {
+  tab = open_mill()
+  tab.point_at(css(".axis-x .handwheel"), 80.0, 0.0)
+  tab.pointer_down()
+  tab.press_in("Watch it go wrong", "enter")
+  tab.point_at(css("h1"), 10.0, 10.0)
+  expect dials(tab) == ["0.00", "0.00"]
+}
