@@ -132,3 +132,28 @@ test "a hand on a control stops the feed, and so does an obstacle" {
   expect tab.has_text(css(".notice"), "The gauge can't be pressed any further.")
   expect dials(tab)[0] == "3.45"
 }
+
+test "a hand that took hold of one mill never moves the next" {
+  set_time_limit(120s)
+  (control, x, y) =
+    each((css(x_wheel), 80.0, 0.0), (css(y_wheel), 80.0, 0.0), ("Crank X +5", 10.0, 10.0))
+  is_finger = each(false, true)
+  handover: List<Text> = each(["Watch it go wrong"], ["Jobs", "Start the Practice plate"])
+  tab = open_mill()
+  if is_finger {
+    tab.finger_down(control, x, y)
+  } else {
+    tab.point_at(control, x, y)
+    tab.pointer_down()
+  }
+
+  for button in handover { tab.press_in(button, "enter") }
+  wait(600ms)
+  if is_finger {
+    tab.finger_move(css("h1"), 10.0, 10.0)
+  } else {
+    tab.point_at(css("h1"), 10.0, 10.0)
+  }
+
+  expect dials(tab) == ["0.00", "0.00"]
+}
