@@ -103,7 +103,11 @@ view Workshop() {
         <Instructor step={step}/>
       }
       <div class="window" inert={demo.is_on}><Scene/><Notice/></div>
-      <div class="axes" inert={demo.is_on}><AxisPanel axis={:x}/><AxisPanel axis={:y}/></div>
+      // Locking a control doesn't lift a hand that's already on it, so each mill gets new ones.
+      <div class="axes" inert={demo.is_on}>
+        <AxisPanel key={shop.handovers} axis={:x}/>
+        <AxisPanel key={shop.handovers} axis={:y}/>
+      </div>
     </div>
     <div class="bench" inert={demo.is_on}>
       <ToolPanel/>

@@ -22,6 +22,9 @@ pub table Stage | title: Str        | tool: Tool? {
 pub var mill_number = assign_mill()
 pub var machine = Mill(:plate, faults_of(@mill_number))
 
+// How often `machine` has been swapped for another, by a new job or a demonstration.
+pub var handovers = 0
+
 // Why the latest move was refused, if it was.
 pub var refusal: Refusal? = none
 
@@ -50,6 +53,7 @@ pub fn start(job: Job) {
 pub fn take_over(take mill: Mill) {
   feed.stop()
   @machine = mill
+  @handovers += 1
   @refusal = none
   @last_move = none
   @is_inspecting = false

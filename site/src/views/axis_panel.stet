@@ -1,5 +1,4 @@
 // Everything for one axis: its handwheel, its readout, and a look inside its nut.
-import ../demo
 import ../rules/slide { Slide }
 import ../rules/units { Axis, division, mm_text, signed_mm_text }
 import ../rules/zero { Preset }
@@ -50,14 +49,10 @@ view CrankButton(axis: Axis, divisions: Int) {
 
     await sleep(350ms)
     @has_repeated = true
-
-    // A demonstration locks the controls, but that doesn't lift a finger that's already down.
-    while not demo.is_on {
+    loop {
       shop.perform(:crank(axis, divisions))
       await sleep(100ms)
     }
-
-    @is_held = false
   }
 
   // A button that's let go while another window has the focus is never reported.
