@@ -292,3 +292,21 @@ test "the probe's radius isn't blamed when the probe was never fitted" {
   expect shares(tab) == ["Zero off the edge −5.000 +11.600", "Measured miss −5.000 +11.600"]
   expect lessons(tab) == ["Zero off the edge: D"]
 }
+
+test "a student who adds the radius to every number isn't sent back to the drawing's" {
+  tab = inspect_from_zero_at_touch(1820)
+  expect tab.texts(css(".lessons p"))
+    == ["When the drill went in for hole A, the X dial showed 18.20 in place of 18.00."]
+}
+
+test "after a second zero that's reached backward, the lesson gives the way of the touch" {
+  tab = open_mill()
+  set_up_plate(tab, "−3")
+  approach(tab, 6500, 1200, way: -1)
+  zero_both_dials(tab)
+  approach(tab, -5000, 0, way: -1)
+  tab.click("Drill hole A")
+  tab.click("Inspect")
+  expect lessons(tab) == ["Backlash: A"]
+  expect tab.has_text(css(".lessons"), "X up (+) and Y up (+)")
+}
