@@ -310,3 +310,16 @@ test "after a second zero that's reached backward, the lesson gives the way of t
   expect lessons(tab) == ["Backlash: A"]
   expect tab.has_text(css(".lessons"), "X up (+) and Y up (+)")
 }
+
+test "a dial that was set inside the play gets its own warning, since neither way would cure it" {
+  (eased_back, is_warned) = each((20, true), (30, false))
+  tab = open_mill()
+  touch_left_edge(tab)
+  crank(tab, "X", -eased_back)
+  finish_setting_up(tab, "−3")
+  approach(tab, 1500, 1200)
+  tab.click("Drill hole A")
+  tab.click("Inspect")
+  expect lessons(tab) == ["Backlash: A"]
+  expect tab.has_text(css(".lessons"), "Don't ease the X wheel back") == is_warned
+}

@@ -148,7 +148,7 @@ fn drilling(mill: Mill) -> Step {
   target = mill.job.targets()[index]
   for axis in Axis.all {
     reading = target.along(axis)
-    way = way_when_set(mill, axis)
+    way = mill.zero(axis).way(axis, mill.slide(axis).play)
     to_go = (reading - mill.readings().along(axis)) * way
     if to_go < mill.slide(axis).play_toward(way) * division {
       return :overshoot(axis, reading, way)
@@ -158,9 +158,4 @@ fn drilling(mill: Mill) -> Step {
   }
 
   :drill
-}
-
-// The side of the nut that the screw was nearer to when the dial was set.
-fn way_when_set(mill: Mill, axis: Axis) -> Int {
-  if 2 * mill.zero(axis).pose.slack(axis) >= mill.slide(axis).play * division { 1 } else { -1 }
 }

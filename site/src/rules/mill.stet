@@ -32,6 +32,10 @@ pub fn faults_of(mill_number: Int) -> Faults {
 // `target` is the hole's place in the job's list.
 pub data Hole { target: Int, pose: Pose, x_zero: Zero, y_zero: Zero }
 
+pub fn Hole.zero(self, axis: Axis) -> Zero {
+  if axis == :x { @x_zero } else { @y_zero }
+}
+
 pub type Move =
   | crank(axis: Axis, divisions: Int)
   | tap(Tap)

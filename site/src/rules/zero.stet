@@ -1,6 +1,6 @@
 // What a dial has been set to. A dial turns with its handwheel, and knows nothing of the table.
 import ./job { Job, squared_gap }
-import ./units { Axis, Point, mm }
+import ./units { Axis, Point, division, mm }
 import ./vise
 
 // The machine at one moment. `spindle` is the point of the table that's under the spindle, and
@@ -57,6 +57,12 @@ pub spec fn is_near_touch(job: Job, pose: Pose, axis: Axis) -> Bool {
 
 pub fn Zero.reading_at(self, pose: Pose, axis: Axis) -> Int {
   @reading + pose.wheels.along(axis) - @pose.wheels.along(axis)
+}
+
+// The way that a move has to end, which is 1 or -1: the side of the nut that the screw was nearer
+// to, at the moment that the dial counts from.
+pub fn Zero.way(self, axis: Axis, play: Int) -> Int {
+  if 2 * @pose.slack(axis) >= play * division { 1 } else { -1 }
 }
 
 // A dial that's been set reads what it was set to. It counts from there, unless it had a touch and

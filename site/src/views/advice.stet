@@ -10,7 +10,7 @@ pub data Advice { order: Text, reason: Text }
 
 fn say(order: Str, reason: Str) -> Advice { Advice { order, reason } }
 
-fn direction(way: Int) -> Str {
+pub fn direction(way: Int) -> Str {
   if way > 0 { "up (+)" } else { "down (−)" }
 }
 
@@ -69,7 +69,7 @@ pub fn advice(mill: Mill, step: Step) -> Advice {
     )
     :approach(axis, reading, way) => say(
       "Hole {hole}: crank {axis.label} {direction(way)} to {mm_text(reading)}.",
-      "That's the way you were turning when you set the dial, so the play can't cheat you.",
+      "That's the way you were turning when you found the edge, so the play can't cheat you.",
     )
     :overshoot(axis, reading, way) => say(
       "Hole {hole}: crank {axis.label} {direction(-way)} past {mm_text(reading)}, by 0.5 or more.",

@@ -1,9 +1,10 @@
 // The inspection report.
-import ../rules/inspection { Cause, Finding, Report, inspect }
-import ../rules/job { hole_name }
-import ../rules/mill { Mill }
-import ../rules/units { division, mm, mm_text, signed_mm_text }
+import ../rules/inspection { Cause, Finding, Report, inspect, measure }
+import ../rules/job { Job, hole_name }
+import ../rules/mill { Hole, Mill }
+import ../rules/units { Axis, division, mm, mm_text, signed_mm_text }
 import ../shop
+import ./advice { direction }
 import ./plots { MissPlot, PartPlot }
 import ./report_tables { CauseName, FindingsTable, SharesTable }
 
@@ -82,16 +83,19 @@ view Lessons(report: Report) {
   <ul class="lessons">
     for cause in Cause.all {
       spoiled = report.spoiled_by(cause)
-      if spoiled.is_empty() { continue }
+      first = spoiled.first() else continue
       <li>
         <h3><CauseName cause={cause}/>": {spoiled.map(hole_name).join(", ")}"</h3>
-        <p>{cure(cause, shop.machine)}</p>
+        <p>{cure(cause, shop.machine, first)}</p>
       </li>
     }
   </ul>
 }
 
-fn cure(cause: Cause, mill: Mill) -> Text {
+// A lesson takes its numbers and directions from one hole, as its dials were when it was drilled.
+fn cure(cause: Cause, mill: Mill, target: Int) -> Text {
+  hole = mill.holes.first_where(drilled => drilled.target == target)
+    else panic("a lesson names only drilled holes")
   match cause {
     :vise => "The block wasn't square to the table when you zeroed or drilled. Tap the vise straight first, and find the edges afterward."
     :radius => {
@@ -99,11 +103,33 @@ fn cure(cause: Cause, mill: Mill) -> Text {
       y = signed_mm_text(mill.job.touch_position(:y), places: 0)
       "At a touch, the spindle is still one radius outside the block. Set X to {x} there, and Y to {y}."
     }
-    :backlash => {
-      (x, y) = (mm_text(mill.x.play * division), mm_text(mill.y.play * division))
-      "This mill has {x} of play in X and {y} in Y. End every move turning the way you did when you set the dial."
-    }
+    :backlash => cure_for_play(mill, hole)
     :edge => "A dial wasn't set from a clean touch on a datum edge. Creep up until the lamp first lights, and set it there."
-    :dialing => "The dials didn't show the drawing's numbers when the drill went in."
+    :dialing => {
+      slips = Axis.all.filter_map(axis => wrong_number(mill.job, hole, axis))
+      "When the drill went in for hole {hole_name(target)}, {slips.join(", and ")}."
+    }
   }
+}
+
+fn cure_for_play(mill: Mill, hole: Hole) -> Text {
+  (x, y) = (mm_text(mill.x.play * division), mm_text(mill.y.play * division))
+  x_way = direction(hole.x_zero.way(:x, mill.x.play))
+  y_way = direction(hole.y_zero.way(:y, mill.y.play))
+  var text = "This mill has {x} of play in X and {y} in Y."
+  text += " Come to every hole or new zero the way you found the edges: X {x_way} and Y {y_way}."
+  for axis in Axis.all {
+    if 0 < hole.zero(axis).pose.slack(axis) < mill.slide(axis).play * division {
+      text += " Don't ease the {axis.label} wheel back before you set its dial."
+    }
+  }
+
+  text
+}
+
+fn wrong_number(job: Job, hole: Hole, axis: Axis) -> Text? {
+  slip = measure(job, hole).shares[Int(Cause.dialing)].amount.along(axis)
+  if slip == 0 { return none }
+  shown = hole.zero(axis).reading_at(hole.pose, axis)
+  "the {axis.label} dial showed {mm_text(shown)} in place of {mm_text(shown - slip)}"
 }

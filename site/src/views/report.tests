@@ -1,8 +1,6 @@
 import ../classroom { in_hundredths }
 import ../rules/bench { dial_to, move_table, touch, worn_mill }
-import ../rules/inspection { measure }
-import ../rules/mill { Hole }
-import ../rules/units { Axis, Point }
+import ../rules/units { Point }
 import ../rules/zero { Preset }
 
 type Millimeters = Int where -20 <= it <= 20
@@ -51,7 +49,8 @@ fn drilled(take mill: Mill) -> Mill {
 test "doing as a lesson says clears its cause, however the dials were set" (x: Habit, y: Habit) {
   var retry = ready_to_drill(x, y)
   first = drilled(retry)
-  (on_play, on_numbers) = (cure(:backlash, first), cure(:dialing, first))
+  hole = first.holes[0]
+  (on_play, on_numbers) = (cure(:backlash, first, hole.target), cure(:dialing, first, hole.target))
   for axis in Axis.all {
     way = if on_play.contains("{axis.label} up (+)") { 1 } else { -1 }
     var number = retry.readings().along(axis)
@@ -64,7 +63,7 @@ test "doing as a lesson says clears its cause, however the dials were set" (x: H
     dial_to(edit retry, axis, number)
   }
 
-  again = measure(retry.job, Hole { ..first.holes[0], pose: retry.pose() })
+  again = measure(retry.job, Hole { ..hole, pose: retry.pose() })
   for cause in [Cause.backlash, Cause.dialing] {
     expect again.shares[Int(cause)].amount == Point {}
   }
