@@ -1,5 +1,8 @@
 import test_tabs { BrowserTab, css, wait }
-import ./classroom { click_times, crank, dial, in_hundredths, open_mill, set_up_plate }
+import ./classroom {
+  approach, click_times, crank, dial, in_hundredths, open_mill, set_up_bolt_circle, set_up_plate,
+  zero_both_dials,
+}
 
 with test_tabs
 
@@ -86,4 +89,15 @@ test "a dial that's zeroed at the start of the sweep doesn't pass for a found ed
   tab.click("Set the X dial to 0")
   tab.click("Find the edges")
   expect order(tab) == "Bring the probe beside the block's left edge."
+}
+
+test "a student who zeroes at the circle's center isn't told that they haven't found the edges" {
+  tab = open_mill()
+  set_up_bolt_circle(tab)
+  approach(tab, -3500, -2800, way: -1)
+  zero_both_dials(tab)
+  expect order(tab) == "The X dial's 0 isn't on the block's right edge."
+  expect tab.is_visible(
+    "If you meant that, allow for it at every hole. If not, touch that edge again."
+  )
 }
