@@ -53,7 +53,7 @@ The proofs stop at the edge of site/src/rules. Those about what a move changes a
 - A tap needs the gauge fitted, and can't crush it or swing the vise past 1.2 mm in 100. The gauge and the probe can't be lowered where they couldn't be cranked to, and the drill goes down only to drill.
 - The drill has to be fitted, and needs both dials set and a hole still to do. It won't cut off the block or into another hole.
 - You may inspect a part at any time, and carry on. It's accepted only when every hole is drilled and good.
-- The instructor tells you the right setting for a dial, but lets you set 0 and find out.
+- The instructor tells you the right setting for a dial, but lets you set 0 and find out. They work only in the drawing's numbers, so if a dial's 0 is more than a radius from its edge, they say so and guide you to no more holes.
 
 ## The code
 

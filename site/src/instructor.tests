@@ -76,7 +76,7 @@ test "a dial that's reset by a slip of the finger sends the student back to that
   tab = open_mill()
   set_up_plate(tab, "−3")
   tab.click("Set the X dial to 0")
-  expect order(tab) == "Find the edges first."
+  expect order(tab) == "The X dial's 0 isn't on the block's left edge."
   tab.click("Fit the probe")
   expect order(tab) == "Bring the probe beside the block's left edge."
 }

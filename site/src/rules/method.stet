@@ -20,6 +20,7 @@ pub type Step =
   | set_dial(axis: Axis, preset: Preset)
   | zeroed
   | needs_edges
+  | shifted_zero(Axis)
   | approach(axis: Axis, reading: Int, way: Int)
   | overshoot(axis: Axis, reading: Int, way: Int)
   | drill
@@ -91,14 +92,20 @@ fn tap_for(gap: Int) -> Tap {
   if gap > 0 { :light_forward } else { :light_back }
 }
 
-fn axis_to_zero(mill: Mill) -> Axis? { Axis.all.first_where(axis => needs_zero(mill, axis)) }
+fn axis_to_zero(mill: Mill) -> Axis? {
+  Axis.all.first_where(axis => needs_touch(mill, axis) or is_shifted(mill, axis))
+}
 
-// A tap moves the block, so it spoils any zero that was set before it. The instructor also catches
-// a dial that's wildly out, but leaves a forgotten radius for the inspector to find.
-fn needs_zero(mill: Mill, axis: Axis) -> Bool {
+// A tap moves the block, so it spoils any zero that was set before it.
+fn needs_touch(mill: Mill, axis: Axis) -> Bool {
   dial = mill.zero(axis)
-  is_wild = (dial.reading - mill.job.touch_position(axis)).abs() > mill.job.probe_radius
-  dial.basis != :edge or dial.pose.skew != mill.skew or is_wild
+  dial.basis != :edge or dial.pose.skew != mill.skew
+}
+
+// The instructor works in the drawing's numbers, and so speaks up if a dial's 0 is far from its
+// edge. A forgotten radius is left for the inspector to find.
+fn is_shifted(mill: Mill, axis: Axis) -> Bool {
+  (mill.zero(axis).reading - mill.job.touch_position(axis)).abs() > mill.job.probe_radius
 }
 
 fn touching(mill: Mill, axis: Axis) -> Step {
@@ -144,7 +151,8 @@ pub fn next_hole(mill: Mill) -> Int? {
 
 fn drilling(mill: Mill) -> Step {
   index = next_hole(mill) else return :finished
-  if axis_to_zero(mill) is not none { return :needs_edges }
+  if Axis.all.any(axis => needs_touch(mill, axis)) { return :needs_edges }
+  if axis_to_zero(mill) is some(shifted) { return :shifted_zero(shifted) }
   target = mill.job.targets()[index]
   for axis in Axis.all {
     reading = target.along(axis)

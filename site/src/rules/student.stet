@@ -30,7 +30,7 @@ fn obey(mill: Mill, step: Step) -> List<Move> {
       [:crank(:x, turns.x), :crank(:y, turns.y)]
     }
     :tap(tap) => [:tap(tap)]
-    :squared | :needs_edges => [:fit(:probe)]
+    :squared | :needs_edges | :shifted_zero(_) => [:fit(:probe)]
     :raise => [:raise]
     :lower => [:lower]
     :creep(axis, way) | :back_off(axis, way) => [:crank(axis, way)]

@@ -67,6 +67,10 @@ pub fn advice(mill: Mill, step: Step) -> Advice {
       "Find the edges first.",
       "A dial hasn't been set at its edge, or the vise has moved since.",
     )
+    :shifted_zero(axis) => say(
+      "The {axis.label} dial's 0 isn't on the block's {datum.edge_name(axis)} edge.",
+      "If you meant that, allow for it at every hole. If not, touch that edge again.",
+    )
     :approach(axis, reading, way) => say(
       "Hole {hole}: crank {axis.label} {direction(way)} to {mm_text(reading)}.",
       "That's the way you were turning when you found the edge, so the play can't cheat you.",

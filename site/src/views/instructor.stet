@@ -32,7 +32,7 @@ view Shortcut(step: Step) {
     </button>
   }
   match step {
-    :squared | :needs_edges => <button class="primary" on.click={shop.go_to(:edges)}>
+    :squared | :needs_edges | :shifted_zero(_) => <button class="primary" on.click={shop.go_to(:edges)}>
       "Fit the probe"
     </button>
     :zeroed => <button class="primary" on.click={shop.go_to(:drill)}>"Fit the drill"</button>
