@@ -107,3 +107,18 @@ test "an odd mill number in the address still gives a mill" {
   tab = open_tab("/?mill={each("", "lathe", "-9223372036854775808")}")
   expect dials(tab) == ["0.00", "0.00"]
 }
+
+test "a second Enter on Jobs doesn't throw the part away" {
+  tab = open_mill()
+  set_up_plate(tab, "−3")
+  tab.press_in("Jobs", "enter")
+  tab.press("enter")
+  expect dials(tab) == ["5.00", "−3.00"]
+}
+
+test "the browser asks before a reload throws a setup away" {
+  tab = open_mill()
+  set_up_plate(tab, "−3")
+  tab.reload()
+  expect tab.browser_messages() == ["Leave site?"]
+}
