@@ -122,3 +122,40 @@ test "the browser asks before a reload throws a setup away" {
   tab.reload()
   expect tab.browser_messages() == ["Leave site?"]
 }
+
+test "any work on a part is asked about before it's left, from every screen" {
+  work = each("Tap back", "Set the X dial to 0", "Set the Y dial to 0")
+  way: List<Text> =
+    each(["Drill"], ["Inspect"], ["Watch it go wrong"], ["Watch it go wrong", "Skip ahead"])
+  tab = open_mill()
+  tab.click(work)
+  for button in way { tab.click(button) }
+  tab.reload()
+  expect tab.browser_messages() == ["Leave site?"]
+}
+
+test "nothing is asked about a fresh mill, a demonstration or a finished part's report" {
+  tab = open_mill()
+  tab.click("Watch it go wrong")
+  tab.click("Skip ahead")
+  tab.reload()
+  tab.click("Tap back")
+  tab.click("Jobs")
+  tab.click("Start the Practice plate")
+  tab.reload()
+  make_plate(tab, 50)
+  tab.reload()
+  expect tab.browser_messages() == []
+}
+
+test "the key that opens a dialog loses no work if it's pressed again" {
+  (button, key) = (each("Jobs", "New part", "Help"), each("enter", "space"))
+  tab = open_mill()
+  tab.click("Crank X +5")
+  tab.click("Inspect")
+  tab.press_in(button, key)
+  tab.press(key)
+  tab.press("escape")
+  tab.click("Drill")
+  expect dials(tab) == ["5.00", "0.00"]
+}
