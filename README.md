@@ -16,7 +16,7 @@ Square a vise, find a block's edges and set the zero on a simulated mill, then s
 
 Drag a handwheel round, hold its buttons, or use the arrow keys. Click the table to power-feed there. An instructor talks you through it until you switch that off. **Watch it go wrong** plays a hasty student's attempt, and **Jobs** has three parts to make.
 
-Each new part gets a mill with its own skew and play. Add `?mill=42` to the address to give a whole class the same one. The browser keeps your settings and your best result for each job. A reload starts a new part.
+Each new part gets a mill with its own skew and play. Add `?mill=42` to the address to give a whole class the same one. The browser keeps your settings and your best result for each job. A reload starts a new part, so once you've tapped the vise or set a dial, the browser asks first, unless you're looking at the finished part's report.
 
 ## The rules it keeps
 

@@ -1,7 +1,10 @@
 import icons { Icon }
+import router
 import ./demo
 import ./keys
 import ./logbook
+import ./rules/mill { faults_of }
+import ./rules/units { Axis }
 import ./shop { Stage }
 import ./views/axis_panel { AxisPanel }
 import ./views/drawing { Drawing }
@@ -15,6 +18,17 @@ import ./views/tool_panel { ToolPanel }
 
 var is_choosing_job = false
 var shows_help = false
+
+live is_part_begun = demo.own_work.skew != faults_of(shop.mill_number).skew
+  or Axis.all.any(axis => demo.own_work.zero(axis).basis != :unset)
+live is_part_handed_in = shop.stage == :inspect and not demo.is_on and shop.machine.aim() is none
+
+// A part isn't saved, so it would be lost with the page.
+task guard_part {
+  run while @is_part_begun and not @is_part_handed_in
+
+  await router.ask_before_leaving("Throw away the part that you're working on?")
+}
 
 view Page() {
   <div class="app" on.keydown={if shop.stage != :inspect and not demo.is_on { keys.press(event) }}>

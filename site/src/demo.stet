@@ -11,12 +11,15 @@ var loan: Loan? = none
 pub live student = @loan?.student
 pub live is_on = @loan is not none
 
+// The real student's mill, even while it's set aside.
+pub live own_work = @loan?.own_work else shop.machine
+
 fn fresh_mill() -> Mill { Mill(shop.machine.job, faults_of(shop.mill_number)) }
 
 pub action watch(who: Student) {
   restart if running
 
-  @loan = Loan { student: who, own_work: @loan?.own_work else shop.machine }
+  @loan = Loan { student: who, own_work: @own_work }
   shop.take_over(fresh_mill())
   await sleep(1s)
   loop {

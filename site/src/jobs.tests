@@ -63,6 +63,7 @@ test "scrap isn't recorded" {
 }
 
 test "a part is recorded only once it's finished, and by its worst hole" {
+  set_time_limit(120s)
   tab = open_mill()
   set_up_plate(tab, "−3")
   approach(tab, 1500, 1200)

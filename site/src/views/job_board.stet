@@ -8,7 +8,8 @@ import ./drawing { Blueprint }
 
 pub view JobBoard(on.close) {
   <dialog.Dialog class="job-board" aria-label="Choose a job" on.close={on.close()}>
-    <h2>"Choose a job"</h2>
+    // The focus would otherwise start on a button that throws the part away.
+    <h2 tabindex="-1" autofocus>"Choose a job"</h2>
     <p class="muted">
       "Each starts with a fresh block and a crooked vise. The part you're working on is thrown away."
     </p>
