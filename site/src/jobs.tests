@@ -160,3 +160,11 @@ test "the key that opens a dialog loses no work if it's pressed again" {
   tab.click("Drill")
   expect dials(tab) == ["5.00", "0.00"]
 }
+
+test "a saved record that no part could earn is ignored, and gives way to a real one" {
+  tab = open_mill()
+  tab.store(:local, "logbook", `{"best_misses":{"plate":-9223372036854775808,"cover":9000}}`)
+  make_plate(tab, 50)
+  tab.click("New part")
+  expect tab.texts(css(".record"))[..2] == ["Passed: within 0.000 mm", "To pass: within 0.12 mm"]
+}
