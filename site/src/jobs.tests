@@ -168,3 +168,10 @@ test "a saved record that no part could earn is ignored, and gives way to a real
   tab.click("New part")
   expect tab.texts(css(".record"))[..2] == ["Passed: within 0.000 mm", "To pass: within 0.12 mm"]
 }
+
+test "a job shows as passed just when its saved miss is one that passes" (miss: Int) {
+  tab = open_mill()
+  tab.store(:local, "logbook", "\{\"best_misses\":\{\"plate\":{miss}}}")
+  tab.click("Jobs")
+  expect tab.texts(css(".record"))[0].starts_with("Passed") == (0 <= miss <= 150)
+}
