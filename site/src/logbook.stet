@@ -12,6 +12,12 @@ data Logbook {
 
 Logbook is Json
 
+// Saved text may be damaged, so a miss that no accepted part could have is ignored.
+fn Logbook.best_miss(self, job: Job) -> Int? {
+  miss = try @best_misses.get(job.name)
+  if 0 <= miss <= job.tolerance { miss } else { none }
+}
+
 live saved = storage.slot("logbook", Logbook {})
 
 pub live has_instructor = @saved.value.has_instructor
@@ -22,11 +28,11 @@ pub fn set_instructor(is_on: Bool) { @saved.change(book => book.has_instructor =
 pub fn set_sound(is_on: Bool) { @saved.change(book => book.has_sound = is_on) }
 
 // The worst miss on the best accepted part, in microns.
-pub fn best_miss(job: Job) -> Int? { @saved.value.best_misses.get(job.name) }
+pub fn best_miss(job: Job) -> Int? { @saved.value.best_miss(job) }
 
 pub fn record(report: Report) {
   if report.verdict() != :accepted { return }
   miss = report.worst()?.miss.length() else return
-  name = report.job.name
-  @saved.change(book => book.best_misses[name] = min(miss, book.best_misses.get(name) else miss))
+  job = report.job
+  @saved.change(book => book.best_misses[job.name] = min(miss, book.best_miss(job) else miss))
 }
