@@ -10,8 +10,14 @@ table Noise     | pitch: F64 | final_pitch: F64 | seconds: F64 | loudness: F64 {
   drill         | 620.0      | 340.0            | 0.70         | 0.20
 }
 
-// A browser allows sound only after a click or a key press, so this is made for the first noise.
 var audio: AudioContext? = none
+
+// A browser allows sound only after a click, a key press or a lifted finger. Noises from before
+// then would wait, and all play at once.
+fn is_allowed() -> Bool {
+  navigator = window.navigator
+  not navigator.supports("userActivation") or navigator.user_activation.has_been_active
+}
 
 fn noise_of(move: Move, before: Mill, after: Mill) -> Noise? {
   if before.probe_press() is none and after.probe_press() is not none { return :probe }
@@ -27,6 +33,7 @@ fn noise_of(move: Move, before: Mill, after: Mill) -> Noise? {
 
 pub fn play(move: Move, before: Mill, after: Mill) {
   noise = noise_of(move, before, after) else return
+  if not is_allowed() { return }
   if @audio is none and window.supports("AudioContext") { @audio = AudioContext() }
   context = @audio else return
   start = context.current_time
