@@ -122,6 +122,7 @@ pub fn Mill.new(job: Job, faults: Faults) -> Mill {
   claim result.job == job and result.holes.is_empty()
   claim (result.skew, result.x.play, result.y.play) == (faults.skew, faults.x_play, faults.y_play)
   claim result.x_zero.basis == :unset and result.y_zero.basis == :unset
+  claim not result.has_probed_x and not result.has_probed_y
 
   start = tool.gauge_home(faults.skew)
   x = Slide(start.x / division, faults.x_play)
