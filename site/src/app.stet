@@ -21,6 +21,7 @@ var shows_help = false
 
 live is_part_begun = demo.own_work.skew != faults_of(shop.mill_number).skew
   or Axis.all.any(axis => demo.own_work.zero(axis).basis != :unset)
+
 live is_part_handed_in = shop.stage == :inspect and not demo.is_on and shop.machine.aim() is none
 
 // A part isn't saved, so it would be lost with the page.

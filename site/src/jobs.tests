@@ -169,7 +169,8 @@ test "a saved record that no part could earn is ignored, and gives way to a real
   expect tab.texts(css(".record"))[..2] == ["Passed: within 0.000 mm", "To pass: within 0.12 mm"]
 }
 
-test "a job shows as passed just when its saved miss is one that passes" (miss: Int) {
+test "a job shows as passed just when its saved miss is one that passes" {
+  miss = each(-1, 0, 150, 151)
   tab = open_mill()
   tab.store(:local, "logbook", "\{\"best_misses\":\{\"plate\":{miss}}}")
   tab.click("Jobs")

@@ -32,9 +32,9 @@ view Shortcut(step: Step) {
     </button>
   }
   match step {
-    :squared | :needs_edges | :shifted_zero(_) => <button class="primary" on.click={shop.go_to(:edges)}>
-      "Fit the probe"
-    </button>
+    :squared | :needs_edges | :shifted_zero(_) => {
+      <button class="primary" on.click={shop.go_to(:edges)}>"Fit the probe"</button>
+    }
     :zeroed => <button class="primary" on.click={shop.go_to(:drill)}>"Fit the drill"</button>
     :finished => <button class="primary" on.click={shop.go_to(:inspect)}>"Inspect the part"</button>
     else => {}
