@@ -17,7 +17,8 @@ fn obey(tab: BrowserTab) {
     ["It's", ..] | ["Bring", ..] => tab.click("Feed there")
     [blow, way, "until", ..] => tab.click("{blow} {way.replace(",", "")}")
     ["That's", "square."] => tab.click("Fit the probe")
-    [verb, "the", "probe."] => tab.click("{verb} the probe")
+    ["Square", ..] => tab.click("Fit the gauge")
+    [_, "the", "probe." | "gauge."] => tab.click(said.replace(".", ""))
     ["Creep", axis, ..] => crank(tab, axis, 5 * sign)
     ["That's", "the", "touch.", ..] =>
       tab.click(said.replace("That's the touch. ", "").replace(".", ""))
@@ -33,11 +34,23 @@ fn obey(tab: BrowserTab) {
   wait(3s)
 }
 
+fn obey_to_the_end(tab: BrowserTab) {
+  while order(tab) != "That's the last hole." { obey(tab) }
+  tab.click("Inspect the part")
+}
+
 test "following the instructor's words makes a good part" {
   set_time_limit(120s)
   tab = open_mill()
-  while order(tab) != "That's the last hole." { obey(tab) }
-  tab.click("Inspect the part")
+  obey_to_the_end(tab)
+  expect tab.texts(css(".stamp")) == ["accepted"]
+}
+
+test "a student who goes straight to the edges and then follows the instructor makes a good part" {
+  set_time_limit(120s)
+  tab = open_mill()
+  tab.click("Find the edges")
+  obey_to_the_end(tab)
   expect tab.texts(css(".stamp")) == ["accepted"]
 }
 
