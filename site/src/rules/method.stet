@@ -34,6 +34,13 @@ pub fn Step.spot(self) -> Point? {
 }
 
 pub fn next_step(mill: Mill) -> Step {
+  // No hole is drilled on the instructor's word in a vise that's out by more than 0.035 mm in 100,
+  // and no dial is set for one.
+  spec has_hole_left = any target in 0..mill.job.targets().size { not mill.has_drilled(target) }
+  claim if result == :drill or (result is :set_dial(_, _) and has_hole_left) {
+    mill.skew.abs() <= 350
+  }
+
   match mill.tool {
     :gauge => if mill.gauge_reading() is some(reading) {
       squaring(mill, reading)

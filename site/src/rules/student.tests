@@ -1,6 +1,7 @@
 import ./inspection { Cause, inspect }
 import ./job { Job }
-import ./mill { faults_of }
+import ./mill { Faults, faults_of }
+import ./tool { Tool }
 import ./vise { Tap }
 
 test "doing as the instructor says makes a good part, on any mill" (job: Job, number: u16) {
@@ -9,7 +10,7 @@ test "doing as the instructor says makes a good part, on any mill" (job: Job, nu
   expect inspect(mill).verdict() == :accepted
 }
 
-type Fumble = crank(axis: Axis, divisions: i8, is_wild: Bool) | tap(Tap) | raise | lower
+type Fumble = crank(axis: Axis, divisions: i8, is_wild: Bool) | tap(Tap) | fit(Tool) | raise | lower
 
 fn fumble_with(edit mill: Mill, fumbles: [Fumble]) {
   for fumble in fumbles {
@@ -17,6 +18,7 @@ fn fumble_with(edit mill: Mill, fumbles: [Fumble]) {
       :crank(axis, divisions, is_wild) =>
         :crank(axis, Int(divisions) * if is_wild { 20 } else { 1 })
       :tap(tap) => :tap(tap)
+      :fit(fitted) => :fit(fitted)
       :raise => :raise
       :lower => :lower
     }
@@ -32,6 +34,24 @@ test "the instructor can rescue a student who has fumbled first" (
   fumbles: List<Fumble>,
 ) {
   var mill = Mill(job, faults_of(number))
+  fumble_with(edit mill, fumbles)
+  Student.careful.finish(edit mill)
+  expect inspect(mill).verdict() == :accepted
+}
+
+// Every skew that taps can leave is a multiple of 0.005 mm in 100.
+type NearlySquare = Int where -20 <= it <= 20
+
+test "a student who starts at any step makes a good part, however nearly square the vise is" (
+  job: Job,
+  number: u16,
+  skew: NearlySquare?,
+  first_tool: Tool,
+  fumbles: List<Fumble>,
+) {
+  faults = faults_of(number)
+  var mill = Mill(job, Faults { ..faults, skew: skew.map(steps => 50 * steps) else faults.skew })
+  mill.apply(:fit(first_tool))
   fumble_with(edit mill, fumbles)
   Student.careful.finish(edit mill)
   expect inspect(mill).verdict() == :accepted
