@@ -1,4 +1,4 @@
-import test_tabs { css, open_blank_tab, open_tab, wait }
+import test_tabs { becomes_true, css, open_blank_tab, open_tab, wait }
 import ./classroom { dials, open_mill }
 
 with test_tabs
@@ -19,6 +19,14 @@ test "the hasty student's part is scrap, and skipping ahead gives the same repor
   tab.click("Skip ahead")
   wait(30s)
   expect tab.screen() == watched
+}
+
+test "the ring and the lit button follow the hasty student, though their vise is crooked" {
+  tab = open_mill()
+  tab.click("Watch it go wrong")
+  expect becomes_true(10s, () => tab.is_visible("They touch each edge, and set the dial to 0."))
+  expect tab.attribute(css(".ring"), "cx") == "-44.5" and tab.attribute(css(".ring"), "cy") == "25"
+  expect becomes_true(10s, () => tab.texts(css(".tool-panel .primary")) == ["Lower the probe"])
 }
 
 test "watching earns no record, and the student's own work comes back" {
