@@ -15,9 +15,8 @@ The first four are cases in which the report follows its rules, and still teache
 2. **Should a forgotten radius still show after a second zero?** Set 0 at each touch, zero again at A, and drill B at (50, 0). Its 3 mm miss is all under Wrong number, since the whole setting counts as allowed for. A third number, which allows for the second zero alone, would put it under Probe radius.
 3. **May a student allow for the play?** On mill 97, come straight back from B to (39.70, 38.20). X is perfect, but lists Backlash +0.300 and Wrong number −0.300, and the slip in Y earns a lesson on backlash. The play could have an allowance, as a setting does.
 4. **May a student work from the far edge?** Touch the right edge, set X to +3, and drill A at −65. It's perfect, but lists 80 mm under Zero off the edge and −80 under Wrong number. A touch on any edge could count.
-5. **Should the instructor insist on a square vise?** A student who skips the first step is never sent back, and can follow all the advice to scrap.
-6. **Should a hole be allowed to break out of the block?** Only its center has to be on it, so one at Y 50 would cut the jaw. It's drilled and scrapped, and could be refused.
-7. **Should a part outlast a reload?** The browser only asks before it's lost. Saving it would need a rule for two tabs, and for a shared computer.
+5. **Should a hole be allowed to break out of the block?** Only its center has to be on it, so one at Y 50 would cut the jaw. It's drilled and scrapped, and could be refused.
+6. **Should a part outlast a reload?** The browser only asks before it's lost. Saving it would need a rule for two tabs, and for a shared computer.
 
 ## Using it
 
@@ -42,6 +41,7 @@ Each new part gets a mill with its own skew and play. Add `?mill=42` to the addr
 | Holes are judged from the block's true edges. | A hole goes where the spindle really is, and no later move changes it. The report lists every hole once, by letter, measured from the two edges at the drawing's corner. That place depends only on the table and the vise at that moment, and not on the dials. Each hole counts as the nearest one that was still undrilled, and is good exactly when it's within the job's tolerance. A part is scrap exactly when a hole is bad. It's accepted exactly when there's a hole within tolerance of every place on the drawing, whatever the dials read and in whatever order it was drilled. | That the formula for a skewed vise is a true rotation, which is compared with sines and cosines to a micron. The jobs' own figures. That only an accepted part is saved as your best. |
 | The listed causes add up to the measured miss. | They add up exactly, in X and in Y. Each share in the report has the size that's given below, under its own cause and axis, from the dials as they were when the hole was drilled. A square vise, a radius that's allowed for, a probe that never went to that edge, play that's taken up the same way and the right number on the dial each give a share of zero. So does a setting that was allowed for, which leaves just the touch's error and the slip from the second number. | The causes' printed names, and the table and the arrows that show the shares. |
 | A cause whose share of a miss is zero is never blamed for that hole. | Every misplaced hole has a main cause, which is chosen by the rule below, and which pushed it some way along its miss. A lesson names exactly the misplaced holes that its cause led, or would have spoiled by itself. | Printing them. The numbers and directions that the lessons give. |
+| The instructor sends a crooked vise back. | They do so exactly when the probe or the drill is fitted, a hole is still to do, and the vise is really out by more than 0.035 mm in 100. So they never have a hole drilled in such a vise, or a dial set for one. They never send back a vise that they call square. | Their words and their button, and that the hasty student takes no notice. That a student who hasn't yet set a dial, and from then on does all that they say, makes an accepted part. That's tried on generated mills, for each job, from each step, and with stray cranks, taps and changes of tool on the way. |
 
 The three classic mistakes are proved to cost this much, on each axis:
 
@@ -49,7 +49,7 @@ The three classic mistakes are proved to cost this much, on each axis:
 - **A forgotten radius** leaves a hole one probe radius too near its datum edge, if the dial showed the drawing's number. A reversed one costs two.
 - **A reversal** leaves a hole short by the screw's whole play, if the table came to it the other way from the touch. It costs nothing if the table came the same way. Both suppose that the wheel wasn't then eased back inside the play.
 
-The proofs stop at the edge of site/src/rules. Those about what a move changes are about `Mill.apply`, which is the only method that the page can change a mill by. Starting a new part and lending the mill to a demonstration are only tested. The proofs cover calls that return, so they say nothing about numbers that overflow 64 bits, which are checked at run time. Everything that the page draws or prints is only tested. So is the instructor: on generated mills, following the advice from the first step makes an accepted part of each job, even after stray cranks and taps on the way. Nobody has listened to the sounds, but test/sound.py checks when they start. It needs Python, and `stet test --scripts` runs it.
+The proofs stop at the edge of site/src/rules. Those about what a move changes are about `Mill.apply`, which is the only method that the page can change a mill by. Starting a new part and lending the mill to a demonstration are only tested. The proofs cover calls that return, so they say nothing about numbers that overflow 64 bits, which are checked at run time. Everything that the page draws or prints is only tested. So is the rest of the instructor's advice. Nobody has listened to the sounds, but test/sound.py checks when they start. It needs Python, and `stet test --scripts` runs it.
 
 ## Where the brief was silent
 
@@ -65,6 +65,7 @@ The proofs stop at the edge of site/src/rules. Those about what a move changes a
 - A tap needs the gauge fitted, and can't crush it or swing the vise past 1.2 mm in 100. The gauge and the probe can't be lowered where they couldn't be cranked to, and the drill goes down only to drill.
 - The drill has to be fitted, and needs both dials set and a hole still to do. Its center has to be on the block, and it won't cut into another hole.
 - You may inspect a part at any time, and carry on. It's accepted only when every hole is drilled and good.
+- "Square the vise first." comes before any advice on edges or holes, and goes by how the vise really is, whether or not you've swept. It's only advice, and no move is refused because of it.
 - The instructor tells you the right setting for a dial, but lets you set 0 and find out. They work only in the drawing's numbers, so if a dial's 0 is more than a radius from its edge, they say so and guide you to no more holes.
 
 ## The code

@@ -1,4 +1,4 @@
-import test_tabs { BrowserTab, css, wait }
+import test_tabs { BrowserTab, css, open_tab, wait }
 import ./classroom {
   approach, click_times, crank, dial, in_hundredths, open_mill, set_up_bolt_circle, set_up_plate,
   zero_both_dials,
@@ -54,8 +54,54 @@ test "a student who goes straight to the edges and then follows the instructor m
   expect tab.texts(css(".stamp")) == ["accepted"]
 }
 
+test "a crooked vise comes before any advice on edges or holes" {
+  tab = open_mill()
+  tab.click(each("Find the edges", "Drill"))
+  expect order(tab) == "Square the vise first." and tab.count(css(".ring")) == 0
+  expect tab.is_visible(
+    "It's crooked, so it would turn your pattern of holes, however well the dials are set."
+  )
+  expect tab.texts(css(".instructor button")) == ["Fit the gauge"]
+  tab.click("Fit the gauge")
+  expect tab.attribute("Square the vise", "aria-current") == "step"
+  expect order(tab) == "Lower the gauge."
+}
+
+test "a vise that's out by 0.040 in 100 is sent back, and one that's out by 0.035 isn't" {
+  (mill, knocks, tap, taps, said) = each(
+    (97, 5, "Tap forward", 3, "Square the vise first."),
+    (97, 6, "Tap forward", 2, "Square the vise first."),
+    (11, 6, "Tap back", 1, "Bring the probe beside the block's left edge."),
+  )
+  tab = open_tab("/?mill={mill}")
+  click_times(tab, "Knock forward", knocks)
+  click_times(tab, tap, taps)
+  tab.click("Find the edges")
+  expect order(tab) == said
+}
+
+test "a vise that's knocked between holes is sent back, but only as advice, until the last hole" {
+  tab = open_mill()
+  set_up_plate(tab, "−3")
+  approach(tab, 1500, 1200)
+  tab.click("Drill hole A")
+  tab.click("Square the vise")
+  tab.click("Knock back")
+  tab.click("Drill")
+  for (name, x, y) in [("B", 6500, 1200), ("C", 4000, 3800)] {
+    approach(tab, x, y)
+    expect order(tab) == "Square the vise first."
+    tab.click("Drill hole {name}")
+  }
+
+  expect tab.is_visible("3 of 3 drilled") and order(tab) == "That's the last hole."
+  tab.click("Find the edges")
+  expect order(tab) == "Bring the probe beside the block's left edge."
+}
+
 test "a student who runs the probe in hard is told to back off and come again" {
   tab = open_mill()
+  click_times(tab, "Knock forward", 6)
   tab.click("Find the edges")
   expect tab.attribute(css(".ring"), "cx") == "-44.5" and tab.attribute(css(".ring"), "cy") == "25"
   tab.click(css(".ring"))
@@ -82,6 +128,8 @@ test "without the instructor there's no advice, ring or cutaway, even after a re
   expect tab.count(css(".instructor, .ring, .cutaway")) == 4
   tab.click("Instructor")
   tab.reload()
+  expect tab.count(css(".instructor, .ring, .cutaway")) == 0
+  tab.click("Find the edges")
   expect tab.count(css(".instructor, .ring, .cutaway")) == 0
 }
 

@@ -1,10 +1,12 @@
 // The mill that the student is working at.
 import router
+import ./demo
 import ./logbook
 import ./rules/inspection
 import ./rules/job { Job }
-import ./rules/method { Step, next_step }
+import ./rules/method { Step }
 import ./rules/mill { Mill, Move, Refusal, faults_of }
+import ./rules/student { Student }
 import ./rules/tool { Tool }
 import ./rules/units { Axis, Point }
 import ./sound
@@ -40,7 +42,12 @@ pub live stage: Stage = match @machine.tool {
   :drill => :drill
 }
 
-pub live step: Step? = if logbook.has_instructor { next_step(@machine) } else { none }
+// A demonstration shows its own student's step, and the real student is told the careful one's.
+pub live step: Step? = if logbook.has_instructor {
+  (demo.student else Student.careful).step(@machine)
+} else {
+  none
+}
 
 // An address such as ?mill=42 gives a whole class the same faults.
 fn assign_mill() -> Int { router.query("mill")?.to_int() else (1 + Random.below(9999)) }

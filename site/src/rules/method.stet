@@ -1,4 +1,4 @@
-// The instructor's method: given a mill in any state, what to do next with the tool that's fitted.
+// The instructor's method: given a mill in any state, what to do next.
 import ./mill { Mill }
 import ./tool { Tool, gauge_travel, probe_give, sweep_reach }
 import ./units { Axis, Point, division, mm }
@@ -12,6 +12,7 @@ pub type Step =
   | return_right(spot: Point)
   | tap(Tap)
   | squared
+  | needs_squaring
   | raise
   | lower
   | reach_edge(axis: Axis, spot: Point)
@@ -33,14 +34,31 @@ pub fn Step.spot(self) -> Point? {
   }
 }
 
+// The most that a vise can be out and still pass a sweep, which is 0.035 mm in 100.
+const square_enough = 350
+
 pub fn next_step(mill: Mill) -> Step {
-  // No hole is drilled on the instructor's word in a vise that's out by more than 0.035 mm in 100,
-  // and no dial is set for one.
   spec has_hole_left = any target in 0..mill.job.targets().size { not mill.has_drilled(target) }
+  claim (result == :needs_squaring)
+    == (mill.tool is :probe | :drill and has_hole_left and mill.skew.abs() > 350)
+
+  // No hole is drilled on the instructor's word in a crooked vise, and no dial is set for one.
   claim if result == :drill or (result is :set_dial(_, _) and has_hole_left) {
     mill.skew.abs() <= 350
   }
 
+  // A vise that the instructor calls square is never one that they'd send back.
+  claim if result == :squared { mill.skew.abs() <= 350 }
+
+  if mill.tool != :gauge and mill.aim() is not none and mill.skew.abs() > square_enough {
+    return :needs_squaring
+  }
+
+  step_with_fitted_tool(mill)
+}
+
+// With the probe or the drill fitted, this takes the vise on trust.
+pub fn step_with_fitted_tool(mill: Mill) -> Step {
   match mill.tool {
     :gauge => if mill.gauge_reading() is some(reading) {
       squaring(mill, reading)

@@ -8,7 +8,7 @@ test "a student is told to find the edges just when one hasn't been found since 
   deeds: Deeds,
 ) {
   var mill = zeroed_mill(0, :minus_radius)
-  var found = Set.of(Axis.all)
+  var found = Set.of(Axis.all), taps = 0
   for deed in deeds {
     match deed {
       :find_edge(axis, preset) => {
@@ -25,10 +25,15 @@ test "a student is told to find the edges just when one hasn't been found since 
         mill.apply(:fit(:gauge))
         mill.apply(:tap(:light_back))
         found.clear()
+        taps += 1
       }
     }
 
     mill.apply(:fit(:drill))
-    expect (next_step(mill) == :needs_edges) == (found.size < 2)
+    step = step_with_fitted_tool(mill)
+    expect (step == :needs_edges) == (found.size < 2)
+
+    // A second tap leaves the vise out by 0.040 in 100, and squaring it comes first.
+    expect next_step(mill) == if taps < 2 { step } else { :needs_squaring }
   }
 }

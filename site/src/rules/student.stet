@@ -1,5 +1,5 @@
 // Imaginary students, who work a mill from start to finish.
-import ./method { Step, next_hole, next_step }
+import ./method { Step, next_hole, next_step, step_with_fitted_tool }
 import ./mill { Mill, Move }
 import ./units { Axis, division, mm }
 
@@ -7,9 +7,14 @@ import ./units { Axis, division, mm }
 // mistakes: trusting the vise, forgetting the radius, and cranking straight to each number.
 pub type Student = careful | hasty
 
+// Where a student is in the method. A hasty one never goes back to the vise.
+pub fn Student.step(self, mill: Mill) -> Step {
+  if self == :hasty { step_with_fitted_tool(mill) } else { next_step(mill) }
+}
+
 // This is empty once the part is drilled.
 pub fn Student.next_moves(self, mill: Mill) -> List<Move> {
-  step = next_step(mill)
+  step = @step(mill)
   if self == :hasty and shortcut(mill, step) is some(move) { [move] } else { obey(mill, step) }
 }
 
@@ -30,6 +35,7 @@ fn obey(mill: Mill, step: Step) -> List<Move> {
       [:crank(:x, turns.x), :crank(:y, turns.y)]
     }
     :tap(tap) => [:tap(tap)]
+    :needs_squaring => [:fit(:gauge)]
     :squared | :needs_edges | :shifted_zero(_) => [:fit(:probe)]
     :raise => [:raise]
     :lower => [:lower]

@@ -40,6 +40,10 @@ pub fn advice(mill: Mill, step: Step) -> Advice {
       "That's square.",
       "Leave the mallet alone now. Another tap would move the block away from any zero you set.",
     )
+    :needs_squaring => say(
+      "Square the vise first.",
+      "It's crooked, so it would turn your pattern of holes, however well the dials are set.",
+    )
     :raise =>
       say("Raise the probe.", "Then it can pass over the block on its way to the next datum edge.")
     :lower => say("Lower the {mill.tool.name}.", "It can't feel anything from up there.")

@@ -32,6 +32,9 @@ view Shortcut(step: Step) {
     </button>
   }
   match step {
+    :needs_squaring => <button class="primary" on.click={shop.go_to(:square)}>
+      "Fit the gauge"
+    </button>
     :squared | :needs_edges | :shifted_zero(_) => {
       <button class="primary" on.click={shop.go_to(:edges)}>"Fit the probe"</button>
     }
