@@ -1,5 +1,5 @@
 // Helpers for the page tests.
-import test_tabs { BrowserTab, css, open_tab }
+import test_tabs { BrowserTab, css, open_tab, wait }
 
 // Mill 97's vise is 0.60 mm in 100 too far back at its right end. Its X screw has 0.30 mm of play,
 // and its Y screw 0.40. The spindle starts over the table's point (−50, 11.6).
@@ -47,6 +47,34 @@ pub fn approach(tab: BrowserTab, x: Int, y: Int, way: Int = 1) {
 pub fn zero_both_dials(tab: BrowserTab) {
   tab.click("Set the X dial to 0")
   tab.click("Set the Y dial to 0")
+}
+
+pub fn order(tab: BrowserTab) -> Text { tab.texts(css(".instructor strong"))[0] }
+
+// Does what the instructor's words say, knowing nothing else about the mill.
+pub fn obey(tab: BrowserTab) {
+  said = order(tab)
+  sign = if said.contains("up (+)") { 1 } else { -1 }
+  match said.split(' ').list() {
+    ["This", ..] | ["Sweep", ..] => tab.click("Sweep")
+    ["It's", ..] | ["Bring", ..] => tab.click("Feed there")
+    [blow, way, "until", ..] => tab.click("{blow} {way.replace(",", "")}")
+    ["That's", "square."] => tab.click("Fit the probe")
+    ["Square", ..] => tab.click("Fit the gauge")
+    [_, "the", "probe." | "gauge."] => tab.click(said.replace(".", ""))
+    ["Creep", axis, ..] => crank(tab, axis, 5 * sign)
+    ["That's", "the", "touch.", ..] =>
+      tab.click(said.replace("That's the touch. ", "").replace(".", ""))
+    ["Both", ..] => tab.click("Fit the drill")
+    ["Hole", _, "crank", axis, _, _, how_far, number, ..] => {
+      distance = (in_hundredths(number) - dial(tab, axis)).abs()
+      crank(tab, axis, sign * (distance + if how_far == "past" { 50 } else { 0 }))
+    }
+    ["Drill", ..] => tab.click(said.replace(".", ""))
+    else => panic("the instructor said something unexpected")
+  }
+
+  wait(3s)
 }
 
 // Squares mill 97's vise, and touches the plate's left and front edges, setting each dial to

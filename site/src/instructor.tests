@@ -1,38 +1,10 @@
 import test_tabs { BrowserTab, css, open_tab, wait }
 import ./classroom {
-  approach, click_times, crank, dial, in_hundredths, open_mill, set_up_bolt_circle, set_up_plate,
+  approach, click_times, crank, obey, open_mill, order, set_up_bolt_circle, set_up_plate,
   zero_both_dials,
 }
 
 with test_tabs
-
-fn order(tab: BrowserTab) -> Text { tab.texts(css(".instructor strong"))[0] }
-
-// Does what the instructor's words say, knowing nothing else about the mill.
-fn obey(tab: BrowserTab) {
-  said = order(tab)
-  sign = if said.contains("up (+)") { 1 } else { -1 }
-  match said.split(' ').list() {
-    ["This", ..] | ["Sweep", ..] => tab.click("Sweep")
-    ["It's", ..] | ["Bring", ..] => tab.click("Feed there")
-    [blow, way, "until", ..] => tab.click("{blow} {way.replace(",", "")}")
-    ["That's", "square."] => tab.click("Fit the probe")
-    ["Square", ..] => tab.click("Fit the gauge")
-    [_, "the", "probe." | "gauge."] => tab.click(said.replace(".", ""))
-    ["Creep", axis, ..] => crank(tab, axis, 5 * sign)
-    ["That's", "the", "touch.", ..] =>
-      tab.click(said.replace("That's the touch. ", "").replace(".", ""))
-    ["Both", ..] => tab.click("Fit the drill")
-    ["Hole", _, "crank", axis, _, _, how_far, number, ..] => {
-      distance = (in_hundredths(number) - dial(tab, axis)).abs()
-      crank(tab, axis, sign * (distance + if how_far == "past" { 50 } else { 0 }))
-    }
-    ["Drill", ..] => tab.click(said.replace(".", ""))
-    else => panic("the instructor said something unexpected")
-  }
-
-  wait(3s)
-}
 
 fn obey_to_the_end(tab: BrowserTab) {
   while order(tab) != "That's the last hole." { obey(tab) }

@@ -1,6 +1,6 @@
-import test_tabs { BrowserTab, css }
+import test_tabs { BrowserTab, css, open_tab }
 import ./classroom {
-  approach, click_times, crank, crank_to, drill_plate, finish_setting_up, open_mill,
+  approach, click_times, crank, crank_to, drill_plate, finish_setting_up, obey, open_mill, order,
   set_up_bolt_circle, set_up_plate, touch_left_edge, transform_of, zero_both_dials,
 }
 
@@ -247,6 +247,78 @@ test "when one cure would save a hole, the main cause is the one whose cure is b
     "Wrong number −0.300 0.000",
     "Measured miss +0.200 0.000",
   ]
+}
+
+test "a dial that's one division off is blamed on the number, and not on touches at the first glow" {
+  set_time_limit(120s)
+  tab = open_mill()
+  tab.click("Jobs")
+  tab.click("Start the Bolt circle")
+  click_times(tab, "Knock forward", 6)
+  tab.click("Tap forward")
+  tab.click("Find the edges")
+  while order(tab) != "Both dials are set." { obey(tab) }
+  tab.click("Drill")
+  approach(tab, -1505, -2800, way: -1)
+  tab.click("Drill hole A")
+  tab.click("Inspect")
+  expect shares(tab) == [
+    "Crooked vise 0.000 +0.004",
+    "Zero off the edge −0.049 −0.036",
+    "Wrong number −0.050 0.000",
+    "Measured miss −0.099 −0.032",
+  ]
+  expect tab.count(css(".arrow")) == 3
+  expect rows(tab, "findings", 5) == ["A −15.099 −28.032 0.105 Wrong number"]
+  expect lessons(tab) == ["Wrong number: A"]
+}
+
+test "a vise that the instructor called square isn't blamed, though curing it would save the hole" {
+  set_time_limit(120s)
+  tab = open_tab("/?mill=11")
+  while not tab.is_visible("2 of 3 drilled") { obey(tab) }
+  crank_to(tab, "X", 3980)
+  crank_to(tab, "Y", 3785)
+  tab.click("Drill hole C")
+  tab.click("Inspect")
+  expect shares(tab) == [
+    "Crooked vise +0.002 0.000",
+    "Backlash +0.300 0.000",
+    "Zero off the edge 0.000 +0.039",
+    "Wrong number −0.200 −0.150",
+    "Measured miss +0.102 −0.111",
+  ]
+  expect rows(tab, "findings", 5)[2] == "C 40.102 37.889 0.151 Backlash"
+  expect lessons(tab) == ["Backlash: C", "Wrong number: C"]
+}
+
+test "a hole that only small shares have spoiled still has a main cause" {
+  set_time_limit(120s)
+  tab = open_mill()
+  tab.click("Jobs")
+  tab.click("Start the Bolt circle")
+  click_times(tab, "Knock forward", 4)
+  tab.click("Find the edges")
+  crank(tab, "X", 9000)
+  crank(tab, "Y", -2000)
+  tab.click("Lower the probe")
+  while tab.is_visible("Not touching") { crank(tab, "X", -5) }
+  tab.click("Set the X dial to +2")
+  crank(tab, "Y", 1500)
+  crank(tab, "X", -4000)
+  while tab.is_visible("Not touching") { crank(tab, "Y", -5) }
+  tab.click("Set the Y dial to +2")
+  tab.click("Drill")
+  approach(tab, -1500, -2800, way: -1)
+  tab.click("Drill hole A")
+  tab.click("Inspect")
+  expect shares(tab) == [
+    "Crooked vise −0.040 −0.046",
+    "Zero off the edge −0.016 −0.038",
+    "Measured miss −0.056 −0.084",
+  ]
+  expect rows(tab, "findings", 5) == ["A −15.056 −28.084 0.101 Crooked vise"]
+  expect lessons(tab) == ["Crooked vise: A"]
 }
 
 // Sets 0 at each touch, and drills A with the X dial at `x`. Adding the radius would make that 18.
