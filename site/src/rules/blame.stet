@@ -10,6 +10,11 @@ pub spec fn push(share: Share, miss: Point) -> Int {
   share.amount.x * miss.x + share.amount.y * miss.y
 }
 
+// Nobody can crank finer than one division, which is 0.050 mm.
+pub spec fn is_small(share: Share) -> Bool {
+  -50 < share.amount.x < 50 and -50 < share.amount.y < 50
+}
+
 // The best cure leads if any one cure saves the hole, and otherwise the hardest push along the miss
 // does. A tie goes to the first listed.
 pub spec fn leads(shares: [Share], miss: Point, tolerance: Int, cause: Cause) -> Bool {

@@ -1,6 +1,6 @@
 // Measures each hole from the block's true edges, and traces its miss to five causes. Each cause
 // is worked out from what happened at the machine. None of them is a remainder.
-import ./blame { leads, push, spoils_alone }
+import ./blame { is_small, leads, push, spoils_alone }
 import ./good_part {
   good_part_has_right_letters, hits, is_good_part, right_letters_make_a_good_part,
 }
@@ -121,6 +121,13 @@ pub fn Finding.main_cause(self) -> Cause? {
   // Nor does one lead that only pushed the hole across its miss, or back toward its place.
   claim every share in @shares {
     if result == share.cause { push(share, @miss) > 0 }
+  }
+
+  // A small share leads only if every share that pushed the hole along its miss is small too.
+  claim every share in @shares {
+    if result == share.cause and is_small(share) {
+      every other in @shares { is_small(other) or push(other, @miss) <= 0 }
+    }
   }
 
   if @is_good { return none }
