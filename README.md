@@ -9,14 +9,13 @@ Square a vise, find a block's edges and set the zero on a simulated mill, then s
 
 ## Questions for the owner
 
-The first four are cases in which the report follows its rules, and still teaches the wrong lesson. All are on the Practice plate.
+The first three are cases in which the report follows its rules, and still teaches the wrong lesson. All are on the Practice plate.
 
-1. **Should a tiny share be able to lead?** On mill 11, follow the instructor through B, crank straight to (39.80, 37.85) and drill. The main cause is Crooked vise, with 0.002, though the instructor called it square and Backlash has 0.300. It's the only cure that saves the hole. A share under one division could be barred from leading.
-2. **Should a forgotten radius still show after a second zero?** Set 0 at each touch, zero again at A, and drill B at (50, 0). Its 3 mm miss is all under Wrong number, since the whole setting counts as allowed for. A third number, which allows for the second zero alone, would put it under Probe radius.
-3. **May a student allow for the play?** On mill 97, come straight back from B to (39.70, 38.20). X is perfect, but lists Backlash +0.300 and Wrong number −0.300, and the slip in Y earns a lesson on backlash. The play could have an allowance, as a setting does.
-4. **May a student work from the far edge?** Touch the right edge, set X to +3, and drill A at −65. It's perfect, but lists 80 mm under Zero off the edge and −80 under Wrong number. A touch on any edge could count.
-5. **Should a hole be allowed to break out of the block?** Only its center has to be on it, so one at Y 50 would cut the jaw. It's drilled and scrapped, and could be refused.
-6. **Should a part outlast a reload?** The browser only asks before it's lost. Saving it would need a rule for two tabs, and for a shared computer.
+1. **Should a forgotten radius still show after a second zero?** Set 0 at each touch, zero again at A, and drill B at (50, 0). Its 3 mm miss is all under Wrong number, since the whole setting counts as allowed for. A third number, which allows for the second zero alone, would put it under Probe radius.
+2. **May a student allow for the play?** On mill 97, come straight back from B to (39.70, 38.20). X is perfect, but lists Backlash +0.300 and Wrong number −0.300, and the slip in Y earns a lesson on backlash. The play could have an allowance, as a setting does.
+3. **May a student work from the far edge?** Touch the right edge, set X to +3, and drill A at −65. It's perfect, but lists 80 mm under Zero off the edge and −80 under Wrong number. A touch on any edge could count.
+4. **Should a hole be allowed to break out of the block?** Only its center has to be on it, so one at Y 50 would cut the jaw. It's drilled and scrapped, and could be refused.
+5. **Should a part outlast a reload?** The browser only asks before it's lost. Saving it would need a rule for two tabs, and for a shared computer.
 
 ## Using it
 
@@ -40,7 +39,7 @@ Each new part gets a mill with its own skew and play. Add `?mill=42` to the addr
 | The gauge and the probe tell the truth. | The gauge reads where the jaw really is. A lowered probe lights exactly when it's within its radius of the block. A vise that a current sweep shows as square is out by no more than 0.035 mm in 100. | That a sweep keeps its widest ends, and that a square vise does show as square. How far the probe is pressed in. |
 | Holes are judged from the block's true edges. | A hole goes where the spindle really is, and no later move changes it. The report lists every hole once, by letter, measured from the two edges at the drawing's corner. That place depends only on the table and the vise at that moment, and not on the dials. Each hole counts as the nearest one that was still undrilled, and is good exactly when it's within the job's tolerance. A part is scrap exactly when a hole is bad. It's accepted exactly when there's a hole within tolerance of every place on the drawing, whatever the dials read and in whatever order it was drilled. | That the formula for a skewed vise is a true rotation, which is compared with sines and cosines to a micron. The jobs' own figures. That only an accepted part is saved as your best. |
 | The listed causes add up to the measured miss. | They add up exactly, in X and in Y. Each share in the report has the size that's given below, under its own cause and axis, from the dials as they were when the hole was drilled. A square vise, a radius that's allowed for, a probe that never went to that edge, play that's taken up the same way and the right number on the dial each give a share of zero. So does a setting that was allowed for, which leaves just the touch's error and the slip from the second number. | The causes' printed names, and the table and the arrows that show the shares. |
-| A cause whose share of a miss is zero is never blamed for that hole. | Every misplaced hole has a main cause, which is chosen by the rule below, and which pushed it some way along its miss. A lesson names exactly the misplaced holes that its cause led, or would have spoiled by itself. | Printing them. The numbers and directions that the lessons give. |
+| A cause whose share of a miss is zero is never blamed for that hole. | Every misplaced hole has a main cause, which is chosen by the rule below, and which pushed it some way along its miss. A small share is the main cause only when no share that isn't small pushed the hole that way. A lesson names exactly the misplaced holes that its cause led, or would have spoiled by itself. | Printing them. The numbers and directions that the lessons give. |
 | The instructor sends a crooked vise back. | They do so exactly when the probe or the drill is fitted, a hole is still to do, and the vise is really out by more than 0.035 mm in 100. So they never have a hole drilled in such a vise, or a dial set for one. They never send back a vise that they call square. | Their words and their button, and that the hasty student takes no notice. That a student who hasn't yet set a dial, and from then on does all that they say, makes an accepted part. That's tried on generated mills, for each job, from each step, and with stray cranks, taps and changes of tool on the way. |
 
 The three classic mistakes are proved to cost this much, on each axis:
@@ -55,7 +54,7 @@ The proofs stop at the edge of site/src/rules. Those about what a move changes a
 
 - **There are five causes, and not three.** A student can also set a zero off the edge, or crank to the wrong number, and blaming those on the other three would be false. Each is worked out by itself, and none is a remainder.
 - **The shares** count from a dial's touch, or from where it was set if it has none. Crooked vise is how far the spindle has gone along the block, less how far the table has. Backlash is the table's travel, less the wheel's. Probe radius is the error in a touch's setting, if that leaves the radius out, reverses it or doubles it. Zero off the edge is any other error in the touch or the setting. Wrong number is how far the dial was from its number.
-- **The main cause.** If curing one cause alone would bring a hole within tolerance, it's the one whose cure brings the hole nearest. Otherwise it's the one that pushes the hole furthest in the direction of its miss. A tie goes to the cause that's listed first.
+- **The main cause.** A share is *small* if it's less than 0.050 mm either way in X, and also in Y, since nobody can crank finer than one division. Small shares are listed and drawn, but the main cause is chosen among the others. If none of those pushes the hole some way along its miss, it's chosen among all five. If curing one of them alone would bring the hole within tolerance, it's the one whose cure brings the hole nearest. Otherwise it's the one that pushes the hole furthest in the direction of its miss. A tie goes to the cause that's listed first.
 - A turn is 5 mm, in 100 divisions. A mill has 0.25 to 0.45 mm of play in each screw, and its vise starts 0.6 to 0.8 mm out in 100.
 - A crank stops one division short of whatever is in its way. From the middle of the fixed jaw, the spindle can go 80 mm to each side, 75 forward and 30 back. A lowered gauge stays within 50 mm of the middle, and presses in 5 mm at most. A lowered probe gives 1 mm.
 - A dial can be set to 0, or to one probe radius either side of it. Zeroing at the touch is no mistake if you then move over and zero again, or add the radius to every number.

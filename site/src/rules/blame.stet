@@ -15,17 +15,26 @@ pub spec fn is_small(share: Share) -> Bool {
   -50 < share.amount.x < 50 and -50 < share.amount.y < 50
 }
 
-// The best cure leads if any one cure saves the hole, and otherwise the hardest push along the miss
-// does. A tie goes to the first listed.
+// A small share is in the running only if no other kind pushes the hole along its miss.
+pub spec fn may_lead(share: Share, shares: [Share], miss: Point) -> Bool {
+  not is_small(share) or every other in shares { is_small(other) or push(other, miss) <= 0 }
+}
+
+// Of the shares that may lead, the best cure does if any one cure saves the hole, and otherwise the
+// hardest push along the miss does. A tie goes to the first listed.
 pub spec fn leads(shares: [Share], miss: Point, tolerance: Int, cause: Cause) -> Bool {
-  can_be_saved = any share in shares { left_by_cure(share, miss) <= tolerance * tolerance }
+  can_be_saved = any share in shares {
+    may_lead(share, shares, miss) and left_by_cure(share, miss) <= tolerance * tolerance
+  }
+
   any at, main in shares {
-    main.cause == cause and every other_at, other in shares {
-      if can_be_saved {
-        (left_by_cure(main, miss), at) <= (left_by_cure(other, miss), other_at)
-      } else {
-        (-push(main, miss), at) <= (-push(other, miss), other_at)
-      }
+    main.cause == cause and may_lead(main, shares, miss) and every other_at, other in shares {
+      not may_lead(other, shares, miss)
+        or if can_be_saved {
+          (left_by_cure(main, miss), at) <= (left_by_cure(other, miss), other_at)
+        } else {
+          (-push(main, miss), at) <= (-push(other, miss), other_at)
+        }
     }
   }
 }

@@ -1,13 +1,13 @@
 // Measures each hole from the block's true edges, and traces its miss to five causes. Each cause
 // is worked out from what happened at the machine. None of them is a remainder.
-import ./blame { is_small, leads, push, spoils_alone }
+import ./blame { is_small, leads, may_lead, push, spoils_alone }
 import ./good_part {
   good_part_has_right_letters, hits, is_good_part, right_letters_make_a_good_part,
 }
 import ./job { Job }
 import ./mill { Hole, Mill, squared_distance }
 import ./shares { has_due_shares }
-import ./units { Axis, Point }
+import ./units { Axis, Point, division }
 import ./vise
 import ./zero { Pose, Zero, true_place }
 
@@ -109,8 +109,17 @@ spec fn has_share(finding: Finding, cause: Cause) -> Bool {
   any share in finding.shares { share.cause == cause and share.amount != Point {} }
 }
 
-// If one cure would save the hole, this is the cause whose cure brings it nearest. Otherwise it's
-// the one that pushes it furthest in the direction of its miss. A tie goes to the first listed.
+// Nobody can crank finer than one division, so a share that's less than that on both axes is passed
+// over, unless the rest didn't push the hole along its miss.
+fn Finding.suspects(self) -> List<Share> {
+  claim result == @shares.filter(share => may_lead(share, @shares, @miss))
+
+  sizable = @shares.filter(share => max(share.amount.x.abs(), share.amount.y.abs()) >= division)
+  if sizable.any(share => share.amount.dot(@miss) > 0) { sizable } else { @shares }
+}
+
+// If curing one suspect would save the hole, this is the one whose cure brings it nearest. If not,
+// it's the one that pushes it furthest along its miss. A tie goes to the first listed.
 pub fn Finding.main_cause(self) -> Cause? {
   claim (result is none) == @is_good
   claim if result is some(cause) { leads(@shares, @miss, @tolerance, cause) }
@@ -131,10 +140,11 @@ pub fn Finding.main_cause(self) -> Cause? {
   }
 
   if @is_good { return none }
-  best_cure = try @shares.min_by(share => @miss.minus(share.amount).length_squared())
+  suspects = @suspects()
+  best_cure = try suspects.min_by(share => @miss.minus(share.amount).length_squared())
   if @miss.minus(best_cure.amount).is_within(@tolerance) { return best_cure.cause }
   proof some_share_pushes(@shares, @miss)
-  @shares.max_by(share => share.amount.dot(@miss))?.cause
+  suspects.max_by(share => share.amount.dot(@miss))?.cause
 }
 
 // If the shares together push some way, so does one of them.

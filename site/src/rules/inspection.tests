@@ -208,7 +208,7 @@ test "a cause that didn't lead gets a lesson only if it's over the limit by itse
   expect inspect(mill).spoiled_by(:dialing).size == lesson_holes
 }
 
-test "a hole that two small causes spoil together gets a lesson for the one that led" {
+test "a hole that two causes spoil only together gets a lesson for the one that led" {
   var mill = zeroed_mill(0, :minus_radius)
   mill.apply(:crank(:y, 2))
   mill.apply(:set_dial(:y, :minus_radius))
@@ -250,4 +250,15 @@ test main_cause_of {
   // A tie goes to the first listed, between cures and between pushes.
   [(0, 0), (0, 0), (150, 0), (250, 0), (-200, 0)]     => :backlash
   [(0, 0), (0, 0), (0, 300), (0, 0), (300, 0)]        => :backlash
+  // A small share's cure doesn't count. Exactly 0.050 isn't small, either way on either axis.
+  [(49, 0), (0, 0), (400, 0), (0, 0), (-250, 0)]      => :backlash
+  [(-50, 0), (0, 0), (-400, 0), (0, 0), (250, 0)]     => :vise
+  [(0, -49), (0, 0), (0, -400), (0, 0), (0, 250)]     => :backlash
+  [(0, 50), (0, 0), (0, 400), (0, 0), (0, -250)]      => :vise
+  // A share is small by each axis, and not by its length. Nor does its push count.
+  [(49, 49), (0, 0), (50, 0), (49, 49), (0, 0)]       => :backlash
+  [(49, 49), (49, 49), (50, 0), (49, 49), (0, 60)]    => :dialing
+  // Small shares lead if the rest only pushed the hole back, or across its miss.
+  [(40, 40), (45, 45), (-50, 0), (49, 49), (40, 40)]  => :edge
+  [(45, -20), (40, -20), (0, 60), (49, -20), (40, 0)] => :edge
 }
