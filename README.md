@@ -7,16 +7,6 @@ Square a vise, find a block's edges and set the zero on a simulated mill, then s
     stet test       # runs the tests, some of them in Chromium
     stet release    # writes the site to site/dist
 
-## Questions for the owner
-
-The first three are cases in which the report follows its rules, and still teaches the wrong lesson. All are on the Practice plate.
-
-1. **Should a forgotten radius still show after a second zero?** Set 0 at each touch, zero again at A, and drill B at (50, 0). Its 3 mm miss is all under Wrong number, since the whole setting counts as allowed for. A third number, which allows for the second zero alone, would put it under Probe radius.
-2. **May a student allow for the play?** On mill 97, come straight back from B to (39.70, 38.20). X is perfect, but lists Backlash +0.300 and Wrong number −0.300, and the slip in Y earns a lesson on backlash. The play could have an allowance, as a setting does.
-3. **May a student work from the far edge?** Touch the right edge, set X to +3, and drill A at −65. It's perfect, but lists 80 mm under Zero off the edge and −80 under Wrong number. A touch on any edge could count.
-4. **Should a hole be allowed to break out of the block?** Only its center has to be on it, so one at Y 50 would cut the jaw. It's drilled and scrapped, and could be refused.
-5. **Should a part outlast a reload?** The browser only asks before it's lost. Saving it would need a rule for two tabs, and for a shared computer.
-
 ## Using it
 
 1. **Square the vise.** Sweep the dial gauge along the jaw, and tap until the needle stands still.
@@ -26,7 +16,7 @@ The first three are cases in which the report follows its rules, and still teach
 
 Drag a handwheel round, hold its buttons, or use the arrow keys. Click the table to power-feed there. An instructor talks you through it until you switch that off. **Watch it go wrong** plays a hasty student's attempt, and **Jobs** has three parts to make.
 
-Each new part gets a mill with its own skew and play. Add `?mill=42` to the address to give a whole class the same one. The browser keeps your settings and your best result for each job. A reload starts a new part, so once you've tapped the vise or set a dial, the browser asks first, unless you're looking at the finished part's report.
+Each new part gets a mill with its own skew and play. Add `?mill=42` to the address to give a whole class the same one. The browser keeps your settings and your best result for each job. A part isn't saved, and a reload starts a new one. So once you've tapped the vise or set a dial, the browser asks first, unless you're looking at the finished part's report.
 
 ## The rules it keeps
 
@@ -58,11 +48,11 @@ The proofs stop at the edge of site/src/rules. Those about what a move changes a
 - A turn is 5 mm, in 100 divisions. A mill has 0.25 to 0.45 mm of play in each screw, and its vise starts 0.6 to 0.8 mm out in 100.
 - A crank stops one division short of whatever is in its way. From the middle of the fixed jaw, the spindle can go 80 mm to each side, 75 forward and 30 back. A lowered gauge stays within 50 mm of the middle, and presses in 5 mm at most. A lowered probe gives 1 mm.
 - A dial can be set to 0, or to one probe radius either side of it. Zeroing at the touch is no mistake if you then move over and zero again, or add the radius to every number.
-- A dial is set *at a datum edge* if its axis is within 1 mm of the touch, and the lowered probe has at some time stood beside that edge, within 1 mm of lighting. So you can raise the probe or change tools before you set the dial.
-- **Whether you allowed for a setting is a guess at what you meant,** made on each axis by itself. A dial that was set at a datum edge, and perhaps set again elsewhere since, has two numbers for a hole: the drawing's own, and the one that allows for how the dial was set. If it was strictly nearer to the second when the drill went in, you allowed for the setting. The setting then gets no share, and Wrong number is measured from that second number. An error in the touch itself stays under Zero off the edge. Otherwise, and for a dial that was never set at a datum edge, Wrong number is measured from the drawing's number, and the setting goes under Probe radius or Zero off the edge.
+- A dial is set *at a datum edge* if its axis is within 1 mm of the touch, and the lowered probe has at some time stood beside that edge, within 1 mm of lighting. So you can raise the probe or change tools before you set the dial. Only the drawing's two datum edges count as touches, so a perfect hole that's worked from a far edge lists Zero off the edge and Wrong number that cancel.
+- **Whether you allowed for a setting is a guess at what you meant,** made on each axis by itself. A dial that was set at a datum edge, and perhaps set again elsewhere since, has two numbers for a hole: the drawing's own, and the one that allows for how the dial was set. If it was strictly nearer to the second when the drill went in, you allowed for the setting. The setting then gets no share, and Wrong number is measured from that second number. An error in the touch itself stays under Zero off the edge. Otherwise, and for a dial that was never set at a datum edge, Wrong number is measured from the drawing's number, and the setting goes under Probe radius or Zero off the edge. The dials can't show what you meant, so the guess has limits. After a second zero, a forgotten radius may show as Wrong number. Allowing for the play by number shows as Backlash and Wrong number that cancel.
 - A drilled hole counts as the undrilled hole of the drawing that's nearest to where it really is on the block. A tie goes to the earlier letter. The drill's button and the drawing's "nearest" mark name that same hole.
 - A tap needs the gauge fitted, and can't crush it or swing the vise past 1.2 mm in 100. The gauge and the probe can't be lowered where they couldn't be cranked to, and the drill goes down only to drill.
-- The drill has to be fitted, and needs both dials set and a hole still to do. Its center has to be on the block, and it won't cut into another hole.
+- The drill has to be fitted, and needs both dials set and a hole still to do. Its center has to be on the block, and it won't cut into another hole. A hole that breaks out of the block is drilled and scrapped, as on a real mill.
 - You may inspect a part at any time, and carry on. It's accepted only when every hole is drilled and good.
 - "Square the vise first." comes before any advice on edges or holes, and goes by how the vise really is, whether or not you've swept. It's only advice, and no move is refused because of it.
 - The instructor tells you the right setting for a dial, but lets you set 0 and find out. They work only in the drawing's numbers, so if a dial's 0 is more than a radius from its edge, they say so and guide you to no more holes.
