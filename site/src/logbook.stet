@@ -2,7 +2,7 @@
 import json { Json }
 import storage
 import ./rules/inspection { Report }
-import ./rules/job { Job }
+import ./rules/job { Job, Standard }
 
 data Logbook {
   has_instructor: Bool = true,
@@ -13,7 +13,7 @@ data Logbook {
 Logbook is Json
 
 // Saved text may be damaged, so a miss that no accepted part could have is ignored.
-fn Logbook.best_miss(self, job: Job) -> Int? {
+fn Logbook.best_miss(self, job: Standard) -> Int? {
   miss = try @best_misses.get(job.name)
   if 0 <= miss <= job.tolerance { miss } else { none }
 }
@@ -28,11 +28,11 @@ pub fn set_instructor(is_on: Bool) { @saved.change(book => book.has_instructor =
 pub fn set_sound(is_on: Bool) { @saved.change(book => book.has_sound = is_on) }
 
 // The worst miss on the best accepted part, in microns.
-pub fn best_miss(job: Job) -> Int? { @saved.value.best_miss(job) }
+pub fn best_miss(job: Job) -> Int? { @saved.value.best_miss(try job.standard) }
 
 pub fn record(report: Report) {
   if report.verdict() != :accepted { return }
   miss = report.worst()?.miss.length() else return
-  job = report.job
+  job = report.job.standard else return
   @saved.change(book => book.best_misses[job.name] = min(miss, book.best_miss(job) else miss))
 }

@@ -3,7 +3,7 @@ import router
 import ./demo
 import ./logbook
 import ./rules/inspection
-import ./rules/job { Job }
+import ./rules/job { Job, Standard }
 import ./rules/method { Step }
 import ./rules/mill { Mill, Move, Refusal, faults_of }
 import ./rules/student { Student }
@@ -22,7 +22,7 @@ pub table Stage | title: Str        | tool: Tool? {
 }
 
 pub var mill_number = assign_mill()
-pub var machine = Mill(:plate, faults_of(@mill_number))
+pub var machine = Mill(Standard.plate.job(), faults_of(@mill_number))
 
 // How often `machine` has been swapped for another, by a new job or a demonstration.
 pub var handovers = 0

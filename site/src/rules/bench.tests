@@ -1,11 +1,11 @@
 // Helpers that work a mill in tests of the rules.
-import ./job { Job }
+import ./job { Job, Standard }
 import ./mill { Faults, Mill }
 import ./units { Axis, division }
 import ./zero { Preset }
 
 // The X screw has 0.30 mm of play, and the Y screw has 0.40.
-pub fn worn_mill(skew: Int, job: Job = :plate) -> Mill {
+pub fn worn_mill(skew: Int, job: Job = Standard.plate.job()) -> Mill {
   Mill(job, Faults { skew, x_play: 6, y_play: 8 })
 }
 

@@ -5,7 +5,7 @@ import ./mill { Hole, Mill, squared_distance }
 import ./units { Point }
 
 spec fn is_in_tolerance(job: Job, place: Point, target: Int) -> Bool {
-  squared_distance(job.targets()[target], place) <= job.tolerance * job.tolerance
+  squared_distance(job.targets[target], place) <= job.tolerance * job.tolerance
 }
 
 pub spec fn hits(job: Job, hole: Hole, target: Int) -> Bool {
@@ -14,7 +14,7 @@ pub spec fn hits(job: Job, hole: Hole, target: Int) -> Bool {
 
 // There's a hole within tolerance of every place on the drawing.
 pub spec fn is_good_part(mill: Mill) -> Bool {
-  every target in 0..mill.job.targets().size {
+  every target in 0..mill.job.targets.size {
     any hole in mill.holes { hits(mill.job, hole, target) }
   }
 }
@@ -22,9 +22,9 @@ pub spec fn is_good_part(mill: Mill) -> Bool {
 pub proof fn good_part_has_right_letters(mill: Mill) {
   require is_good_part(mill)
   claim every hole in mill.holes { hits(mill.job, hole, hole.target) }
-  claim mill.holes.size == mill.job.targets().size
+  claim mill.holes.size == mill.job.targets.size
 
-  spec places = mill.job.targets().size
+  spec places = mill.job.targets.size
   later_letters_are_right(mill, 0)
   pigeonhole_in_range(mill.holes, hole => hole.target, 0, places)
   prove every target in 0..places {
@@ -38,10 +38,10 @@ pub proof fn good_part_has_right_letters(mill: Mill) {
 
 pub proof fn right_letters_make_a_good_part(mill: Mill) {
   require every hole in mill.holes { hits(mill.job, hole, hole.target) }
-  require mill.holes.size == mill.job.targets().size
+  require mill.holes.size == mill.job.targets.size
   claim is_good_part(mill)
 
-  pigeonhole_in_range(mill.holes, hole => hole.target, 0, mill.job.targets().size)
+  pigeonhole_in_range(mill.holes, hole => hole.target, 0, mill.job.targets.size)
 }
 
 // This works back from the last hole, since one that took a later hole's letter would leave that
@@ -59,7 +59,7 @@ proof fn later_letters_are_right(mill: Mill, from: Int) {
 }
 
 proof fn no_hole_hits_two(mill: Mill, target: Int) {
-  require 0 <= target < mill.job.targets().size
+  require 0 <= target < mill.job.targets.size
   claim every hole in mill.holes {
     if hits(mill.job, hole, target) and hits(mill.job, hole, hole.target) { hole.target == target }
   } by {
@@ -68,6 +68,6 @@ proof fn no_hole_hits_two(mill: Mill, target: Int) {
 }
 
 proof fn places_are_far_apart(job: Job, place: Point, one: Int, other: Int) {
-  require 0 <= one < job.targets().size, 0 <= other < job.targets().size
+  require 0 <= one < job.targets.size, 0 <= other < job.targets.size
   claim if is_in_tolerance(job, place, one) and is_in_tolerance(job, place, other) { one == other }
 }

@@ -72,7 +72,7 @@ fn trace_axis(job: Job, dial: Zero, drilled: Pose, axis: Axis, wanted: Int) -> T
 pub fn measure(job: Job, hole: Hole) -> Finding {
   // A hole is judged by where it is on the block. The dials have no say in that.
   claim result.landed == vise.on_block(job, hole.pose.spindle, hole.pose.skew)
-  claim result.target == hole.target and result.wanted == job.targets()[hole.target]
+  claim result.target == hole.target and result.wanted == job.targets[hole.target]
   claim result.is_good
     == (result.miss.x * result.miss.x + result.miss.y * result.miss.y
       <= job.tolerance * job.tolerance)
@@ -80,7 +80,7 @@ pub fn measure(job: Job, hole: Hole) -> Finding {
   // Each share has the right size, and is under the right label and axis.
   claim has_due_shares(job, hole, result)
 
-  wanted = job.targets()[hole.target]
+  wanted = job.targets[hole.target]
   landed = hole.pose.on_block(job)
   miss = landed.minus(wanted)
   x = trace_axis(job, hole.x_zero, hole.pose, :x, wanted.x)
@@ -99,7 +99,7 @@ pub fn measure(job: Job, hole: Hole) -> Finding {
 spec fn is_measurement(job: Job, hole: Hole, found: Finding) -> Bool {
   has_due_shares(job, hole, found)
     and found.target == hole.target
-    and job.targets().get(hole.target) == found.wanted
+    and job.targets.get(hole.target) == found.wanted
     and found.landed.x == true_place(job, hole.pose, :x)
     and found.landed.y == true_place(job, hole.pose, :y)
     and found.tolerance == job.tolerance
@@ -215,11 +215,11 @@ pub fn inspect(mill: Mill) -> Report {
 pub fn Report.verdict(self) -> Verdict {
   claim (result == :scrap) == (any finding in @findings { not finding.is_good })
   claim if result != :scrap {
-    (result == :accepted) == (@findings.size == @job.targets().size)
+    (result == :accepted) == (@findings.size == @job.targets.size)
   }
 
   if @findings.any(finding => not finding.is_good) { return :scrap }
-  if @findings.size == @job.targets().size { :accepted } else { :unfinished }
+  if @findings.size == @job.targets.size { :accepted } else { :unfinished }
 }
 
 pub fn Report.worst(self) -> Finding? {

@@ -10,7 +10,7 @@ fn causes(mill: Mill) -> List<(Cause, Int, Int)> {
 
 test "careful work has no miss, and is accepted once it's finished" {
   var mill = zeroed_mill(0, :minus_radius)
-  for target in mill.job.targets() {
+  for target in copy mill.job.targets {
     expect inspect(mill).verdict() == :unfinished
     drill_from_below(edit mill, target.x, target.y)
     expect causes(mill) == []
@@ -64,7 +64,7 @@ test "however the dials are set and set again, allowing for it leaves only the s
   }
 
   miss = Point { x: 50 * slip.0, y: 50 * slip.1 }
-  wanted = mill.job.targets()[2]
+  wanted = mill.job.targets[2]
   spot = datum.plus(wanted).plus(miss)
   for axis in Axis.all {
     move_table(edit mill, axis, spot.along(axis) - 1000)
@@ -188,7 +188,7 @@ test "one bad hole scraps a finished part, whichever it is, and the report goes 
   bad = each(0..3)
   var mill = zeroed_mill(0, :minus_radius)
   for target in [2, 0, 1] {
-    wanted = mill.job.targets()[target]
+    wanted = mill.job.targets[target]
 
     // Neither axis is over the limit by itself.
     drill_from_below(edit mill, wanted.x + 150, wanted.y + if target == bad { 50 } else { 0 })

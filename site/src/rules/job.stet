@@ -5,6 +5,7 @@ import ./units { Axis, Point, mm }
 // `inward` is the way from the corner into the block, on each axis.
 pub table Corner | x_edge: Str | y_edge: Str | inward: Point {
   front_left     | "left"      | "front"     | Point { x: 1, y: 1 }
+  front_right    | "right"     | "front"     | Point { x: -1, y: 1 }
   back_left      | "left"      | "back"      | Point { x: 1, y: -1 }
   back_right     | "right"     | "back"      | Point { x: -1, y: -1 }
 }
@@ -13,22 +14,71 @@ pub fn Corner.edge_name(self, axis: Axis) -> Str {
   if axis == :x { @x_edge } else { @y_edge }
 }
 
-pub table Job | title: Str | width: Int | depth: Int | datum: Corner | probe_radius: Int
+pub const drill_radius = 3 * mm
+
+// How near a hole's center may be to an edge, and to another hole's.
+pub const edge_margin = 4 * mm
+pub const hole_spacing = 7 * mm
+pub const most_holes = 12
+
+pub const probe_radii = [2000, 2500, 3000, 5000]
+
+pub type Width = Int where 20 * mm <= it <= 100 * mm and it % mm == 0
+pub type Depth = Int where 20 * mm <= it <= 60 * mm and it % mm == 0
+pub type ProbeRadius = Int where probe_radii.has(it)
+
+pub data Job {
+  title: Text,
+  width: Width,
+  depth: Depth,
+  datum: Corner,
+  probe_radius: ProbeRadius,
+  tolerance: Int where 100 <= it <= 1 * mm,
+  targets: List<Point>,
+  // Which of the page's own three this is, if it's one of them.
+  standard: Standard? = none,
+}
+  where 1 <= targets.size <= most_holes,
+    targets.all(target => is_well_inside(target, width, depth, datum)),
+    are_well_spaced(targets)
+
+// The least and the most that a hole's figure can be, along a side of the block.
+pub fn figure_limits(side: Int, inward: Int) -> (Int, Int) {
+  if inward > 0 { (edge_margin, side - edge_margin) } else { (edge_margin - side, -edge_margin) }
+}
+
+pub fn is_well_inside(target: Point, width: Int, depth: Int, datum: Corner) -> Bool {
+  (left, right) = figure_limits(width, datum.inward.x)
+  (front, back) = figure_limits(depth, datum.inward.y)
+  left <= target.x <= right and front <= target.y <= back
+}
+
+pub fn are_crowded(one: Point, other: Point) -> Bool {
+  one.minus(other).length_squared() < hole_spacing * hole_spacing
+}
+
+fn are_well_spaced(targets: [Point]) -> Bool {
+  for index, target in targets {
+    if targets[..index].any(earlier => are_crowded(earlier, target)) { return false }
+  }
+
+  true
+}
+
+pub table Standard | title: Str | width: Int | depth: Int | datum: Corner | probe_radius: Int
     | tolerance: Int {
   plate  | "Practice plate" | 80 * mm | 50 * mm | :front_left | 3 * mm | 150
   cover  | "Gearbox cover"  | 90 * mm | 50 * mm | :back_left  | 5 * mm | 120
   flange | "Bolt circle"    | 70 * mm | 56 * mm | :back_right | 2 * mm | 100
 }
 
-pub table lesson(job: Job) -> Str {
+pub table lesson(standard: Standard) -> Str {
   :plate  => "Three holes on round numbers. Sooner or later, you'll have to reverse."
   :cover  => "Measured from the back edge, so Y runs negative. The probe is fatter."
   :flange => "Six holes, both wheels reverse, and there's little room for error."
 }
 
-pub const drill_radius = 3 * mm
-
-pub fn Job.targets(self) -> List<Point> {
+fn Standard.targets(self) -> List<Point> {
   match self {
     :plate => [at(15_000, 12_000), at(65_000, 12_000), at(40_000, 38_000)]
     :cover => [at(10_500, -9_500), at(79_500, -9_500), at(79_500, -40_500), at(10_500, -40_500)]
@@ -40,6 +90,19 @@ pub fn Job.targets(self) -> List<Point> {
 }
 
 fn at(x: Int, y: Int) -> Point { Point { x, y } }
+
+pub fn Standard.job(self) -> Job {
+  Job {
+    title: @title,
+    width: @width,
+    depth: @depth,
+    datum: @datum,
+    probe_radius: @probe_radius,
+    tolerance: @tolerance,
+    targets: @targets(),
+    standard: self,
+  }
+}
 
 pub fn hole_name(index: Int) -> Text { "{Char(u8(65 + index))}" }
 

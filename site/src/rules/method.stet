@@ -38,7 +38,7 @@ pub fn Step.spot(self) -> Point? {
 const square_enough = 350
 
 pub fn next_step(mill: Mill) -> Step {
-  spec has_hole_left = any target in 0..mill.job.targets().size { not mill.has_drilled(target) }
+  spec has_hole_left = any target in 0..mill.job.targets.size { not mill.has_drilled(target) }
   claim (result == :needs_squaring)
     == (mill.tool is :probe | :drill and has_hole_left and mill.skew.abs() > 350)
 
@@ -170,7 +170,7 @@ fn beside_edge(mill: Mill, axis: Axis) -> Point {
 // Always taking the nearest would change the advice partway through a move.
 pub fn next_hole(mill: Mill) -> Int? {
   nearest = try mill.aim()
-  if mill.job.targets()[nearest].minus(mill.readings()).length() <= 3 * mm { return nearest }
+  if mill.job.targets[nearest].minus(mill.readings()).length() <= 3 * mm { return nearest }
   mill.undrilled().first()
 }
 
@@ -178,7 +178,7 @@ fn drilling(mill: Mill) -> Step {
   index = next_hole(mill) else return :finished
   if Axis.all.any(axis => needs_touch(mill, axis)) { return :needs_edges }
   if axis_to_zero(mill) is some(shifted) { return :shifted_zero(shifted) }
-  target = mill.job.targets()[index]
+  target = mill.job.targets[index]
   for axis in Axis.all {
     reading = target.along(axis)
     way = mill.zero(axis).way(axis, mill.slide(axis).play)

@@ -107,7 +107,7 @@ pub spec fn squared_distance(from: Point, to: Point) -> Int {
 
 // A tie goes to the earlier letter.
 spec fn is_nearest_undrilled(job: Job, drilled: [Hole], place: Point, target: Int) -> Bool {
-  targets = job.targets()
+  targets = job.targets
   0 <= target < targets.size
     and (every hole in drilled { hole.target != target })
     and every other in 0..targets.size {
@@ -204,17 +204,17 @@ pub fn Mill.probe_press(self) -> Int? {
 pub fn Mill.has_drilled(self, target: Int) -> Bool { @holes.any(hole => hole.target == target) }
 
 pub fn Mill.undrilled(self) -> List<Int> {
-  List.filled_by(@job.targets().size, index => index).filter(index => not @has_drilled(index))
+  List.filled_by(@job.targets.size, index => index).filter(index => not @has_drilled(index))
 }
 
 // The hole that the drill would count as: of those still to do, the nearest to where it really is.
 pub fn Mill.aim(self) -> Int? {
   claim match result {
     some(target) => is_nearest_undrilled(@job, @holes, @pose().on_block(@job), target)
-    none => every target in 0..@job.targets().size { @has_drilled(target) }
+    none => every target in 0..@job.targets.size { @has_drilled(target) }
   }
 
-  targets = @job.targets()
+  targets = @job.targets
   place = @pose().on_block(@job)
   @undrilled().min_by(index => place.minus(targets[index]).length_squared())
 }
@@ -244,7 +244,7 @@ spec fn Mill.has_grounds(self, move: Move, reason: Refusal) -> Bool {
     (:lower, :wrong_tool) => @tool == :drill
     (:lower, :no_room(found)) => tool.in_the_way(@job, @tool, x, y, @skew) == found
     (:drill, :wrong_tool) => @tool != :drill
-    (:drill, :all_drilled) => every target in 0..@job.targets().size {
+    (:drill, :all_drilled) => every target in 0..@job.targets.size {
       any hole in @holes { hole.target == target }
     }
     (:drill, :dials_unset) => @x_zero.basis == :unset or @y_zero.basis == :unset

@@ -24,7 +24,7 @@ spec fn wheel_travel(hole: Hole, axis: Axis) -> Int {
 
 // How far the dial was past the drawing's number when the drill went in.
 spec fn past_drawing(job: Job, hole: Hole, axis: Axis) -> Int {
-  dial_of(hole, axis).reading + wheel_travel(hole, axis) - job.targets()[hole.target].along(axis)
+  dial_of(hole, axis).reading + wheel_travel(hole, axis) - job.targets[hole.target].along(axis)
 }
 
 // At a touch, the spindle is one radius outside the block.
@@ -58,7 +58,7 @@ spec fn due_share(job: Job, hole: Hole, cause: Cause, axis: Axis) -> Int {
 // `measure` claims this of every finding, so the lemmas that require it are about the report.
 pub spec fn has_due_shares(job: Job, hole: Hole, found: Finding) -> Bool {
   opaque
-  0 <= hole.target < job.targets().size and every cause: Cause {
+  0 <= hole.target < job.targets.size and every cause: Cause {
     every axis: Axis {
       listed(found, cause, axis) == due_share(job, hole, cause, axis)
     }
@@ -101,7 +101,7 @@ pub proof fn allowed_setting_has_no_share(job: Job, hole: Hole, found: Finding, 
 
   spec dial = dial_of(hole, axis)
   spec touch_error = true_place(job, dial.pose, axis) - proper_setting(job, axis)
-  spec wanted = job.targets()[hole.target].along(axis)
+  spec wanted = job.targets[hole.target].along(axis)
   spec shown = dial.reading + wheel_travel(hole, axis)
   spec second_number = wanted + dial.reading - proper_setting(job, axis)
   claim if dial.basis == :edge and (shown - second_number).abs() < (shown - wanted).abs() {

@@ -1,11 +1,14 @@
 import ./inspection { Cause, inspect }
-import ./job { Job }
+import ./job { Standard }
 import ./mill { Faults, faults_of }
 import ./tool { Tool }
 import ./vise { Tap }
 
-test "doing as the instructor says makes a good part, on any mill" (job: Job, number: u16) {
-  var mill = Mill(job, faults_of(number))
+test "doing as the instructor says makes a good part, on any mill" (
+  standard: Standard,
+  number: u16,
+) {
+  var mill = Mill(standard.job(), faults_of(number))
   Student.careful.finish(edit mill)
   expect inspect(mill).verdict() == :accepted
 }
@@ -29,11 +32,11 @@ fn fumble_with(edit mill: Mill, fumbles: [Fumble]) {
 }
 
 test "the instructor can rescue a student who has fumbled first" (
-  job: Job,
+  standard: Standard,
   number: u16,
   fumbles: List<Fumble>,
 ) {
-  var mill = Mill(job, faults_of(number))
+  var mill = Mill(standard.job(), faults_of(number))
   fumble_with(edit mill, fumbles)
   Student.careful.finish(edit mill)
   expect inspect(mill).verdict() == :accepted
@@ -43,14 +46,15 @@ test "the instructor can rescue a student who has fumbled first" (
 type NearlySquare = Int where -20 <= it <= 20
 
 test "a student who starts at any step makes a good part, however nearly square the vise is" (
-  job: Job,
+  standard: Standard,
   number: u16,
   skew: NearlySquare?,
   first_tool: Tool,
   fumbles: List<Fumble>,
 ) {
   faults = faults_of(number)
-  var mill = Mill(job, Faults { ..faults, skew: skew.map(steps => 50 * steps) else faults.skew })
+  var mill =
+    Mill(standard.job(), Faults { ..faults, skew: skew.map(steps => 50 * steps) else faults.skew })
   mill.apply(:fit(first_tool))
   fumble_with(edit mill, fumbles)
   Student.careful.finish(edit mill)
@@ -58,11 +62,11 @@ test "a student who starts at any step makes a good part, however nearly square 
 }
 
 test "the instructor can rescue a student who fumbles partway through" (
-  job: Job,
+  standard: Standard,
   number: u16,
   spells: List<(u8, List<Fumble>)>,
 ) {
-  var mill = Mill(job, faults_of(number))
+  var mill = Mill(standard.job(), faults_of(number))
   for (obeyed, fumbles) in spells {
     for _ in 0..Int(obeyed) {
       for move in Student.careful.next_moves(mill) { mill.apply(move) }
@@ -76,7 +80,7 @@ test "the instructor can rescue a student who fumbles partway through" (
 }
 
 test "a gauge that reached an end without touching the jaw is sent to the other end" {
-  var mill = Mill(:cover, faults_of(0))
+  var mill = Mill(Standard.cover.job(), faults_of(0))
   moves: List<Move> = if each(true, false) {
     [:crank(:x, 220), :tap(:light_back), :crank(:x, 1680), :crank(:y, 37)]
   } else {
@@ -88,14 +92,14 @@ test "a gauge that reached an end without touching the jaw is sent to the other 
   expect inspect(mill).verdict() == :accepted
 }
 
-test "a hasty student's part shows all three classic mistakes" (job: Job, number: u16) {
-  var mill = Mill(job, faults_of(number))
+test "a hasty student's part shows all three classic mistakes" (standard: Standard, number: u16) {
+  var mill = Mill(standard.job(), faults_of(number))
   Student.hasty.finish(edit mill)
   report = inspect(mill)
   expect report.verdict() == :scrap
   for cause in [Cause.vise, Cause.radius, Cause.backlash] {
     expect report.findings.any(
-      finding => finding.shares[Int(cause)].amount.length() > job.tolerance
+      finding => finding.shares[Int(cause)].amount.length() > standard.tolerance
     )
   }
 }

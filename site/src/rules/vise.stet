@@ -74,8 +74,8 @@ pub spec fn along_vise(x: Int, y: Int, skew: Int, axis: Axis) -> Int {
 // A job is measured from the two edges that meet at its drawing's corner.
 pub spec fn along_block(job: Job, x: Int, y: Int, skew: Int, axis: Axis) -> Int {
   edge = match axis {
-    :x => if job.datum == :back_right { job.width / 2 } else { -job.width / 2 }
-    :y => if job.datum == :front_left { -job.depth } else { 0 }
+    :x => if job.datum is :front_right | :back_right { job.width / 2 } else { -job.width / 2 }
+    :y => if job.datum is :front_left | :front_right { -job.depth } else { 0 }
   }
 
   along_vise(x, y, skew, axis) - edge

@@ -1,7 +1,17 @@
+import ./job { Standard }
+
 test "a square vise puts each datum on its corner of the block" {
-  expect on_block(:plate, Point { x: -40_000, y: -50_000 }, 0) == Point {}
-  expect on_block(:cover, Point { x: -45_000, y: 0 }, 0) == Point {}
-  expect on_block(:flange, Point { x: 35_000, y: 0 }, 0) == Point {}
+  expect on_block(Standard.plate.job(), Point { x: -40_000, y: -50_000 }, 0) == Point {}
+  expect on_block(Standard.cover.job(), Point { x: -45_000, y: 0 }, 0) == Point {}
+  expect on_block(Standard.flange.job(), Point { x: 35_000, y: 0 }, 0) == Point {}
+
+  from_front_right = Job {
+    ..Standard.plate.job(),
+    datum: :front_right,
+    targets: [Point { x: -15_000, y: 12_000 }],
+  }
+
+  expect on_block(from_front_right, Point { x: 40_000, y: -50_000 }, 0) == Point {}
 }
 
 type Reach = Int where -100_000 <= it <= 100_000

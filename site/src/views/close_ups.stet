@@ -80,7 +80,7 @@ pub view DrillCloseUp() {
     <Loupe reach={8.0}><Drill/></Loupe>
     <figcaption>
       "Close-up"
-      <b>"{shop.machine.holes.size} of {shop.machine.job.targets().size} drilled"</b>
+      <b>"{shop.machine.holes.size} of {shop.machine.job.targets.size} drilled"</b>
     </figcaption>
   </figure>
 }

@@ -10,7 +10,7 @@ pub data HoleRow { name: Text, x: Text, y: Text, state: Text }
 pub HoleRow is fields.Fields
 
 fn hole_rows() -> List<HoleRow> {
-  targets = shop.machine.job.targets()
+  targets = shop.machine.job.targets
   List.filled_by(targets.size, index => HoleRow {
     name: hole_name(index),
     x: mm_text(targets[index].x),
@@ -68,7 +68,7 @@ pub view Blueprint(job: Job) {
       <path class="datum-edges" d="M{F64(@inward.x) * @width} 0H0V{F64(-@inward.y) * @depth}"/>
       <DatumMark/>
       <text x={-9 * @inward.x} y={1.8 + F64(4 * @inward.y)}>"0, 0"</text>
-      for index, target in job.targets() key index {
+      for index, target in job.targets key index {
         <g class="wanted" transform="translate({in_mm(target.x)} {in_mm(-target.y)})">
           <circle class="outline" r={in_mm(drill_radius)}/>
           <path class="center-mark" d="M-5 0H5 M0 -5V5"/>

@@ -1,7 +1,7 @@
 // The dialog in which a job is chosen.
 import widgets/dialog
 import ../logbook
-import ../rules/job { Job, lesson }
+import ../rules/job { Job, Standard, lesson }
 import ../rules/units { mm_text }
 import ../shop
 import ./drawing { Blueprint }
@@ -14,11 +14,12 @@ pub view JobBoard(on.close) {
       "Each starts with a fresh block and a crooked vise. The part you're working on is thrown away."
     </p>
     <div class="jobs">
-      for job in Job.all {
+      for standard in Standard.all {
+        job = standard.job()
         <article>
           <div class="print"><Blueprint job={job}/></div>
           <h3>{job.title}</h3>
-          <p>{lesson(job)}</p>
+          <p>{lesson(standard)}</p>
           <p class="record" class.success={logbook.best_miss(job) is not none}>{record(job)}</p>
           <button
             aria-label="Start the {job.title}"

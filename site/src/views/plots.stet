@@ -31,7 +31,7 @@ pub view PartPlot(report: Report, times: Int, chosen: Int, on.choose: Int) {
           on.pointerdown={on.choose(finding.target)}
         />
       }
-      for index, target in @job.targets() key index {
+      for index, target in @job.targets key index {
         <g
           class="place"
           class.chosen={index == chosen}

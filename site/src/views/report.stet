@@ -34,7 +34,7 @@ pub view Inspection(children: view()) {
 }
 
 fn summary(report: Report) -> Text {
-  (drilled, total) = (report.findings.size, report.job.targets().size)
+  (drilled, total) = (report.findings.size, report.job.targets.size)
   misplaced = report.findings.count(finding => not finding.is_good)
   match report.verdict() {
     :accepted => "All {total} holes are where the drawing wants them."
