@@ -1,6 +1,7 @@
 // The parts that the class makes. A job's points are measured from its datum, which is the corner
 // of the block that the drawing calls zero.
-import ./units { Axis, Point, mm }
+import unicode
+import ./units { Axis, Point, hundredth, mm }
 
 // `inward` is the way from the corner into the block, on each axis.
 pub table Corner | x_edge: Str | y_edge: Str | inward: Point {
@@ -21,11 +22,14 @@ pub const edge_margin = 4 * mm
 pub const hole_spacing = 7 * mm
 pub const most_holes = 12
 
+pub const least_tolerance = 150
+
 pub const probe_radii = [2000, 2500, 3000, 5000]
 
 pub type Width = Int where 20 * mm <= it <= 100 * mm and it % mm == 0
 pub type Depth = Int where 20 * mm <= it <= 60 * mm and it % mm == 0
 pub type ProbeRadius = Int where probe_radii.has(it)
+pub type Tolerance = Int where 100 <= it <= 1 * mm and it % hundredth == 0
 
 pub data Job {
   title: Text,
@@ -33,14 +37,22 @@ pub data Job {
   depth: Depth,
   datum: Corner,
   probe_radius: ProbeRadius,
-  tolerance: Int where 100 <= it <= 1 * mm,
+  tolerance: Tolerance,
   targets: List<Point>,
   // Which of the page's own three this is, if it's one of them.
   standard: Standard? = none,
 }
   where 1 <= targets.size <= most_holes,
     targets.all(target => is_well_inside(target, width, depth, datum)),
-    are_well_spaced(targets)
+    targets.all(target => target.x % hundredth == 0 and target.y % hundredth == 0),
+  are_well_spaced(targets)
+
+// A job that a class has entered. A hole can be between divisions, so it needs more tolerance than
+// the finest of the page's own.
+pub type Drawing = Job where it.standard is none and is_title(it.title)
+  and it.tolerance >= least_tolerance
+
+pub fn is_title(text: Str) -> Bool { text.char_count() <= 40 and unicode.trim(text) != "" }
 
 // The least and the most that a hole's figure can be, along a side of the block.
 pub fn figure_limits(side: Int, inward: Int) -> (Int, Int) {

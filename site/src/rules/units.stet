@@ -2,6 +2,9 @@
 
 pub const mm = 1000
 
+// A drawing's figures have two decimals.
+pub const hundredth = 10
+
 // One mark on a handwheel's dial, in microns.
 pub const division = 50
 pub const divisions_per_turn = 100
