@@ -44,3 +44,4 @@ body { background: var(--shop) }
 .cause-backlash { --cause: #e57f00 }
 .cause-edge { --cause: #11a3a3 }
 .cause-dialing { --cause: #6b5a8e }
+.cause-between { --cause: #7d8a1e }

@@ -30,8 +30,9 @@ pub fn touch(edit mill: Mill, axis: Axis) {
   while mill.probe_press() is none { mill.apply(:crank(axis, 1)) }
 }
 
-pub fn zeroed_mill(skew: Int, preset: Preset) -> Mill {
-  var mill = worn_mill(skew)
+// The job has to have the practice plate's block and datum.
+pub fn zeroed_mill(skew: Int, preset: Preset, job: Job = Standard.plate.job()) -> Mill {
+  var mill = worn_mill(skew, job: job)
   for axis in Axis.all {
     touch(edit mill, axis)
     mill.apply(:set_dial(axis, preset))

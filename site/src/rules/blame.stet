@@ -15,9 +15,11 @@ pub spec fn is_small(share: Share) -> Bool {
   -50 < share.amount.x < 50 and -50 < share.amount.y < 50
 }
 
-// A small share is in the running only if no other kind pushes the hole along its miss.
+// A small share is in the running only if no other kind pushes the hole along its miss. Between
+// divisions never is.
 pub spec fn may_lead(share: Share, shares: [Share], miss: Point) -> Bool {
-  not is_small(share) or every other in shares { is_small(other) or push(other, miss) <= 0 }
+  share.cause != :between
+    and (not is_small(share) or every other in shares { is_small(other) or push(other, miss) <= 0 })
 }
 
 // Of the shares that may lead, the best cure does if any one cure saves the hole, and otherwise the

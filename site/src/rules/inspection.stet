@@ -1,4 +1,4 @@
-// Measures each hole from the block's true edges, and traces its miss to five causes. Each cause
+// Measures each hole from the block's true edges, and traces its miss to its causes. Each cause
 // is worked out from what happened at the machine. None of them is a remainder.
 import ./blame { is_small, leads, may_lead, push, spoils_alone }
 import ./good_part {
@@ -17,7 +17,11 @@ pub table Cause | label: Str {
   backlash      | "Backlash"
   edge          | "Zero off the edge"
   dialing       | "Wrong number"
+  between       | "Between divisions"
 }
+
+// No dial can show a figure that's between divisions, so that's nobody's mistake.
+pub const mistakes: List<Cause> = [:vise, :radius, :backlash, :edge, :dialing]
 
 pub data Share { key cause: Cause, amount: Point }
 
@@ -32,7 +36,12 @@ pub type Finding {
 }
   claim @miss.x == @landed.x - @wanted.x and @miss.y == @landed.y - @wanted.y
   claim @is_good == (@miss.x * @miss.x + @miss.y * @miss.y <= @tolerance * @tolerance)
-  claim @shares.map(share => share.cause) == Cause.all
+  claim @shares.map(share => share.cause) == mistakes
+    or @shares.map(share => share.cause) == Cause.all
+  // Being between divisions is never enough to spoil a hole.
+  claim @tolerance >= 100 and every share in @shares {
+    if share.cause == :between { share.amount.x.abs() <= 25 and share.amount.y.abs() <= 25 }
+  }
   // The listed causes add up to the measured miss.
   claim @shares.sum(share => share.amount.x) == @miss.x
   claim @shares.sum(share => share.amount.y) == @miss.y
@@ -49,23 +58,23 @@ fn radius_error(job: Job, dial: Zero, axis: Axis) -> Int {
   if dial.basis == :edge and is_radius_slip { proper - dial.reading } else { 0 }
 }
 
-// What the student added to the drawing's number to allow for how the dial was set, if anything.
+// What the student added to the number to dial to allow for how the dial was set, if anything.
 // This is a guess at what they meant, from which of the two numbers the dial was nearer to.
-fn allowance(job: Job, dial: Zero, axis: Axis, past_drawing: Int) -> Int {
+fn allowance(job: Job, dial: Zero, axis: Axis, past_number: Int) -> Int {
   shift = dial.reading - job.touch_position(axis)
-  if dial.basis == :edge and (past_drawing - shift).abs() < past_drawing.abs() { shift } else { 0 }
+  if dial.basis == :edge and (past_number - shift).abs() < past_number.abs() { shift } else { 0 }
 }
 
-fn trace_axis(job: Job, dial: Zero, drilled: Pose, axis: Axis, wanted: Int) -> Trace {
-  past_drawing = dial.reading_at(drilled, axis) - wanted
-  allowed = allowance(job, dial, axis, past_drawing)
+fn trace_axis(job: Job, dial: Zero, drilled: Pose, axis: Axis, number: Int) -> Trace {
+  past_number = dial.reading_at(drilled, axis) - number
+  allowed = allowance(job, dial, axis, past_number)
   radius = if allowed == 0 { radius_error(job, dial, axis) } else { 0 }
   Trace {
     vise: twist(drilled, axis) - twist(dial.pose, axis),
     radius,
     backlash: dial.pose.slack(axis) - drilled.slack(axis),
     edge: dial.pose.on_block(job).along(axis) - (dial.reading + radius - allowed),
-    dialing: past_drawing - allowed,
+    dialing: past_number - allowed,
   }
 }
 
@@ -80,18 +89,28 @@ pub fn measure(job: Job, hole: Hole) -> Finding {
   // Each share has the right size, and is under the right label and axis.
   claim has_due_shares(job, hole, result)
 
+  // Between divisions is listed last, and just for a drawing that has such a figure.
+  spec is_listed = any target in job.targets { target.x % 50 != 0 or target.y % 50 != 0 }
+  claim result.shares.size == if is_listed { 6 } else { 5 }
+  claim every at, share in result.shares { (share.cause == :between) == (at == 5) }
+
   wanted = job.targets[hole.target]
+  numbers = job.numbers(hole.target)
   landed = hole.pose.on_block(job)
   miss = landed.minus(wanted)
-  x = trace_axis(job, hole.x_zero, hole.pose, :x, wanted.x)
-  y = trace_axis(job, hole.y_zero, hole.pose, :y, wanted.y)
-  shares: List<Share> = [
+  x = trace_axis(job, hole.x_zero, hole.pose, :x, numbers.x)
+  y = trace_axis(job, hole.y_zero, hole.pose, :y, numbers.y)
+  var shares: List<Share> = [
     Share { cause: :vise, amount: Point { x: x.vise, y: y.vise } },
     Share { cause: :radius, amount: Point { x: x.radius, y: y.radius } },
     Share { cause: :backlash, amount: Point { x: x.backlash, y: y.backlash } },
     Share { cause: :edge, amount: Point { x: x.edge, y: y.edge } },
     Share { cause: :dialing, amount: Point { x: x.dialing, y: y.dialing } },
   ]
+  if job.has_figure_between_divisions() {
+    shares.push(Share { cause: :between, amount: numbers.minus(wanted) })
+  }
+
   is_good = miss.is_within(job.tolerance)
   Finding { target: hole.target, wanted, landed, miss, shares, is_good, tolerance: job.tolerance }
 }
@@ -115,7 +134,8 @@ fn Finding.suspects(self) -> List<Share> {
   claim result == @shares.filter(share => may_lead(share, @shares, @miss))
 
   sizable = @shares.filter(share => max(share.amount.x.abs(), share.amount.y.abs()) >= division)
-  if sizable.any(share => share.amount.dot(@miss) > 0) { sizable } else { @shares }
+  if sizable.any(share => share.amount.dot(@miss) > 0) { return sizable }
+  @shares.filter(share => share.cause != :between)
 }
 
 // If curing one suspect would save the hole, this is the one whose cure brings it nearest. If not,
@@ -123,6 +143,9 @@ fn Finding.suspects(self) -> List<Share> {
 pub fn Finding.main_cause(self) -> Cause? {
   claim (result is none) == @is_good
   claim if result is some(cause) { leads(@shares, @miss, @tolerance, cause) }
+
+  // Nobody is blamed for a figure that no dial can show.
+  claim result != :between
 
   // A cause that has no share in a miss is never blamed for it.
   claim if result is some(cause) { has_share(self, cause) }
@@ -247,6 +270,8 @@ pub fn Report.spoiled_by(self, cause: Cause) -> List<Int> {
       finding.target == target and not finding.is_good and has_share(finding, cause)
     }
   }
+
+  claim if cause == :between { result.is_empty() }
 
   // It names all the holes that it should, in the report's order.
   claim result

@@ -1,4 +1,6 @@
 import ./bench { dial_to, drill_from_below, move_table, touch, worn_mill, zeroed_mill }
+import ./draft { Draft }
+import ./samples { drawn }
 import ./zero { Preset }
 
 // The causes of the newest hole's miss, leaving out those that are nothing.
@@ -219,7 +221,7 @@ test "a hole that two causes spoil only together gets a lesson for the one that 
 
 // The main cause of a hole with these shares, in the order that they're listed, and 0.15 allowed.
 fn main_cause_of(amounts: List<(Int, Int)>) -> Cause? {
-  shares = Cause.all.map(cause => {
+  shares = Cause.all[..amounts.size].map(cause => {
     (x, y) = amounts[Int(cause)]
     Share { cause, amount: Point { x, y } }
   })
@@ -261,4 +263,37 @@ test main_cause_of {
   // Small shares lead if the rest only pushed the hole back, or across its miss.
   [(40, 40), (45, 45), (-50, 0), (49, 49), (40, 40)]  => :edge
   [(45, -20), (40, -20), (0, 60), (49, -20), (40, 0)] => :edge
+}
+
+test "Between divisions never leads, though its cure is the best or its push the hardest" {
+  expect main_cause_of([(0, 0), (0, 0), (0, 0), (0, 0), (150, 0), (20, 0)]) == :dialing
+  expect main_cause_of([(19, 19), (19, 19), (19, 19), (19, 19), (19, 19), (20, 20)]) == :vise
+}
+
+// The practice plate's block, with other holes.
+fn plate_with(holes: Str) -> Job { drawn(Draft { title: "Plate", holes }) }
+
+test "a hole is judged against its figures, and its numbers are the nearest divisions" {
+  var mill = zeroed_mill(0, :minus_radius, job: plate_with("15.02, 12.03\n40, 38"))
+  drill_from_below(edit mill, 15_000, 12_050)
+  expect causes(mill) == [(:between, -20, 20)]
+
+  // Every hole of such a drawing lists the cause, even one that's on its marks.
+  drill_from_below(edit mill, 40_000, 38_000)
+  expect causes(mill) == []
+  expect inspect(mill).findings[1].shares.map(share => share.cause) == Cause.all
+}
+
+test "a drawing whose figures are all on divisions lists five causes" {
+  var mill = zeroed_mill(0, :minus_radius, job: plate_with("15.05, 12"))
+  drill_from_below(edit mill, 15_050, 12_000)
+  expect inspect(mill).findings[0].shares.size == 5
+}
+
+test "the guess at an allowance counts from the number to dial" {
+  // 16.50 is halfway between the numbers 15 and 18, but past halfway from the figure 14.98.
+  var mill = zeroed_mill(0, :zero, job: plate_with("14.98, 12"))
+  drill_from_below(edit mill, 16_500, 15_000)
+  expect causes(mill) == [(:radius, -3000, 0), (:dialing, 1500, 0), (:between, 20, 0)]
+  expect inspect(mill).spoiled_by(:between) == []
 }

@@ -1,7 +1,7 @@
 // The parts that the class makes. A job's points are measured from its datum, which is the corner
 // of the block that the drawing calls zero.
 import unicode
-import ./units { Axis, Point, hundredth, mm }
+import ./units { Axis, Point, division, hundredth, mm }
 
 // `inward` is the way from the corner into the block, on each axis.
 pub table Corner | x_edge: Str | y_edge: Str | inward: Point {
@@ -45,12 +45,12 @@ pub data Job {
   where 1 <= targets.size <= most_holes,
     targets.all(target => is_well_inside(target, width, depth, datum)),
     targets.all(target => target.x % hundredth == 0 and target.y % hundredth == 0),
-  are_well_spaced(targets)
+    are_well_spaced(targets)
 
 // A job that a class has entered. A hole can be between divisions, so it needs more tolerance than
 // the finest of the page's own.
-pub type Drawing = Job where it.standard is none and is_title(it.title)
-  and it.tolerance >= least_tolerance
+pub type Drawing = Job
+  where it.standard is none and is_title(it.title) and it.tolerance >= least_tolerance
 
 pub fn is_title(text: Str) -> Bool { text.char_count() <= 40 and unicode.trim(text) != "" }
 
@@ -117,6 +117,17 @@ pub fn Standard.job(self) -> Job {
 }
 
 pub fn hole_name(index: Int) -> Text { "{Char(u8(65 + index))}" }
+
+// The numbers to dial for a hole, which are the divisions nearest to its figures.
+pub fn Job.numbers(self, target: Int) -> Point {
+  Point { x: nearest_division(@targets[target].x), y: nearest_division(@targets[target].y) }
+}
+
+fn nearest_division(figure: Int) -> Int { (figure + division / 2).floor_div(division) * division }
+
+pub fn Job.has_figure_between_divisions(self) -> Bool {
+  @targets.any(target => target.x % division != 0 or target.y % division != 0)
+}
 
 // The middle of the block.
 pub fn Job.center(self) -> Point {

@@ -178,9 +178,8 @@ fn drilling(mill: Mill) -> Step {
   index = next_hole(mill) else return :finished
   if Axis.all.any(axis => needs_touch(mill, axis)) { return :needs_edges }
   if axis_to_zero(mill) is some(shifted) { return :shifted_zero(shifted) }
-  target = mill.job.targets[index]
   for axis in Axis.all {
-    reading = target.along(axis)
+    reading = mill.job.numbers(index).along(axis)
     way = mill.zero(axis).way(axis, mill.slide(axis).play)
     to_go = (reading - mill.readings().along(axis)) * way
     if to_go < mill.slide(axis).play_toward(way) * division {

@@ -22,9 +22,16 @@ spec fn wheel_travel(hole: Hole, axis: Axis) -> Int {
   hole.pose.wheels.along(axis) - dial_of(hole, axis).pose.wheels.along(axis)
 }
 
-// How far the dial was past the drawing's number when the drill went in.
-spec fn past_drawing(job: Job, hole: Hole, axis: Axis) -> Int {
-  dial_of(hole, axis).reading + wheel_travel(hole, axis) - job.targets[hole.target].along(axis)
+// The number to dial is whichever of the divisions on each side of the drawing's figure is nearer.
+spec fn number_to_dial(job: Job, hole: Hole, axis: Axis) -> Int {
+  figure = job.targets[hole.target].along(axis)
+  below = figure - figure.floor_mod(50)
+  if figure - below < below + 50 - figure { below } else { below + 50 }
+}
+
+// How far the dial was past the number to dial when the drill went in.
+spec fn past_number(job: Job, hole: Hole, axis: Axis) -> Int {
+  dial_of(hole, axis).reading + wheel_travel(hole, axis) - number_to_dial(job, hole, axis)
 }
 
 // At a touch, the spindle is one radius outside the block.
@@ -40,7 +47,7 @@ spec fn due_share(job: Job, hole: Hole, cause: Cause, axis: Axis) -> Int {
 
   proper = proper_setting(job, axis)
   setting_error = proper - dial.reading
-  past_first = past_drawing(job, hole, axis)
+  past_first = past_number(job, hole, axis)
   past_second = past_first + setting_error
   is_allowed_for = dial.basis == :edge and past_second.abs() < past_first.abs()
   is_radius_slip = dial.basis == :edge
@@ -52,6 +59,7 @@ spec fn due_share(job: Job, hole: Hole, cause: Cause, axis: Axis) -> Int {
     :backlash => table_travel - wheel_travel(hole, axis)
     :edge => set_at - if is_radius_slip or is_allowed_for { proper } else { dial.reading }
     :dialing => if is_allowed_for { past_second } else { past_first }
+    :between => number_to_dial(job, hole, axis) - job.targets[hole.target].along(axis)
   }
 }
 
@@ -73,7 +81,7 @@ pub proof fn only_real_mistakes_have_a_share(job: Job, hole: Hole, found: Findin
   claim if dial.pose.skew == 0 and hole.pose.skew == 0 { listed(found, :vise, axis) == 0 }
   claim if dial.reading == proper_setting(job, axis) { listed(found, :radius, axis) == 0 }
   claim if dial.pose.slack(axis) == hole.pose.slack(axis) { listed(found, :backlash, axis) == 0 }
-  claim if past_drawing(job, hole, axis) == 0 { listed(found, :dialing, axis) == 0 }
+  claim if past_number(job, hole, axis) == 0 { listed(found, :dialing, axis) == 0 }
 
   // After a clean touch, a dial's setting and its number are never listed as mistakes that cancel.
   spec is_clean_touch =
@@ -101,7 +109,7 @@ pub proof fn allowed_setting_has_no_share(job: Job, hole: Hole, found: Finding, 
 
   spec dial = dial_of(hole, axis)
   spec touch_error = true_place(job, dial.pose, axis) - proper_setting(job, axis)
-  spec wanted = job.targets[hole.target].along(axis)
+  spec wanted = number_to_dial(job, hole, axis)
   spec shown = dial.reading + wheel_travel(hole, axis)
   spec second_number = wanted + dial.reading - proper_setting(job, axis)
   claim if dial.basis == :edge and (shown - second_number).abs() < (shown - wanted).abs() {
@@ -134,11 +142,11 @@ pub proof fn crooked_vise_costs_skew_times_distance(
   vise.skew_shifts_sideways(from, to, hole.pose.skew, axis)
 }
 
-// At the drawing's own number, a forgotten radius leaves a hole one radius too near its datum edge,
+// At the number to dial, a forgotten radius leaves a hole one radius too near its datum edge,
 // and a reversed one leaves it two.
 pub proof fn forgotten_radius_costs_one_radius(job: Job, hole: Hole, found: Finding, axis: Axis) {
   require has_due_shares(job, hole, found)
-  require dial_of(hole, axis).basis == :edge, past_drawing(job, hole, axis) == 0
+  require dial_of(hole, axis).basis == :edge, past_number(job, hole, axis) == 0
 
   spec setting = dial_of(hole, axis).reading
   spec radius_inward = job.datum.inward.along(axis) * job.probe_radius

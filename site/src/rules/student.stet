@@ -53,7 +53,7 @@ fn shortcut(mill: Mill, step: Step) -> Move? {
   if step is :tap(_) { return :fit(:probe) }
   if step is :set_dial(axis, _) { return :set_dial(axis, :zero) }
   if mill.tool != :drill { return none }
-  target = mill.job.targets[try next_hole(mill)]
+  target = mill.job.numbers(try next_hole(mill))
   off = Axis.all.first_where(axis => mill.readings().along(axis) != target.along(axis))
     else return :drill
   dial_to(mill, off, target.along(off))

@@ -109,6 +109,7 @@ fn cure(cause: Cause, mill: Mill, target: Int) -> Text {
       slips = Axis.all.filter_map(axis => wrong_number(mill.job, hole, axis))
       "When the drill went in for hole {hole_name(target)}, {slips.join(", and ")}."
     }
+    :between => panic("that's nobody's mistake, and has no lesson")
   }
 }
 
