@@ -169,9 +169,15 @@ fn beside_edge(mill: Mill, axis: Axis) -> Point {
 // The instructor goes in the drawing's order, unless the student has clearly picked another hole.
 // Always taking the nearest would change the advice partway through a move.
 pub fn next_hole(mill: Mill) -> Int? {
-  nearest = try mill.aim()
-  if mill.job.targets[nearest].minus(mill.readings()).length() <= 3 * mm { return nearest }
-  mill.undrilled().first()
+  (job, dials, undrilled) = (mill.job, mill.readings(), mill.undrilled())
+  first = try undrilled.first()
+  picked = undrilled.first_where(target => job.numbers(target).minus(dials).is_within(3 * mm))
+    else return first
+
+  // X is cranked before Y, so the way to the first hole may stop beside another. Turning to that
+  // one, and back again once it's been gone past, would never end.
+  is_on_the_way = dials.x == job.numbers(first).x and dials.x != job.numbers(picked).x
+  if is_on_the_way { first } else { picked }
 }
 
 fn drilling(mill: Mill) -> Step {

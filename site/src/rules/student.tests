@@ -1,6 +1,8 @@
+import ./draft { Draft }
 import ./inspection { Cause, inspect }
 import ./job { Standard }
 import ./mill { Faults, faults_of }
+import ./samples { Seed, drawn }
 import ./tool { Tool }
 import ./vise { Tap }
 
@@ -102,4 +104,58 @@ test "a hasty student's part shows all three classic mistakes" (standard: Standa
       finding => finding.shares[Int(cause)].amount.length() > standard.tolerance
     )
   }
+}
+
+// The instructor says to go past a number by 0.5 or more. These are divisions.
+type Overshoot = Int where 10 <= it <= 200
+
+// Goes past each number by the next of `overshoots`. A watchful student reads the advice again at
+// every division on the way to a number.
+fn follow_instructor(edit mill: Mill, overshoots: [Overshoot], is_watchful: Bool) {
+  var turn = 0
+  for _ in 0..100_000 {
+    match next_step(mill) {
+      :finished => return
+      :overshoot(axis, reading, way) => {
+        mill.apply(dial_to(mill, axis, reading - way * division * overshoots[turn]))
+        turn = (turn + 1) % overshoots.size
+      }
+      :approach(axis, _, way) if is_watchful => mill.apply(:crank(axis, way))
+      step => for move in obey(mill, step) { mill.apply(move) }
+    }
+  }
+
+  panic("the instructor is going round in circles")
+}
+
+test "a hole that lies beside the way to another doesn't lead the instructor in circles" {
+  job = drawn(Draft { title: "Close pair", holes: "15, 30\n60, 45\n59.95, 32.90" })
+  var mill = Mill(job, faults_of(97))
+  follow_instructor(edit mill, [each(10, 20, 100)], each(false, true))
+  expect inspect(mill).verdict() == :accepted
+}
+
+test "following the instructor makes any drawing, however far one goes past a number" (
+  seed: Seed,
+  number: u16,
+  overshoots: (Overshoot, Overshoot, Overshoot),
+  is_watchful: Bool,
+  fumbles: List<Fumble>,
+) {
+  var mill = Mill(seed.drawing(), faults_of(number))
+  fumble_with(edit mill, fumbles)
+  follow_instructor(edit mill, [overshoots.0, overshoots.1, overshoots.2], is_watchful)
+  expect inspect(mill).verdict() == :accepted
+}
+
+test "the careful student makes any drawing, however nearly square the vise is" (
+  seed: Seed,
+  number: u16,
+  skew: NearlySquare?,
+) {
+  faults = faults_of(number)
+  var mill =
+    Mill(seed.drawing(), Faults { ..faults, skew: skew.map(steps => 50 * steps) else faults.skew })
+  Student.careful.finish(edit mill)
+  expect inspect(mill).verdict() == :accepted
 }
