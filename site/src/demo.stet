@@ -1,6 +1,6 @@
 // Lends the mill to an imaginary student, who makes a part while the real one watches.
 import ./rules/mill { Mill, Move, faults_of }
-import ./rules/student { Student }
+import ./rules/student { Attempt, Student }
 import ./rules/units { Point }
 import ./shop
 
@@ -22,8 +22,9 @@ pub action watch(who: Student) {
   @loan = Loan { student: who, own_work: @own_work }
   shop.take_over(fresh_mill())
   await sleep(1s)
+  var attempt = Attempt(who)
   loop {
-    moves = who.next_moves(shop.machine)
+    moves = attempt.next_moves(shop.machine)
     if moves.is_empty() { break }
     for move in moves { await act_out(move) }
   }

@@ -1,5 +1,5 @@
 // Imaginary students, who work a mill from start to finish.
-import ./method { Step, next_hole, next_step, step_with_fitted_tool }
+import ./method { Step, next_step, step_with_fitted_tool }
 import ./mill { Mill, Move }
 import ./units { Axis, division, mm }
 
@@ -12,17 +12,41 @@ pub fn Student.step(self, mill: Mill) -> Step {
   if self == :hasty { step_with_fitted_tool(mill) } else { next_step(mill) }
 }
 
-// This is empty once the part is drilled.
-pub fn Student.next_moves(self, mill: Mill) -> List<Move> {
-  step = @step(mill)
-  if self == :hasty and shortcut(mill, step) is some(move) { [move] } else { obey(mill, step) }
+// A student's go at one part. A mill doesn't remember what it refused, so this counts the holes
+// that a hasty student has tried.
+pub type Attempt { student: Student, holes_tried: Int = 0 }
+
+pub fn Attempt.new(student: Student) -> Attempt { Attempt { student } }
+
+// This is empty once the student has done with the part.
+pub fn Attempt.next_moves(edit self, mill: Mill) -> List<Move> {
+  if @student == :hasty and mill.tool == :drill { return @rush_to_next_hole(mill) }
+  step = @student.step(mill)
+  if @student == :hasty and shortcut(step) is some(move) { [move] } else { obey(mill, step) }
+}
+
+fn Attempt.rush_to_next_hole(edit self, mill: Mill) -> List<Move> {
+  if @holes_tried == mill.job.targets.size { return [] }
+  numbers = mill.job.numbers(@holes_tried)
+  if Axis.all.first_where(axis => mill.readings().along(axis) != numbers.along(axis)) is some(off) {
+    return [dial_to(mill, off, numbers.along(off))]
+  }
+
+  @holes_tried += 1
+  [:drill]
 }
 
 pub fn Student.finish(self, edit mill: Mill) {
+  var attempt = Attempt(self)
   for _ in 0..3000 {
-    moves = @next_moves(mill)
+    moves = attempt.next_moves(mill)
     if moves.is_empty() { return }
-    for move in moves { mill.apply(move) }
+    for move in moves {
+      mill.apply(move) catch reason {
+        is_skipped_hole = self == :hasty and move == :drill
+        if not is_skipped_hole { fail reason }
+      }
+    }
   }
 
   panic("the instructor is going round in circles")
@@ -49,14 +73,12 @@ fn obey(mill: Mill, step: Step) -> List<Move> {
   }
 }
 
-fn shortcut(mill: Mill, step: Step) -> Move? {
-  if step is :tap(_) { return :fit(:probe) }
-  if step is :set_dial(axis, _) { return :set_dial(axis, :zero) }
-  if mill.tool != :drill { return none }
-  target = mill.job.numbers(try next_hole(mill))
-  off = Axis.all.first_where(axis => mill.readings().along(axis) != target.along(axis))
-    else return :drill
-  dial_to(mill, off, target.along(off))
+fn shortcut(step: Step) -> Move? {
+  match step {
+    :tap(_) => :fit(:probe)
+    :set_dial(axis, _) => :set_dial(axis, :zero)
+    else => none
+  }
 }
 
 fn dial_to(mill: Mill, axis: Axis, reading: Int) -> Move {

@@ -4,6 +4,7 @@ import ./job { Standard }
 import ./mill { Faults, faults_of }
 import ./samples { Seed, drawn }
 import ./tool { Tool }
+import ./units { Point }
 import ./vise { Tap }
 
 test "doing as the instructor says makes a good part, on any mill" (
@@ -71,7 +72,7 @@ test "the instructor can rescue a student who fumbles partway through" (
   var mill = Mill(standard.job(), faults_of(number))
   for (obeyed, fumbles) in spells {
     for _ in 0..Int(obeyed) {
-      for move in Student.careful.next_moves(mill) { mill.apply(move) }
+      for move in obey(mill, next_step(mill)) { mill.apply(move) }
     }
 
     fumble_with(edit mill, fumbles)
@@ -158,4 +159,41 @@ test "the careful student makes any drawing, however nearly square the vise is" 
     Mill(seed.drawing(), Faults { ..faults, skew: skew.map(steps => 50 * steps) else faults.skew })
   Student.careful.finish(edit mill)
   expect inspect(mill).verdict() == :accepted
+}
+
+fn hasty_part(draft: Draft) -> Mill {
+  var mill = Mill(drawn(draft), faults_of(97))
+  Student.hasty.finish(edit mill)
+  mill
+}
+
+test "a hasty student skips the holes that would be off the block, even if that's all of them" {
+  small = Draft { title: "Small", width: "40", depth: "30", probe_radius: 5000 }
+  some_off = hasty_part(Draft { ..small, holes: "4, 4\n20, 15\n35, 4\n27, 15" })
+  expect some_off.holes.map(hole => hole.target) == [1, 3]
+  expect hasty_part(Draft { ..small, holes: "4, 4" }).holes == []
+}
+
+test "a hasty student tries each hole of any drawing once, in order" (seed: Seed, number: u16) {
+  job = seed.drawing()
+  var mill = Mill(job, faults_of(number)), attempt = Attempt(:hasty)
+  var tried = List<Point>()
+  loop {
+    moves = attempt.next_moves(mill)
+    if moves.is_empty() { break }
+    for move in moves {
+      if move == :drill { tried.push(mill.readings()) }
+      mill.apply(move) catch reason { expect move == :drill and reason == :off_block }
+    }
+  }
+
+  expect tried.size == job.targets.size
+  for target, dials in tried {
+    off = dials.minus(job.targets[target])
+    expect off.x.abs() <= 20 and off.y.abs() <= 20
+  }
+
+  var skipped_ahead = Mill(job, faults_of(number))
+  Student.hasty.finish(edit skipped_ahead)
+  expect skipped_ahead == mill
 }
