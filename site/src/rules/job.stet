@@ -1,5 +1,6 @@
 // The parts that the class makes. A job's points are measured from its datum, which is the corner
 // of the block that the drawing calls zero.
+import json { Json }
 import unicode
 import ./units { Axis, Point, division, hundredth, mm }
 
@@ -46,6 +47,8 @@ pub data Job {
     targets.all(target => is_well_inside(target, width, depth, datum)),
     targets.all(target => target.x % hundredth == 0 and target.y % hundredth == 0),
     are_well_spaced(targets)
+
+pub Job is Json
 
 // A job that a class has entered. A hole can be between divisions, so it needs more tolerance than
 // the finest of the page's own.
