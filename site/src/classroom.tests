@@ -1,5 +1,6 @@
 // Helpers for the page tests.
 import test_tabs { BrowserTab, css, open_tab, wait }
+import ./rules/draft { Draft }
 
 // Mill 97's vise is 0.60 mm in 100 too far back at its right end. Its X screw has 0.30 mm of play,
 // and its Y screw 0.40. The spindle starts over the table's point (−50, 11.6).
@@ -133,3 +134,27 @@ pub fn drill_plate(tab: BrowserTab, overshoot: Int) {
   crank(tab, "Y", 2600)
   tab.click("Drill hole C")
 }
+
+// Opens a new drawing from Jobs, and types a draft in without saving it.
+pub fn enter(tab: BrowserTab, draft: Draft) {
+  tab.click("New drawing")
+  tab.type("Title", draft.title)
+  tab.type("Width", draft.width)
+  tab.type("Depth", draft.depth)
+  tab.type("Datum", draft.datum.name)
+  tab.type("Probe radius", "{draft.probe_radius}")
+  tab.type("Tolerance", draft.tolerance)
+  tab.type("Holes", draft.holes)
+}
+
+// Mill 97, with a drawing saved and Jobs still open.
+pub fn open_with(draft: Draft) -> BrowserTab {
+  tab = open_mill()
+  tab.click("Jobs")
+  enter(tab, draft)
+  tab.click("Save")
+  tab
+}
+
+// The titles and the results that follow the three jobs'.
+pub fn saved_drawings(tab: BrowserTab) -> List<Text> { tab.texts(css(".jobs h3, .record"))[6..] }

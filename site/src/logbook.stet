@@ -2,7 +2,8 @@
 import json { Json }
 import storage
 import ./rules/inspection { Report }
-import ./rules/job { Job, Standard }
+import ./rules/job { Drawing, Job, Standard }
+import ./rules/shelf { Shelf, read_shelf, saved_text }
 
 data Logbook {
   has_instructor: Bool = true,
@@ -19,7 +20,9 @@ fn Logbook.best_miss(self, job: Standard) -> Int? {
 }
 
 live saved = storage.slot("logbook", Logbook {})
+live drawings = storage.slot("drawings", Shelf(), from_text: read_shelf, to_text: saved_text)
 
+pub live shelf = @drawings.value
 pub live has_instructor = @saved.value.has_instructor
 pub live has_sound = @saved.value.has_sound
 
@@ -27,12 +30,17 @@ pub fn set_instructor(is_on: Bool) { @saved.change(book => book.has_instructor =
 
 pub fn set_sound(is_on: Bool) { @saved.change(book => book.has_sound = is_on) }
 
+pub fn add_drawing(drawing: Drawing) { @drawings.change(kept => kept.add(drawing)) }
+
 // The worst miss on the best accepted part, in microns.
-pub fn best_miss(job: Job) -> Int? { @saved.value.best_miss(try job.standard) }
+pub fn best_miss(job: Job) -> Int? {
+  standard = job.standard else return @shelf.best_miss(job)
+  @saved.value.best_miss(standard)
+}
 
 pub fn record(report: Report) {
   if report.verdict() != :accepted { return }
   miss = report.worst()?.miss.length() else return
-  job = report.job.standard else return
+  job = report.job.standard else return @drawings.change(kept => kept.record(report.job, miss))
   @saved.change(book => book.best_misses[job.name] = min(miss, book.best_miss(job) else miss))
 }

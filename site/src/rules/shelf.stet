@@ -3,7 +3,8 @@ import json { Json }
 import ./job { Drawing, Job }
 
 // `best_miss` is the worst miss on the best accepted part, in microns.
-pub data Entry is Json { drawing: Drawing, best_miss: Int? = none }
+pub data Entry { drawing: Drawing, best_miss: Int? = none }
+pub Entry is Json { is_saved = true }
 
 pub type Shelf { pub readonly entries: List<Entry> = [] }
   // The same drawing is never listed twice.

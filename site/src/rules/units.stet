@@ -54,6 +54,15 @@ pub fn signed_mm_text(microns: Int, places: Int = 2) -> Text {
   "{sign}{mm_text(microns, places: places)}"
 }
 
+// For a size, a radius or a dial's setting, which is a whole or a half millimeter.
+fn short_places(microns: Int) -> Int {
+  if microns % mm == 0 { 0 } else { 1 }
+}
+
+pub fn short_mm_text(microns: Int) -> Text { mm_text(microns, places: short_places(microns)) }
+
+pub fn setting_text(microns: Int) -> Text { signed_mm_text(microns, places: short_places(microns)) }
+
 expect Point {}.length() == 0
 expect Point { x: -300, y: 400 }.length() == 500
 expect Point { x: 150, y: 1 }.length() == 151
@@ -61,3 +70,4 @@ expect mm_text(-3050) == "−3.05"
 expect mm_text(-4) == "0.00"
 expect signed_mm_text(4) == "0.00"
 expect signed_mm_text(4, places: 3) == "+0.004"
+expect [-2500, 0, 3000].map(setting_text) == ["−2.5", "0", "+3"]

@@ -4,7 +4,7 @@ import ../rules/method { Step, next_hole }
 import ../rules/mill { Mill }
 import ../rules/student { Student }
 import ../rules/tool { Tool }
-import ../rules/units { mm_text, signed_mm_text }
+import ../rules/units { mm_text, setting_text }
 
 pub data Advice { order: Text, reason: Text }
 
@@ -60,7 +60,7 @@ pub fn advice(mill: Mill, step: Step) -> Advice {
       "The table won't budge until the play is taken up. Then creep in again.",
     )
     :set_dial(axis, preset) => say(
-      "That's the touch. Set the {axis.label} dial to {signed_mm_text(preset.radii * mill.job.probe_radius, places: 0)}.",
+      "That's the touch. Set the {axis.label} dial to {setting_text(preset.radii * mill.job.probe_radius)}.",
       "Not to 0: the probe's side is on the edge, so its center is one radius short.",
     )
     :zeroed => say(
@@ -82,6 +82,10 @@ pub fn advice(mill: Mill, step: Step) -> Advice {
     :overshoot(axis, reading, way) => say(
       "Hole {hole}: crank {axis.label} {direction(-way)} past {mm_text(reading)}, by 0.5 or more.",
       "Then come back to it. Arriving from this side would leave you out by the play.",
+    )
+    :drill if mill.job.has_figure_between_divisions() => say(
+      "Drill hole {hole}.",
+      "Both dials are on the divisions nearest to the drawing, and the play is taken up.",
     )
     :drill => say("Drill hole {hole}.", "Both dials match the drawing, and the play is taken up.")
     :finished => say("That's the last hole.", "Now see where they really landed.")

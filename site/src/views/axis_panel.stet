@@ -1,6 +1,6 @@
 // Everything for one axis: its handwheel, its readout, and a look inside its nut.
 import ../rules/slide { Slide }
-import ../rules/units { Axis, division, mm_text, signed_mm_text }
+import ../rules/units { Axis, division, mm_text, setting_text, signed_mm_text }
 import ../rules/zero { Preset }
 import ../shop
 import ./handwheel { Handwheel }
@@ -24,7 +24,7 @@ pub view AxisPanel(axis: Axis) {
     <div class="presets">
       <span class="eyebrow">"Set dial to"</span>
       for preset in Preset.all {
-        reading = signed_mm_text(preset.radii * shop.machine.job.probe_radius, places: 0)
+        reading = setting_text(preset.radii * shop.machine.job.probe_radius)
         <button
           aria-label="Set the {axis.label} dial to {reading}"
           on.click={shop.perform(:set_dial(axis, preset))}

@@ -1,6 +1,6 @@
 // Magnified pictures of what's too small to see in the scene.
 import ../rules/sweep { Sweep }
-import ../rules/units { Point, division, in_mm, mm_text, signed_mm_text }
+import ../rules/units { Point, division, in_mm, mm_text, short_mm_text, signed_mm_text }
 import ../rules/vise
 import ../shop
 import ./ironwork { Block }
@@ -60,7 +60,7 @@ pub view ProbeCloseUp() {
       <g transform="scale({in_mm(@radius) / 20.0})">
         <circle class="ball" class.lit={shop.machine.probe_press() is not none} r="20"/>
         <path class="dimension" d="M-3 0H20 M0 -3V3"/>
-        <text class="radius" y="-6">"radius {mm_text(@radius, places: 0)}"</text>
+        <text class="radius" y="-6">"radius {short_mm_text(@radius)}"</text>
       </g>
     </Loupe>
     <figcaption>

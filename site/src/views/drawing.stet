@@ -1,8 +1,8 @@
 // The job's blueprint, and its table of holes.
 import fields
 import extra/data_table
-import ../rules/job { Job, drill_radius, hole_name }
-import ../rules/units { in_mm, mm_text }
+import ../rules/job { Corner, Job, drill_radius, hole_name, most_holes }
+import ../rules/units { Point, in_mm, mm_text }
 import ../shop
 import ./ironwork { DatumMark }
 
@@ -52,23 +52,30 @@ pub view Drawing() {
 }
 
 pub view Blueprint(job: Job) {
-  live (width, depth) = (in_mm(job.width), in_mm(job.depth))
-  live inward = job.datum.inward
+  <Sketch
+    label="Drawing of the {job.title}"
+    width={job.width}
+    depth={job.depth}
+    datum={job.datum}
+    places={job.targets.map(target => some(target))}
+  />
+}
 
-  <svg
-    class="blueprint"
-    viewBox="-70 -38 140 76"
-    role="img"
-    aria-label="Drawing of the {job.title}"
-  >
-    <rect class="outline" x={-@width / 2.0} y={-@depth / 2.0} width={@width} height={@depth}/>
-    <text class="size" y={1.8 - F64(@inward.y) * (@depth / 2.0 + 5.0)}>"{@width}"</text>
-    <text class="size" x={F64(@inward.x) * (@width / 2.0 + 7.0)} y="1.8">"{@depth}"</text>
-    <g transform="translate({in_mm(-job.center().x)} {in_mm(job.center().y)})">
-      <path class="datum-edges" d="M{F64(@inward.x) * @width} 0H0V{F64(-@inward.y) * @depth}"/>
+// A drawing that's still being typed may have holes with no place, and more than there are letters.
+pub view Sketch(label: Str, width: Int, depth: Int, datum: Corner, places: [Point?]) {
+  live (across, deep) = (in_mm(width), in_mm(depth))
+  live inward = datum.inward
+
+  <svg class="blueprint" viewBox="-70 -38 140 76" role="img" aria-label={label}>
+    <rect class="outline" x={-@across / 2.0} y={-@deep / 2.0} width={@across} height={@deep}/>
+    <text class="size" y={1.8 - F64(@inward.y) * (@deep / 2.0 + 5.0)}>"{@across}"</text>
+    <text class="size" x={F64(@inward.x) * (@across / 2.0 + 7.0)} y="1.8">"{@deep}"</text>
+    <g transform="translate({F64(-@inward.x) * @across / 2.0} {F64(@inward.y) * @deep / 2.0})">
+      <path class="datum-edges" d="M{F64(@inward.x) * @across} 0H0V{F64(-@inward.y) * @deep}"/>
       <DatumMark/>
       <text x={-9 * @inward.x} y={1.8 + F64(4 * @inward.y)}>"0, 0"</text>
-      for index, target in job.targets key index {
+      for index, place in places[..min(places.size, most_holes)] key index {
+        target = place else continue
         <g class="wanted" transform="translate({in_mm(target.x)} {in_mm(-target.y)})">
           <circle class="outline" r={in_mm(drill_radius)}/>
           <path class="center-mark" d="M-5 0H5 M0 -5V5"/>

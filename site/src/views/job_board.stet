@@ -1,40 +1,73 @@
 // The dialog in which a job is chosen.
+import icons { Icon }
 import widgets/dialog
 import ../logbook
+import ../rules/draft { Draft }
 import ../rules/job { Job, Standard, lesson }
-import ../rules/units { mm_text }
+import ../rules/units { mm_text, short_mm_text }
 import ../shop
 import ./drawing { Blueprint }
+import ./drawing_form { DrawingForm }
 
 pub view JobBoard(on.close) {
+  var is_entering = false
+
   <dialog.Dialog class="job-board" aria-label="Choose a job" on.close={on.close()}>
-    // The focus would otherwise start on a button that throws the part away.
-    <h2 tabindex="-1" autofocus>"Choose a job"</h2>
+    <header class="row">
+      // The focus would otherwise start on a button that throws the part away.
+      <h2 tabindex="-1" autofocus>"Choose a job"</h2>
+      <button class="end" on.click={@is_entering = true}>
+        <Icon name={icons.plus}/>"New drawing"
+      </button>
+    </header>
     <p class="muted">
       "Each starts with a fresh block and a crooked vise. The part you're working on is thrown away."
     </p>
     <div class="jobs">
       for standard in Standard.all {
-        job = standard.job()
-        <article>
-          <div class="print"><Blueprint job={job}/></div>
-          <h3>{job.title}</h3>
-          <p>{lesson(standard)}</p>
-          <p class="record" class.success={logbook.best_miss(job) is not none}>{record(job)}</p>
-          <button
-            aria-label="Start the {job.title}"
-            on.click={
-              shop.start(job)
-              on.close()
-            }
-          >
-            "Start"
-          </button>
-        </article>
+        <Card job={standard.job()} about={lesson(standard)} on.start={on.close()}/>
+      }
+      for entry in logbook.shelf.entries key entry.drawing {
+        <Card job={entry.drawing} about={outline(entry.drawing)} on.start={on.close()}/>
       }
     </div>
     <footer><button on.click={on.close()}>"Keep working"</button></footer>
   </dialog.Dialog>
+  if @is_entering {
+    <DrawingForm
+      heading="New drawing"
+      start={Draft {}}
+      on.save={
+        logbook.add_drawing(value)
+        @is_entering = false
+      }
+      on.close={@is_entering = false}
+    />
+  }
+}
+
+view Card(job: Job, about: Str, on.start) {
+  <article>
+    <div class="print"><Blueprint job={job}/></div>
+    <h3>{job.title}</h3>
+    <p>{about}</p>
+    <p class="record" class.success={logbook.best_miss(job) is not none}>{record(job)}</p>
+    <button
+      aria-label="Start the {job.title}"
+      on.click={
+        shop.start(job)
+        on.start()
+      }
+    >
+      "Start"
+    </button>
+  </article>
+}
+
+fn outline(job: Job) -> Text {
+  holes = job.targets.size.with_noun("hole", "holes")
+  corner = "{job.datum.y_edge} {job.datum.x_edge}"
+  "{holes}, measured from the {corner}. The probe's radius is {short_mm_text(job.probe_radius)}."
 }
 
 fn record(job: Job) -> Text {

@@ -2,7 +2,7 @@
 import ../rules/inspection { Cause, Finding, Report, inspect, measure }
 import ../rules/job { Job, hole_name }
 import ../rules/mill { Hole, Mill }
-import ../rules/units { Axis, division, mm, mm_text, signed_mm_text }
+import ../rules/units { Axis, division, mm, mm_text, setting_text }
 import ../shop
 import ./advice { direction }
 import ./plots { MissPlot, PartPlot }
@@ -37,6 +37,7 @@ fn summary(report: Report) -> Text {
   (drilled, total) = (report.findings.size, report.job.targets.size)
   misplaced = report.findings.count(finding => not finding.is_good)
   match report.verdict() {
+    :accepted if total == 1 => "The hole is where the drawing wants it."
     :accepted => "All {total} holes are where the drawing wants them."
     :scrap => "{misplaced.with_noun("hole is", "holes are")} out of place, of {drilled} drilled."
     :unfinished if drilled == 0 => "There's nothing to measure yet."
@@ -99,8 +100,8 @@ fn cure(cause: Cause, mill: Mill, target: Int) -> Text {
   match cause {
     :vise => "The block wasn't square to the table when you zeroed or drilled. Tap the vise straight first, and find the edges afterward."
     :radius => {
-      x = signed_mm_text(mill.job.touch_position(:x), places: 0)
-      y = signed_mm_text(mill.job.touch_position(:y), places: 0)
+      x = setting_text(mill.job.touch_position(:x))
+      y = setting_text(mill.job.touch_position(:y))
       "At a touch, the spindle is still one radius outside the block. Set X to {x} there, and Y to {y}."
     }
     :backlash => cure_for_play(mill, hole)
