@@ -52,8 +52,9 @@ pub fn zero_both_dials(tab: BrowserTab) {
 
 pub fn order(tab: BrowserTab) -> Text { tab.texts(css(".instructor strong"))[0] }
 
-// Does what the instructor's words say, knowing nothing else about the mill.
-pub fn obey(tab: BrowserTab) {
+// Does what the instructor's words say, knowing nothing else about the mill. To go past a number is
+// to go `overshoot` hundredths past it.
+pub fn obey(tab: BrowserTab, overshoot: Int = 50) {
   said = order(tab)
   sign = if said.contains("up (+)") { 1 } else { -1 }
   match said.split(' ').list() {
@@ -65,11 +66,11 @@ pub fn obey(tab: BrowserTab) {
     [_, "the", "probe." | "gauge."] => tab.click(said.replace(".", ""))
     ["Creep", axis, ..] => crank(tab, axis, 5 * sign)
     ["That's", "the", "touch.", ..] =>
-      tab.click(said.replace("That's the touch. ", "").replace(".", ""))
+      tab.click(said.replace("That's the touch. ", "").cut_last('.').0)
     ["Both", ..] => tab.click("Fit the drill")
     ["Hole", _, "crank", axis, _, _, how_far, number, ..] => {
       distance = (in_hundredths(number) - dial(tab, axis)).abs()
-      crank(tab, axis, sign * (distance + if how_far == "past" { 50 } else { 0 }))
+      crank(tab, axis, sign * (distance + if how_far == "past" { overshoot } else { 0 }))
     }
     ["Drill", ..] => tab.click(said.replace(".", ""))
     else => panic("the instructor said something unexpected")
@@ -77,6 +78,23 @@ pub fn obey(tab: BrowserTab) {
 
   wait(3s)
 }
+
+pub fn obey_to_the_end(tab: BrowserTab, overshoot: Int = 50) {
+  while order(tab) != "That's the last hole." { obey(tab, overshoot: overshoot) }
+  tab.click("Inspect the part")
+}
+
+pub fn rows(tab: BrowserTab, name: Str, width: Int) -> List<Text> {
+  cells = tab.texts(css(".{name} td"))
+  List.filled_by(cells.size / width, row => cells[row * width..(row + 1) * width].join(" "))
+}
+
+// The traced hole's shares and its miss, leaving out those that are nothing.
+pub fn shares(tab: BrowserTab) -> List<Text> {
+  rows(tab, "shares", 3).filter(row => not row.ends_with(" 0.000 0.000"))
+}
+
+pub fn lessons(tab: BrowserTab) -> List<Text> { tab.texts(css(".lessons h3")) }
 
 // Squares mill 97's vise, and touches the plate's left and front edges, setting each dial to
 // `preset`. The drill ends up 5 mm right of the datum and 3 mm in front of it.
@@ -158,3 +176,15 @@ pub fn open_with(draft: Draft) -> BrowserTab {
 
 // The titles and the results that follow the three jobs'.
 pub fn saved_drawings(tab: BrowserTab) -> List<Text> { tab.texts(css(".jobs h3, .record"))[6..] }
+
+// Starts a saved drawing, squares mill 97's vise, and follows the instructor to the X touch.
+pub fn start_and_touch(tab: BrowserTab, title: Str) {
+  tab.click("Start the {title}")
+  click_times(tab, "Knock forward", 6)
+  tab.click("Find the edges")
+  obey_until(tab, "That's the touch.")
+}
+
+pub fn obey_until(tab: BrowserTab, words: Str) {
+  while not order(tab).starts_with(words) { obey(tab) }
+}

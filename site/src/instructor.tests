@@ -1,15 +1,10 @@
-import test_tabs { BrowserTab, css, open_tab, wait }
+import test_tabs { css, open_tab, wait }
 import ./classroom {
-  approach, click_times, crank, obey, open_mill, order, set_up_bolt_circle, set_up_plate,
+  approach, click_times, crank, obey_to_the_end, open_mill, order, set_up_bolt_circle, set_up_plate,
   zero_both_dials,
 }
 
 with test_tabs
-
-fn obey_to_the_end(tab: BrowserTab) {
-  while order(tab) != "That's the last hole." { obey(tab) }
-  tab.click("Inspect the part")
-}
 
 test "following the instructor's words makes a good part" {
   set_time_limit(120s)

@@ -1,22 +1,11 @@
 import test_tabs { BrowserTab, css, open_tab }
 import ./classroom {
-  approach, click_times, crank, crank_to, drill_plate, finish_setting_up, obey, open_mill, order,
-  set_up_bolt_circle, set_up_plate, touch_left_edge, transform_of, zero_both_dials,
+  approach, click_times, crank, crank_to, drill_plate, finish_setting_up, lessons, obey, open_mill,
+  order, rows, shares, set_up_bolt_circle, set_up_plate, touch_left_edge, transform_of,
+  zero_both_dials,
 }
 
 with test_tabs
-
-fn rows(tab: BrowserTab, name: Str, width: Int) -> List<Text> {
-  cells = tab.texts(css(".{name} td"))
-  List.filled_by(cells.size / width, row => cells[row * width..(row + 1) * width].join(" "))
-}
-
-// The traced hole's shares and its miss, leaving out those that are nothing.
-fn shares(tab: BrowserTab) -> List<Text> {
-  rows(tab, "shares", 3).filter(row => not row.ends_with(" 0.000 0.000"))
-}
-
-fn lessons(tab: BrowserTab) -> List<Text> { tab.texts(css(".lessons h3")) }
 
 test "an undrilled block has nothing to measure" {
   tab = open_mill()
