@@ -1,5 +1,6 @@
 import icons { Icon }
 import router
+import widgets/dialog
 import ./demo
 import ./keys
 import ./logbook
@@ -15,6 +16,8 @@ import ./views/notice { Notice }
 import ./views/report { Inspection }
 import ./views/scene { Scene }
 import ./views/tool_panel { ToolPanel }
+
+claim before logbook.delete_drawing(_) { dialog.confirm returned true }
 
 var is_choosing_job = false
 var shows_help = false

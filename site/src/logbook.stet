@@ -32,6 +32,12 @@ pub fn set_sound(is_on: Bool) { @saved.change(book => book.has_sound = is_on) }
 
 pub fn add_drawing(drawing: Drawing) { @drawings.change(kept => kept.add(drawing)) }
 
+pub fn edit_drawing(before: Drawing, after: Drawing) {
+  @drawings.change(kept => kept.replace(before, after))
+}
+
+pub fn delete_drawing(drawing: Drawing) { @drawings.change(kept => kept.remove(drawing)) }
+
 // The worst miss on the best accepted part, in microns.
 pub fn best_miss(job: Job) -> Int? {
   standard = job.standard else return @shelf.best_miss(job)

@@ -2,8 +2,8 @@
 import icons { Icon }
 import widgets/dialog
 import ../logbook
-import ../rules/draft { Draft }
-import ../rules/job { Job, Standard, lesson }
+import ../rules/draft { Draft, draft_of }
+import ../rules/job { Drawing, Job, Standard, lesson }
 import ../rules/units { mm_text, short_mm_text }
 import ../shop
 import ./drawing { Blueprint }
@@ -11,6 +11,7 @@ import ./drawing_form { DrawingForm }
 
 pub view JobBoard(on.close) {
   var is_entering = false
+  var editing: Drawing? = none
 
   <dialog.Dialog class="job-board" aria-label="Choose a job" on.close={on.close()}>
     <header class="row">
@@ -23,12 +24,30 @@ pub view JobBoard(on.close) {
     <p class="muted">
       "Each starts with a fresh block and a crooked vise. The part you're working on is thrown away."
     </p>
-    <div class="jobs">
+    <div class="jobs" tabindex="-1">
       for standard in Standard.all {
         <Card job={standard.job()} about={lesson(standard)} on.start={on.close()}/>
       }
       for entry in logbook.shelf.entries key entry.drawing {
-        <Card job={entry.drawing} about={outline(entry.drawing)} on.start={on.close()}/>
+        drawing = entry.drawing
+        <Card job={drawing} about={outline(drawing)} on.start={on.close()}>
+          <div class="upkeep">
+            <button
+              class="ghost"
+              aria-label="Edit the {drawing.title}"
+              on.click={@editing = drawing}
+            >
+              "Edit"
+            </button>
+            <button
+              class="ghost"
+              aria-label="Delete the {drawing.title}"
+              on.click={await ask_to_delete(drawing)}
+            >
+              "Delete"
+            </button>
+          </div>
+        </Card>
       }
     </div>
     <footer><button on.click={on.close()}>"Keep working"</button></footer>
@@ -44,9 +63,32 @@ pub view JobBoard(on.close) {
       on.close={@is_entering = false}
     />
   }
+  if @editing is some(before) {
+    <DrawingForm
+      heading="Edit drawing"
+      start={draft_of(before)}
+      on.save={
+        logbook.edit_drawing(before, value)
+        @editing = none
+      }
+      on.close={@editing = none}
+    />
+  }
+  <dialog.ConfirmDialog/>
 }
 
-view Card(job: Job, about: Str, on.start) {
+fn ask_to_delete(take drawing: Drawing) {
+  is_sure = await dialog.confirm(
+    "Delete “{drawing.title}”?",
+    detail: "Its best result goes with it.",
+    accept: "Delete",
+    is_destructive: true,
+  )
+  if is_sure { logbook.delete_drawing(drawing) }
+}
+
+// `children` are any buttons besides Start.
+view Card(job: Job, about: Str, on.start, children: view()) {
   <article>
     <div class="print"><Blueprint job={job}/></div>
     <h3>{job.title}</h3>
@@ -61,6 +103,7 @@ view Card(job: Job, about: Str, on.start) {
     >
       "Start"
     </button>
+    children()
   </article>
 }
 

@@ -1,0 +1,108 @@
+import test_tabs { BrowserTab, css }
+import ./classroom {
+  enter, obey_to_the_end, obey_until, open_mill, open_with, rows, saved_drawings, start_and_touch,
+}
+import ./rules/draft { Draft }
+import ./rules/samples { bracket }
+
+with test_tabs
+
+const passed: List<Text> = ["Bracket", "Passed: within 0.020 mm"]
+const not_passed: List<Text> = ["Bracket", "To pass: within 0.15 mm"]
+
+// Jobs is left open.
+fn pass_bracket() -> BrowserTab {
+  tab = open_with(bracket)
+  start_and_touch(tab, "Bracket")
+  obey_to_the_end(tab)
+  tab.click("New part")
+  tab
+}
+
+test "an edit clears the best result only if it changes something, and spares the part in the vise" {
+  set_time_limit(120s)
+  tab = pass_bracket()
+  tab.click("Edit the Bracket")
+  expect ["Title", "Width", "Depth", "Datum", "Probe radius", "Tolerance"].map(
+    field => tab.value(field)
+  ) == ["Bracket", "60", "40", "front_right", "2500", "0.15"]
+  expect tab.value("Holes") == "−12.32, 10.00\n−47.68, 10.00\n−30.00, 27.53"
+  tab.click("Save")
+  expect saved_drawings(tab) == passed
+
+  start_and_touch(tab, "Bracket")
+  obey_until(tab, "Hole B")
+  tab.click("Jobs")
+  tab.click("Edit the Bracket")
+  tab.type("Holes", "-12.32, 10\n-47.68, 10\n-30, 28")
+  tab.click("Save")
+  expect saved_drawings(tab) == not_passed
+  tab.click("Keep working")
+  expect rows(tab, "drawing", 4)
+    == ["A −12.32 10.00 drilled", "B −47.68 10.00 to do", "C −30.00 27.53 nearest"]
+
+  obey_to_the_end(tab)
+  expect tab.texts(css(".stamp")) == ["accepted"]
+  tab.click("New part")
+  expect saved_drawings(tab) == not_passed
+  tab.click("Start the Bracket")
+  expect rows(tab, "drawing", 4)[2] == "C −30.00 28.00 to do"
+}
+
+test "an edit that's refused and then canceled changes nothing" {
+  tab = open_with(bracket)
+  saved = tab.stored(:local, "drawings")
+  tab.click("Edit the Bracket")
+  tab.type("Width", "40")
+  tab.click("Save")
+  expect tab.has_text(css(".problems"), "Hole B")
+  tab.click("Cancel")
+  expect tab.stored(:local, "drawings") == saved
+}
+
+test "Delete asks first, takes the result with it, and spares the part in the vise" {
+  set_time_limit(120s)
+  tab = pass_bracket()
+  tab.click("Delete the Bracket")
+  expect tab.is_visible("Delete “Bracket”?")
+  tab.click("Cancel")
+  expect saved_drawings(tab) == passed
+  tab.click("Delete the Bracket")
+  tab.click(css(".confirm-buttons .danger"))
+  tab.click("Keep working")
+
+  tab.click("Back to the mill")
+  tab.click("Inspect")
+  expect tab.texts(css(".stamp")) == ["accepted"]
+  tab.reload()
+  tab.click("Jobs")
+  expect saved_drawings(tab) == []
+  enter(tab, bracket)
+  tab.click("Save")
+  expect saved_drawings(tab) == not_passed
+}
+
+test "a pass on a drawing called Practice plate isn't that job's, though its figures are the same" {
+  set_time_limit(120s)
+  tab = open_with(Draft { title: "Practice plate", holes: "15, 12\n65, 12\n40, 38" })
+  tab.click(css("article:last-child > button"))
+  obey_to_the_end(tab)
+  tab.click("New part")
+  records = tab.texts(css(".record"))
+  expect records[0] == "To pass: within 0.15 mm" and records[3].starts_with("Passed")
+}
+
+test "two tabs that have forms open at once both keep their work" {
+  (first, second) = (open_with(bracket), open_mill())
+  first.click("Edit the Bracket")
+  first.type("Title", "Edited")
+  second.click("Jobs")
+  second.click("Delete the Bracket")
+  second.click(css(".confirm-buttons .danger"))
+  enter(second, Draft { ..bracket, title: "Entered" })
+  first.click("Save")
+  second.click("Save")
+  for tab in [first, second] {
+    expect tab.texts(css(".jobs h3"))[3..] == ["Edited", "Entered"]
+  }
+}
