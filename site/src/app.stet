@@ -15,6 +15,7 @@ import ./views/job_board { JobBoard }
 import ./views/notice { Notice }
 import ./views/report { Inspection }
 import ./views/scene { Scene }
+import ./views/sharing { BadLinkWarning }
 import ./views/tool_panel { ToolPanel }
 
 claim before logbook.delete_drawing(_) { dialog.confirm returned true }
@@ -41,6 +42,7 @@ view Page() {
       <Stages/>
       <Options/>
     </header>
+    <BadLinkWarning/>
     if shop.stage == :inspect {
       <Inspection><WhatNext/></Inspection>
     } else {

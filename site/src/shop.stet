@@ -1,5 +1,5 @@
 // The mill that the student is working at.
-import router
+import ./address
 import ./demo
 import ./logbook
 import ./rules/inspection
@@ -22,7 +22,7 @@ pub table Stage | title: Str        | tool: Tool? {
 }
 
 pub var mill_number = assign_mill()
-pub var machine = Mill(Standard.plate.job(), faults_of(@mill_number))
+pub var machine = Mill(address.drawing() else Standard.plate.job(), faults_of(@mill_number))
 
 // How often `machine` has been swapped for another, by a new job or a demonstration.
 pub var handovers = 0
@@ -49,10 +49,10 @@ pub live step: Step? = if logbook.has_instructor {
   none
 }
 
-// An address such as ?mill=42 gives a whole class the same faults.
-fn assign_mill() -> Int { router.query("mill")?.to_int() else (1 + Random.below(9999)) }
+fn assign_mill() -> Int { address.mill_number() else (1 + Random.below(9999)) }
 
 pub fn start(job: Job) {
+  address.dismiss_warning()
   @mill_number = assign_mill()
   take_over(Mill(job, faults_of(@mill_number)))
 }

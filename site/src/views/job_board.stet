@@ -8,10 +8,12 @@ import ../rules/units { mm_text, short_mm_text }
 import ../shop
 import ./drawing { Blueprint }
 import ./drawing_form { DrawingForm }
+import ./sharing { ShareDialog }
 
 pub view JobBoard(on.close) {
   var is_entering = false
   var editing: Drawing? = none
+  var sharing: Drawing? = none
 
   <dialog.Dialog class="job-board" aria-label="Choose a job" on.close={on.close()}>
     <header class="row">
@@ -32,20 +34,9 @@ pub view JobBoard(on.close) {
         drawing = entry.drawing
         <Card job={drawing} about={outline(drawing)} on.start={on.close()}>
           <div class="upkeep">
-            <button
-              class="ghost"
-              aria-label="Edit the {drawing.title}"
-              on.click={@editing = drawing}
-            >
-              "Edit"
-            </button>
-            <button
-              class="ghost"
-              aria-label="Delete the {drawing.title}"
-              on.click={await ask_to_delete(drawing)}
-            >
-              "Delete"
-            </button>
+            <Upkeep verb="Edit" job={drawing} on.click={@editing = drawing}/>
+            <Upkeep verb="Share" job={drawing} on.click={@sharing = drawing}/>
+            <Upkeep verb="Delete" job={drawing} on.click={await ask_to_delete(drawing)}/>
           </div>
         </Card>
       }
@@ -73,6 +64,9 @@ pub view JobBoard(on.close) {
       }
       on.close={@editing = none}
     />
+  }
+  if @sharing is some(drawing) {
+    <ShareDialog drawing={drawing} on.close={@sharing = none}/>
   }
   <dialog.ConfirmDialog/>
 }
@@ -105,6 +99,10 @@ view Card(job: Job, about: Str, on.start, children: view()) {
     </button>
     children()
   </article>
+}
+
+view Upkeep(verb: Str, job: Job, ...button) {
+  <button ... class="ghost" aria-label="{verb} the {job.title}">{verb}</button>
 }
 
 fn outline(job: Job) -> Text {
