@@ -17,6 +17,9 @@
 
 body { background: var(--shop) }
 
+/* A drawing's title may be one long word. */
+h2, h3, p.eyebrow { overflow-wrap: anywhere }
+
 .panel {
   background: var(--panel);
   border: 1px solid var(--panel-edge);

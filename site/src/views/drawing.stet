@@ -4,7 +4,7 @@ import extra/data_table
 import ../rules/job { Corner, Job, drill_radius, hole_name, most_holes }
 import ../rules/units { Point, in_mm, mm_text }
 import ../shop
-import ./ironwork { DatumMark }
+import ./ironwork { DatumMark, has_letters_inside }
 
 pub data HoleRow { name: Text, x: Text, y: Text, state: Text }
 pub HoleRow is fields.Fields
@@ -58,11 +58,19 @@ pub view Blueprint(job: Job) {
     depth={job.depth}
     datum={job.datum}
     places={job.targets.map(target => some(target))}
+    letters_inside={has_letters_inside(job)}
   />
 }
 
 // A drawing that's still being typed may have holes with no place, and more than there are letters.
-pub view Sketch(label: Str, width: Int, depth: Int, datum: Corner, places: [Point?]) {
+pub view Sketch(
+  label: Str,
+  width: Int,
+  depth: Int,
+  datum: Corner,
+  places: [Point?],
+  letters_inside: Bool,
+) {
   live (across, deep) = (in_mm(width), in_mm(depth))
   live inward = datum.inward
 
@@ -78,8 +86,12 @@ pub view Sketch(label: Str, width: Int, depth: Int, datum: Corner, places: [Poin
         target = place else continue
         <g class="wanted" transform="translate({in_mm(target.x)} {in_mm(-target.y)})">
           <circle class="outline" r={in_mm(drill_radius)}/>
-          <path class="center-mark" d="M-5 0H5 M0 -5V5"/>
-          <text x="5.5" y="-3.2">{hole_name(index)}</text>
+          if letters_inside {
+            <text y="1.8">{hole_name(index)}</text>
+          } else {
+            <path class="center-mark" d="M-5 0H5 M0 -5V5"/>
+            <text x="5.5" y="-3.2">{hole_name(index)}</text>
+          }
         </g>
       }
     </g>

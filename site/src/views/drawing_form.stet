@@ -67,6 +67,7 @@ pub view DrawingForm(heading: Str, start: Draft, on.save: Drawing, on.close) {
             depth={depth}
             datum={@draft.datum}
             places={@draft.places()}
+            letters_inside={true}
           />
         } else {
           <p>"The picture needs a width of 20 to 100, and a depth of 20 to 60."</p>

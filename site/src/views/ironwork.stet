@@ -82,6 +82,9 @@ view Bolt(x: F64, label: Str) {
   </g>
 }
 
+// A class's holes may have no room beside them for their letters.
+pub fn has_letters_inside(job: Job) -> Bool { job.standard is none }
+
 pub view Block(job: Job, holes: [Hole]) {
   live datum = vise.datum(job)
   live outline =
@@ -96,7 +99,11 @@ pub view Block(job: Job, holes: [Hole]) {
       place = hole.pose.on_block(job)
       <g class="drilled" transform="translate({in_mm(place.x)} {in_mm(-place.y)})">
         <circle class="hole" r={in_mm(drill_radius)}/>
-        <text class="engraving" x="6" y="-2.5">{hole_name(hole.target)}</text>
+        if has_letters_inside(job) {
+          <text class="engraving painted" y="1.1">{hole_name(hole.target)}</text>
+        } else {
+          <text class="engraving" x="6" y="-2.5">{hole_name(hole.target)}</text>
+        }
       </g>
     }
   </g>

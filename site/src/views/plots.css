@@ -7,6 +7,7 @@ p { display: flex; align-items: center; min-height: 28px; margin: 0; color: var(
 .place { fill: none; stroke: #2c68b8; stroke-width: 0.25; pointer-events: none }
 .place circle { stroke-dasharray: 0.9 0.67 }
 .place text { fill: var(--blueprint); stroke: #fff8e2; stroke-width: 0.8; stroke-linejoin: round; paint-order: stroke; font-size: 3.6px }
+.place text:not([x]) { text-anchor: middle }
 .place.chosen { stroke-width: 0.5; font-weight: 700 }
 
 .tolerance { fill: #16a85f24; stroke: #12834b; stroke-width: 1.2 }

@@ -2,15 +2,18 @@
 import ../rules/inspection { Finding, Report }
 import ../rules/job { drill_radius, hole_name }
 import ../rules/units { Axis, Point, in_mm, mm_text }
-import ./ironwork { DatumMark, Metals }
+import ./ironwork { DatumMark, Metals, has_letters_inside }
 
 // The whole part, with each miss multiplied by `times`.
 pub view PartPlot(report: Report, times: Int, chosen: Int, on.choose: Int) {
   live job = report.job
   live (width, depth) = (in_mm(@job.width), in_mm(@job.depth))
 
+  // A class's block may be deeper, with a hole at its edge whose miss is exaggerated outward.
+  live reach = if @job.standard is none { 35 } else { 32 }
+
   <svg
-    viewBox="-60 -32 120 64"
+    viewBox="-60 {-@reach} 120 {2 * @reach}"
     role="img"
     aria-label="The part, with its holes and their proper places"
   >
@@ -39,7 +42,11 @@ pub view PartPlot(report: Report, times: Int, chosen: Int, on.choose: Int) {
         >
           <circle r={in_mm(drill_radius)}/>
           <path d="M-4.5 0H4.5 M0 -4.5V4.5"/>
-          <text x="3.8" y="6">{hole_name(index)}</text>
+          if has_letters_inside(@job) {
+            <text y="1.3">{hole_name(index)}</text>
+          } else {
+            <text x="3.8" y="6">{hole_name(index)}</text>
+          }
         </g>
       }
     </g>

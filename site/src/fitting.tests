@@ -1,0 +1,57 @@
+import test_tabs { BrowserTab, css }
+import ./classroom { open_with }
+import ./rules/draft { Draft }
+
+with test_tabs
+
+// Holes in every corner, and five as close as they can be.
+const largest = Draft {
+  title: "W".repeat(40),
+  width: "100",
+  depth: "60",
+  datum: :back_right,
+  probe_radius: 2000,
+  holes: [
+    "-4, -4", "-96, -4", "-96, -56", "-4, -56", "-11, -4", "-50.02, -30", "-57.02, -30",
+    "-43.02, -30", "-50.02, -37", "-50.02, -23", "-57.02, -23", "-88.88, -55.55",
+  ].join("\n"),
+}
+
+fn expect_inside(tab: BrowserTab, frame: Str, parts: Str) {
+  outer = tab.bounding_box(css(frame))
+  boxes = tab.bounding_boxes(css("{frame} :is({parts})"))
+  expect boxes.size >= 12
+  for box in boxes {
+    expect outer.x <= box.x and box.x + box.width <= outer.x + outer.width
+    expect outer.y <= box.y and box.y + box.height <= outer.y + outer.height
+  }
+}
+
+test "the largest drawing fits every picture and table" {
+  set_time_limit(120s)
+  tab = open_with(largest)
+  tab.resize(each(360, 1366), 740)
+  tab.click("Edit the {largest.title}")
+  expect not tab.overflows_horizontally(css(".drawing-form"))
+  expect_inside(tab, ".preview svg", "rect, circle, text")
+  tab.click("Cancel")
+  for (open, dialog, close) in [("Share", ".share", "Close"), ("Delete", ".confirm", "Cancel")] {
+    tab.click("{open} the {largest.title}")
+    expect not tab.overflows_horizontally(css(dialog))
+    tab.click(close)
+  }
+
+  expect not tab.overflows_horizontally(css(".job-board"))
+  tab.click("Start the {largest.title}")
+  expect not tab.overflows_horizontally(css("html"))
+  expect_inside(tab, ".blueprint", "rect, circle, text")
+  expect_inside(tab, ".drawing", "td")
+
+  tab.click("Watch it go wrong")
+  tab.click("Skip ahead")
+  expect not tab.overflows_horizontally(css("html"))
+  expect tab.count(css(".landed")) == 12
+  expect_inside(tab, ".measurements svg:has(.block)", ".block, .datum, .landed, .place")
+  expect_inside(tab, ".findings", "td")
+  expect_inside(tab, ".shares", "td")
+}
