@@ -1,6 +1,6 @@
 // What makes a part good, going only by where its holes are, and the proof that the mill gives each
 // of those holes the right letter.
-import ./job { Job }
+import ./job { Job, are_crowded }
 import ./mill { Hole, Mill, squared_distance }
 import ./units { Point }
 
@@ -70,4 +70,12 @@ proof fn no_hole_hits_two(mill: Mill, target: Int) {
 proof fn places_are_far_apart(job: Job, place: Point, one: Int, other: Int) {
   require 0 <= one < job.targets.size, 0 <= other < job.targets.size
   claim if is_in_tolerance(job, place, one) and is_in_tolerance(job, place, other) { one == other }
+
+  if is_in_tolerance(job, place, one) and is_in_tolerance(job, place, other) {
+    spec (a, b) = (job.targets[one], job.targets[other])
+    prove job.tolerance * job.tolerance <= 1000 * 1000
+    prove (place.x - a.x).abs() <= 1000 and (place.y - a.y).abs() <= 1000
+    prove (place.x - b.x).abs() <= 1000 and (place.y - b.y).abs() <= 1000
+    prove are_crowded(a, b) and are_crowded(b, a)
+  }
 }

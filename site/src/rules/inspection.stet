@@ -6,7 +6,7 @@ import ./good_part {
 }
 import ./job { Job }
 import ./mill { Hole, Mill, squared_distance }
-import ./shares { has_due_shares }
+import ./shares { due_share, has_due_shares, number_to_dial }
 import ./units { Axis, Point, division }
 import ./vise
 import ./zero { Pose, Zero, true_place }
@@ -65,7 +65,16 @@ fn allowance(job: Job, dial: Zero, axis: Axis, past_number: Int) -> Int {
   if dial.basis == :edge and (past_number - shift).abs() < past_number.abs() { shift } else { 0 }
 }
 
-fn trace_axis(job: Job, dial: Zero, drilled: Pose, axis: Axis, number: Int) -> Trace {
+fn trace_axis(job: Job, hole: Hole, axis: Axis) -> Trace {
+  claim result.vise == due_share(job, hole, :vise, axis)
+    and result.radius == due_share(job, hole, :radius, axis)
+    and result.backlash == due_share(job, hole, :backlash, axis)
+    and result.edge == due_share(job, hole, :edge, axis)
+    and result.dialing == due_share(job, hole, :dialing, axis)
+
+  (dial, drilled) = (hole.zero(axis), hole.pose)
+  number = job.numbers(hole.target).along(axis)
+  prove number == number_to_dial(job, hole, axis)
   past_number = dial.reading_at(drilled, axis) - number
   allowed = allowance(job, dial, axis, past_number)
   radius = if allowed == 0 { radius_error(job, dial, axis) } else { 0 }
@@ -98,8 +107,8 @@ pub fn measure(job: Job, hole: Hole) -> Finding {
   numbers = job.numbers(hole.target)
   landed = hole.pose.on_block(job)
   miss = landed.minus(wanted)
-  x = trace_axis(job, hole.x_zero, hole.pose, :x, numbers.x)
-  y = trace_axis(job, hole.y_zero, hole.pose, :y, numbers.y)
+  x = trace_axis(job, hole, :x)
+  y = trace_axis(job, hole, :y)
   var shares: List<Share> = [
     Share { cause: :vise, amount: Point { x: x.vise, y: y.vise } },
     Share { cause: :radius, amount: Point { x: x.radius, y: y.radius } },
@@ -111,6 +120,8 @@ pub fn measure(job: Job, hole: Hole) -> Finding {
     shares.push(Share { cause: :between, amount: numbers.minus(wanted) })
   }
 
+  prove shares.size == 6 or numbers == wanted
+  prove numbers.x == number_to_dial(job, hole, :x) and numbers.y == number_to_dial(job, hole, :y)
   is_good = miss.is_within(job.tolerance)
   Finding { target: hole.target, wanted, landed, miss, shares, is_good, tolerance: job.tolerance }
 }
@@ -134,7 +145,16 @@ fn Finding.suspects(self) -> List<Share> {
   claim result == @shares.filter(share => may_lead(share, @shares, @miss))
 
   sizable = @shares.filter(share => max(share.amount.x.abs(), share.amount.y.abs()) >= division)
-  if sizable.any(share => share.amount.dot(@miss) > 0) { return sizable }
+  prove every share in @shares {
+    if share.cause == :between { is_small(share) }
+  }
+
+  if sizable.any(share => share.amount.dot(@miss) > 0) {
+    prove any share in @shares { not is_small(share) and push(share, @miss) > 0 }
+    prove every share in @shares { may_lead(share, @shares, @miss) == not is_small(share) }
+    return sizable
+  }
+
   @shares.filter(share => share.cause != :between)
 }
 
@@ -166,8 +186,28 @@ pub fn Finding.main_cause(self) -> Cause? {
   suspects = @suspects()
   best_cure = try suspects.min_by(share => @miss.minus(share.amount).length_squared())
   if @miss.minus(best_cure.amount).is_within(@tolerance) { return best_cure.cause }
-  proof some_share_pushes(@shares, @miss)
+  proof some_mistake_pushes(self)
+  prove any share in suspects { push(share, @miss) > 0 }
   suspects.max_by(share => share.amount.dot(@miss))?.cause
+}
+
+// Between divisions is too short to make up a misplaced hole's miss.
+proof fn some_mistake_pushes(finding: Finding) {
+  require not finding.is_good
+  claim any share in finding.shares { share.cause != :between and push(share, finding.miss) > 0 }
+
+  spec (shares, miss) = (finding.shares, finding.miss)
+  prove shares.map(share => share.cause).size == shares.size
+  prove shares.size == 5 or shares.size == 6
+  prove every at in 0..shares.size { shares[at].cause == shares.map(share => share.cause)[at] }
+  prove every at in 0..shares.size { (shares[at].cause == :between) == (at == 5) }
+  spec rest = if shares.size == 6 { shares[5].amount } else { Point {} }
+  prove shares[..5].sum(share => share.amount.x) == miss.x - rest.x
+  prove shares[..5].sum(share => share.amount.y) == miss.y - rest.y
+  prove miss.x * miss.x + miss.y * miss.y > 100 * 100
+  prove 2 * miss.x * rest.x <= miss.x * miss.x + 625
+  prove 2 * miss.y * rest.y <= miss.y * miss.y + 625
+  some_share_pushes(shares[..5], miss)
 }
 
 // If the shares together push some way, so does one of them.
@@ -262,6 +302,15 @@ spec fn earns_lesson(finding: Finding, cause: Cause) -> Bool {
       or spoils_alone(finding.shares, finding.tolerance, cause))
 }
 
+proof fn between_earns_no_lesson(finding: Finding) {
+  claim not earns_lesson(finding, :between)
+
+  prove finding.tolerance * finding.tolerance >= 100 * 100
+  prove every share in finding.shares {
+    if share.cause == :between { squared_distance(Point {}, share.amount) <= 1250 }
+  }
+}
+
 // The misplaced holes that a cause led, or would have spoiled by itself.
 pub fn Report.spoiled_by(self, cause: Cause) -> List<Int> {
   // A lesson names only misplaced holes in which its cause has a share.
@@ -276,6 +325,10 @@ pub fn Report.spoiled_by(self, cause: Cause) -> List<Int> {
   // It names all the holes that it should, in the report's order.
   claim result
     == @findings.filter(finding => earns_lesson(finding, cause)).map(finding => finding.target)
+
+  prove every finding in @findings { not earns_lesson(finding, :between) } by {
+    between_earns_no_lesson(finding)
+  }
 
   @findings
     .filter(finding => not finding.is_good and finding.blames(cause))

@@ -73,6 +73,10 @@ pub fn are_crowded(one: Point, other: Point) -> Bool {
 }
 
 fn are_well_spaced(targets: [Point]) -> Bool {
+  claim result == every later in 0..targets.size {
+    every earlier in 0..later { not are_crowded(targets[earlier], targets[later]) }
+  }
+
   for index, target in targets {
     if targets[..index].any(earlier => are_crowded(earlier, target)) { return false }
   }
@@ -150,7 +154,12 @@ pub fn Job.distance_to(self, point: Point) -> Int {
   claim result == 0 or (result - 1) * (result - 1) < squared_gap(self, point.x, point.y)
 
   offset = point.minus(@center())
-  Point { x: max(0, offset.x.abs() - @width / 2), y: max(0, offset.y.abs() - @depth / 2) }.length()
+  gap = Point { x: max(0, offset.x.abs() - @width / 2), y: max(0, offset.y.abs() - @depth / 2) }
+  spec (across, deep) = (point.x * @datum.inward.x, point.y * @datum.inward.y)
+  prove gap.x == (across - across.clamp(0, @width)).abs() by { cases @datum }
+  prove gap.y == (deep - deep.clamp(0, @depth)).abs() by { cases @datum }
+  prove gap.x * gap.x + gap.y * gap.y == squared_gap(self, point.x, point.y)
+  gap.length()
 }
 
 // Where the spindle is when the probe just touches a datum edge: one radius outside the block.

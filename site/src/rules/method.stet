@@ -1,5 +1,6 @@
 // The instructor's method: given a mill in any state, what to do next.
 import ./mill { Mill }
+import ./sweep
 import ./tool { Tool, gauge_travel, probe_give, sweep_reach }
 import ./units { Axis, Point, division, mm }
 import ./vise { Tap }
@@ -81,6 +82,9 @@ fn mounting(mill: Mill) -> Step {
 }
 
 fn squaring(mill: Mill, reading: Int) -> Step {
+  claim if result == :squared { mill.skew.abs() <= 350 }
+  claim result is not :needs_squaring | :drill | :set_dial(_, _)
+
   here = mill.pose().spindle
   (left, right) = (Point { x: -sweep_reach, y: here.y }, Point { x: sweep_reach, y: here.y })
   if not [left, right].all(end => 0 <= tool.gauge_press(end, mill.skew) <= gauge_travel) {
@@ -90,6 +94,7 @@ fn squaring(mill: Mill, reading: Int) -> Step {
   far_end = if here.x >= right_end { left } else { right }
   swept = mill.sweep else return :sweep(far_end)
   if swept.is_current(mill.pose()) {
+    proof sweep.crooked_vise_is_never_called_square(swept, mill.pose())
     if swept.shows_square() { return :squared }
     if not swept.is_complete() {
       unswept_end = if swept.right.pose.spindle.x >= right_end { left } else { right }

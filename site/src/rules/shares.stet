@@ -23,7 +23,8 @@ spec fn wheel_travel(hole: Hole, axis: Axis) -> Int {
 }
 
 // The number to dial is whichever of the divisions on each side of the drawing's figure is nearer.
-spec fn number_to_dial(job: Job, hole: Hole, axis: Axis) -> Int {
+pub spec fn number_to_dial(job: Job, hole: Hole, axis: Axis) -> Int {
+  opaque
   figure = job.targets[hole.target].along(axis)
   below = figure - figure.floor_mod(50)
   if figure - below < below + 50 - figure { below } else { below + 50 }
@@ -39,7 +40,7 @@ spec fn proper_setting(job: Job, axis: Axis) -> Int {
   if job.datum.inward.along(axis) > 0 { -job.probe_radius } else { job.probe_radius }
 }
 
-spec fn due_share(job: Job, hole: Hole, cause: Cause, axis: Axis) -> Int {
+pub spec fn due_share(job: Job, hole: Hole, cause: Cause, axis: Axis) -> Int {
   dial = dial_of(hole, axis)
   set_at = true_place(job, dial.pose, axis)
   block_travel = true_place(job, hole.pose, axis) - set_at

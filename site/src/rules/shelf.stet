@@ -8,7 +8,10 @@ pub Entry is Json { is_saved = true }
 
 pub type Shelf { pub readonly entries: List<Entry> = [] }
   // The same drawing is never listed twice.
-  claim @entries.all_distinct(entry => entry.drawing)
+  // allow(slow-guard): a class has a handful of drawings.
+  claim every later in 0..@entries.size {
+    every earlier in 0..later { @entries[earlier].drawing != @entries[later].drawing }
+  }
 
 pub Shelf is Json
 

@@ -34,6 +34,13 @@ pub spec fn true_reading(x: Int, y: Int, skew: Int) -> Int {
 // How far the block pushes the ball aside. A negative answer is a gap. The block stands proud of
 // the jaws, so the probe passes over those.
 pub fn probe_press(job: Job, spindle: Point, skew: Int) -> Int {
+  spec gap = squared_gap(
+    job,
+    vise.along_block(job, spindle.x, spindle.y, skew, :x),
+    vise.along_block(job, spindle.x, spindle.y, skew, :y),
+  )
+  claim (result > 1000) == (gap <= (job.probe_radius - 1001) * (job.probe_radius - 1001))
+
   job.probe_radius - job.distance_to(vise.on_block(job, spindle, skew))
 }
 
@@ -59,6 +66,7 @@ pub spec fn in_the_way(job: Job, lowered: Tool?, x: Int, y: Int, skew: Int) -> O
 pub fn obstacle(job: Job, lowered: Tool?, spindle: Point, skew: Int) -> Obstacle? {
   claim result == in_the_way(job, lowered, spindle.x, spindle.y, skew)
 
+  prove job.probe_radius is 2000 | 2500 | 3000 | 5000
   if spindle.x.abs() > 80 * mm or not (-75 * mm <= spindle.y <= 30 * mm) { return :end_of_travel }
   match lowered {
     some(:gauge) if spindle.x.abs() > sweep_reach => :end_of_jaw
