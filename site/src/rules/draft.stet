@@ -109,6 +109,9 @@ fn Draft.hole_problems(self) -> List<Problem> {
 }
 
 pub fn Draft.drawing(self) -> Drawing? {
+  // A draft is refused just when the form has something to say about it.
+  claim (result is none) == not @problems().is_empty()
+
   if not @problems().is_empty() { return none }
   Job {
     title: @title,

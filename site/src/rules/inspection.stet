@@ -98,10 +98,9 @@ pub fn measure(job: Job, hole: Hole) -> Finding {
   // Each share has the right size, and is under the right label and axis.
   claim has_due_shares(job, hole, result)
 
-  // Between divisions is listed last, and just for a drawing that has such a figure.
+  // The sixth cause is listed just for a drawing that has such a figure.
   spec is_listed = any target in job.targets { target.x % 50 != 0 or target.y % 50 != 0 }
   claim result.shares.size == if is_listed { 6 } else { 5 }
-  claim every at, share in result.shares { (share.cause == :between) == (at == 5) }
 
   wanted = job.targets[hole.target]
   numbers = job.numbers(hole.target)

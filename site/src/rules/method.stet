@@ -1,10 +1,11 @@
 // The instructor's method: given a mill in any state, what to do next.
+import ./job { Job, squared_gap }
 import ./mill { Mill }
 import ./sweep
 import ./tool { Tool, gauge_travel, probe_give, sweep_reach }
 import ./units { Axis, Point, division, mm }
 import ./vise { Tap }
-import ./zero { Preset }
+import ./zero { Pose, Preset, true_place }
 
 // A `spot` is a point of the table, and a `way` is 1 or -1.
 pub type Step =
@@ -38,6 +39,36 @@ pub fn Step.spot(self) -> Point? {
 // The most that a vise can be out and still pass a sweep, which is 0.035 mm in 100.
 const square_enough = 350
 
+// The spindle is between the two ends of an axis's datum edge.
+spec fn is_abreast(job: Job, pose: Pose, axis: Axis) -> Bool {
+  (other, side) = if axis == :x { (Axis.y, job.depth) } else { (Axis.x, job.width) }
+  0 <= true_place(job, pose, other) * job.datum.inward.along(other) <= side
+}
+
+// At `pose` the probe has just lit on the side of a datum edge, with the play taken up toward it,
+// and `reading` allows for its radius.
+pub spec fn is_clean_touch(mill: Mill, axis: Axis, pose: Pose, reading: Int) -> Bool {
+  job = mill.job
+  inward = job.datum.inward.along(axis)
+  slack = pose.wheels.along(axis) - pose.spindle.along(axis)
+  reading == -inward * job.probe_radius
+    and 0 <= (true_place(job, pose, axis) - reading) * inward < 50
+    and is_abreast(job, pose, axis)
+    and slack == if inward > 0 { 50 * mill.slide(axis).play } else { 0 }
+}
+
+// A dial that was set since the last tap is within half a division of a hole's figure, and the play
+// is taken up the way that the dial counts from.
+pub spec fn is_on_number(mill: Mill, target: Int, axis: Axis) -> Bool {
+  (dial, slide) = (mill.zero(axis), mill.slide(axis))
+  shown = dial.reading + 50 * slide.wheel - dial.pose.wheels.along(axis)
+  slack = dial.pose.wheels.along(axis) - dial.pose.spindle.along(axis)
+  0 <= target < mill.job.targets.size
+    and dial.pose.skew == mill.skew
+    and (shown - mill.job.targets[target].along(axis)).abs() <= 25
+    and slide.wheel - slide.table == if 2 * slack >= 50 * slide.play { slide.play } else { 0 }
+}
+
 pub fn next_step(mill: Mill) -> Step {
   spec has_hole_left = any target in 0..mill.job.targets.size { not mill.has_drilled(target) }
   claim (result == :needs_squaring)
@@ -46,6 +77,16 @@ pub fn next_step(mill: Mill) -> Step {
   // No hole is drilled on the instructor's word in a crooked vise, and no dial is set for one.
   claim if result == :drill or (result is :set_dial(_, _) and has_hole_left) {
     mill.skew.abs() <= 350
+  }
+
+  // They have a dial set only at a clean touch.
+  claim if result is :set_dial(axis, preset) {
+    is_clean_touch(mill, axis, mill.pose(), preset.radii * mill.job.probe_radius)
+  }
+
+  // They have a hole drilled only on its numbers.
+  claim if result == :drill {
+    next_hole(mill) is some(target) and every axis: Axis { is_on_number(mill, target, axis) }
   }
 
   // A vise that the instructor calls square is never one that they'd send back.
@@ -139,6 +180,11 @@ fn is_shifted(mill: Mill, axis: Axis) -> Bool {
 }
 
 fn touching(mill: Mill, axis: Axis) -> Step {
+  claim result is not :needs_squaring | :squared | :drill
+  claim if result is :set_dial(named, preset) {
+    named == axis and is_clean_touch(mill, axis, mill.pose(), preset.radii * mill.job.probe_radius)
+  }
+
   if not faces_edge(mill, axis) {
     return if mill.is_down { :raise } else { :reach_edge(axis, beside_edge(mill, axis)) }
   }
@@ -150,11 +196,29 @@ fn touching(mill: Mill, axis: Axis) -> Step {
     return :back_off(axis, -inward)
   }
 
+  spec (job, pose) = (mill.job, mill.pose())
+  spec gap = -true_place(job, pose, axis) * inward
+  prove squared_gap(job, true_place(job, pose, :x), true_place(job, pose, :y)) == gap * gap by {
+    cases job.datum
+  }
+
+  proof root_of_square(job.probe_radius - press, gap)
   :set_dial(axis, if inward > 0 { :minus_radius } else { :plus_radius })
+}
+
+proof fn root_of_square(root: Int, side: Int) {
+  require side > 0, root >= 0, side * side <= root * root
+  require root == 0 or (root - 1) * (root - 1) < side * side
+  claim root == side
 }
 
 // Whether cranking just this axis would bring the probe squarely against its datum edge.
 fn faces_edge(mill: Mill, axis: Axis) -> Bool {
+  claim if result {
+    is_abreast(mill.job, mill.pose(), axis)
+      and true_place(mill.job, mill.pose(), axis) * mill.job.datum.inward.along(axis) < 0
+  }
+
   job = mill.job
   place = mill.pose().on_block(job)
   nearest = if axis == :x { Point { x: 0, y: place.y } } else { Point { x: place.x, y: 0 } }
@@ -174,6 +238,11 @@ fn beside_edge(mill: Mill, axis: Axis) -> Point {
 // The instructor goes in the drawing's order, unless the student has clearly picked another hole.
 // Always taking the nearest would change the advice partway through a move.
 pub fn next_hole(mill: Mill) -> Int? {
+  claim match result {
+    some(target) => 0 <= target < mill.job.targets.size and not mill.has_drilled(target)
+    none => every target in 0..mill.job.targets.size { mill.has_drilled(target) }
+  }
+
   (job, dials, undrilled) = (mill.job, mill.readings(), mill.undrilled())
   first = try undrilled.first()
   picked = undrilled.first_where(target => job.numbers(target).minus(dials).is_within(3 * mm))
@@ -186,6 +255,11 @@ pub fn next_hole(mill: Mill) -> Int? {
 }
 
 fn drilling(mill: Mill) -> Step {
+  claim result is not :needs_squaring | :squared | :set_dial(_, _)
+  claim if result == :drill {
+    next_hole(mill) is some(target) and every axis: Axis { is_on_number(mill, target, axis) }
+  }
+
   index = next_hole(mill) else return :finished
   if Axis.all.any(axis => needs_touch(mill, axis)) { return :needs_edges }
   if axis_to_zero(mill) is some(shifted) { return :shifted_zero(shifted) }

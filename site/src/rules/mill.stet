@@ -197,6 +197,14 @@ pub fn Mill.probe_press(self) -> Int? {
   claim (result is not none)
     == (@tool == :probe and @is_down and gap <= @job.probe_radius * @job.probe_radius)
 
+  // It's pressed in by its radius, less its distance from the block, rounded up to a micron.
+  claim if result is some(depth) {
+    distance = @job.probe_radius - depth
+    distance >= 0
+      and gap <= distance * distance
+      and (distance == 0 or (distance - 1) * (distance - 1) < gap)
+  }
+
   press = tool.probe_press(@job, @pose().spindle, @skew)
   if @lowered() == :probe and press >= 0 { press } else { none }
 }
