@@ -144,9 +144,6 @@ fn Finding.suspects(self) -> List<Share> {
   claim result == @shares.filter(share => may_lead(share, @shares, @miss))
 
   sizable = @shares.filter(share => max(share.amount.x.abs(), share.amount.y.abs()) >= division)
-  prove every share in @shares {
-    if share.cause == :between { is_small(share) }
-  }
 
   if sizable.any(share => share.amount.dot(@miss) > 0) {
     prove any share in @shares { not is_small(share) and push(share, @miss) > 0 }
@@ -196,14 +193,10 @@ proof fn some_mistake_pushes(finding: Finding) {
   claim any share in finding.shares { share.cause != :between and push(share, finding.miss) > 0 }
 
   spec (shares, miss) = (finding.shares, finding.miss)
-  prove shares.map(share => share.cause).size == shares.size
-  prove shares.size == 5 or shares.size == 6
-  prove every at in 0..shares.size { shares[at].cause == shares.map(share => share.cause)[at] }
   prove every at in 0..shares.size { (shares[at].cause == :between) == (at == 5) }
   spec rest = if shares.size == 6 { shares[5].amount } else { Point {} }
   prove shares[..5].sum(share => share.amount.x) == miss.x - rest.x
   prove shares[..5].sum(share => share.amount.y) == miss.y - rest.y
-  prove miss.x * miss.x + miss.y * miss.y > 100 * 100
   prove 2 * miss.x * rest.x <= miss.x * miss.x + 625
   prove 2 * miss.y * rest.y <= miss.y * miss.y + 625
   some_share_pushes(shares[..5], miss)
@@ -301,14 +294,7 @@ spec fn earns_lesson(finding: Finding, cause: Cause) -> Bool {
       or spoils_alone(finding.shares, finding.tolerance, cause))
 }
 
-proof fn between_earns_no_lesson(finding: Finding) {
-  claim not earns_lesson(finding, :between)
-
-  prove finding.tolerance * finding.tolerance >= 100 * 100
-  prove every share in finding.shares {
-    if share.cause == :between { squared_distance(Point {}, share.amount) <= 1250 }
-  }
-}
+proof fn between_earns_no_lesson(finding: Finding) { claim not earns_lesson(finding, :between) }
 
 // The misplaced holes that a cause led, or would have spoiled by itself.
 pub fn Report.spoiled_by(self, cause: Cause) -> List<Int> {

@@ -156,8 +156,8 @@ pub fn Job.distance_to(self, point: Point) -> Int {
   offset = point.minus(@center())
   gap = Point { x: max(0, offset.x.abs() - @width / 2), y: max(0, offset.y.abs() - @depth / 2) }
   spec (across, deep) = (point.x * @datum.inward.x, point.y * @datum.inward.y)
-  prove gap.x == (across - across.clamp(0, @width)).abs() by { cases @datum }
-  prove gap.y == (deep - deep.clamp(0, @depth)).abs() by { cases @datum }
+  prove gap.x == (across - across.clamp(0, @width)).abs()
+  prove gap.y == (deep - deep.clamp(0, @depth)).abs()
   prove gap.x * gap.x + gap.y * gap.y == squared_gap(self, point.x, point.y)
   gap.length()
 }

@@ -1,5 +1,5 @@
 // What can be relied on in any drawing that the page accepts. This file is only for proofs.
-import ./job { Drawing, Job, is_well_inside }
+import ./job { Drawing, Job }
 import ./method { is_clean_touch, is_on_number, next_hole, next_step }
 import ./mill { Mill, squared_distance }
 import ./units { Axis, Point }
@@ -59,17 +59,14 @@ proof fn numbers_lead_to_figures(mill: Mill, target: Int) {
   claim x * x + y * y <= 150 * 150
 
   spec (x_touch, y_touch) = (mill.zero(:x).pose, mill.zero(:y).pose)
-  prove is_clean_touch(mill, :x, x_touch, mill.zero(:x).reading) and is_on_number(mill, target, :x)
-  prove is_clean_touch(mill, :y, y_touch, mill.zero(:y).reading) and is_on_number(mill, target, :y)
   prove (pose.spindle.x - x_touch.spindle.x + mill.zero(:x).reading - wanted.x).abs() <= 25
   prove (pose.spindle.y - y_touch.spindle.y + mill.zero(:y).reading - wanted.y).abs() <= 25
   prove (true_place(job, x_touch, :x) - mill.zero(:x).reading).abs() < 50
   prove (true_place(job, y_touch, :y) - mill.zero(:y).reading).abs() < 50
-  prove is_well_inside(wanted, job.width, job.depth, job.datum)
-  prove (wanted.y - true_place(job, x_touch, :y)).abs() <= 56_000 by { cases job.datum }
-  prove (wanted.x - true_place(job, y_touch, :x)).abs() <= 96_000 by { cases job.datum }
-  prove (wanted.x - mill.zero(:x).reading).abs() <= 101_000 by { cases job.datum }
-  prove (wanted.y - mill.zero(:y).reading).abs() <= 61_000 by { cases job.datum }
+  prove (wanted.y - true_place(job, x_touch, :y)).abs() <= 56_000
+  prove (wanted.x - true_place(job, y_touch, :x)).abs() <= 96_000
+  prove (wanted.x - mill.zero(:x).reading).abs() <= 101_000
+  prove (wanted.y - mill.zero(:y).reading).abs() <= 61_000
   drift_is_slight(job, x_touch, pose)
   drift_is_slight(job, y_touch, pose)
 

@@ -66,7 +66,6 @@ pub spec fn in_the_way(job: Job, lowered: Tool?, x: Int, y: Int, skew: Int) -> O
 pub fn obstacle(job: Job, lowered: Tool?, spindle: Point, skew: Int) -> Obstacle? {
   claim result == in_the_way(job, lowered, spindle.x, spindle.y, skew)
 
-  prove job.probe_radius is 2000 | 2500 | 3000 | 5000
   if spindle.x.abs() > 80 * mm or not (-75 * mm <= spindle.y <= 30 * mm) { return :end_of_travel }
   match lowered {
     some(:gauge) if spindle.x.abs() > sweep_reach => :end_of_jaw
