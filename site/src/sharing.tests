@@ -131,3 +131,25 @@ test "a link still starts its drawing in a browser that has no room to save it" 
   tab.visit(link)
   expect tab.texts(css(".drawing h2")) == [anns.title]
 }
+
+test "a link's figures are refused, and not rounded, however odd they are" {
+  (from, to) = each(
+    ("-12320", "-9223372036854775808"),
+    ("-12320", "1e400"),
+    ("-12320", "-12320.5"),
+    ("%3A2500", "%3Anull"),
+    ("%3A60000", "%3A9223372036854775000"),
+  )
+  expect_refusal(open_tab(anns_link().replace(from, to), browser: "student"))
+}
+
+test "a title that only a link could hold is kept, and listed once" {
+  link = anns_link().replace("Ann", each("%5Cud800", "A%5Cn%5Cu0000n"))
+  tab = open_tab(link, browser: "student")
+  saved = tab.stored(:local, "drawings")
+  tab.reload()
+  tab.click("Jobs")
+  tab.click(css(".upkeep button", text: "Edit"))
+  tab.click("Save")
+  expect tab.count(css(".upkeep")) == 1 and tab.stored(:local, "drawings") == saved
+}
