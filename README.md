@@ -14,9 +14,9 @@ Square a vise, find a block's edges and set the zero on a simulated mill, then s
 3. **Drill.** Crank to each hole on the drawing, and mind the play whenever you reverse.
 4. **Inspect.** The report measures each hole, and draws its miss as a chain of arrows, one for each cause.
 
-Drag a handwheel round, hold its buttons, or use the arrow keys. Click the table to power-feed there. An instructor talks you through it until you switch that off. **Watch it go wrong** plays a hasty student's attempt, and **Jobs** has three parts to make.
+Drag a handwheel round, hold its buttons, or use the arrow keys. Click the table to power-feed there. An instructor talks you through it until you switch that off. **Watch it go wrong** plays a hasty student's attempt, and **Jobs** has three parts to make, and any drawings of your own.
 
-Each new part gets a mill with its own skew and play. Add `?mill=42` to the address to give a whole class the same one. The browser keeps your settings and your best result for each job. A part isn't saved, and a reload starts a new one. So once you've tapped the vise or set a dial, the browser asks first, unless you're looking at the finished part's report.
+Each new part gets a mill with its own skew and play. Add `?mill=42` to the address to give a whole class the same one. The browser keeps your settings, your drawings and your best result for each job. A part isn't saved, and a reload starts a new one. So once you've tapped the vise or set a dial, the browser asks first, unless you're looking at the finished part's report.
 
 ## Your own drawings
 
@@ -31,51 +31,60 @@ Each new part gets a mill with its own skew and play. Add `?mill=42` to the addr
 
 | Rule | Proved | Only tested |
 |-|-|-|
+| Any drawing that's accepted keeps the limits. | Every drawing in the page has its title's length, its block, probe and tolerance, and the number, margins and spacing of its holes within the limits above. The form refuses one exactly when it has a problem to show. | That a title isn't all spaces, which is checked whenever a drawing is made or read. Reading what's typed, that every drawing within the limits is taken, and the wording of the problems. |
+| Following the instructor makes any drawing. | They have a dial set only at a clean touch: at the first glow, on the side of a datum edge, with the play taken up and the radius allowed for. If both dials count from such touches, a hole that's drilled on their word is within 0.15 mm of its figures. | That they get to the end, and that the mill takes each hole. That's tried on generated drawings and mills, going 0.5 to 10 past each number. That both demonstrations reach the report. |
+| A link opens exactly the drawing that was shared. | The text that goes in a link reads back as the same drawing. | Putting that text in the address and taking it out, and that a link that's cut short is refused. |
+| A best result belongs to one drawing. | The list never has the same drawing twice. Adding, editing, deleting or passing one leaves the others' results alone, and an edit that makes a new drawing has none. The page deletes one only after a yes. | Saving the list and reading it back, damaged or not. That the part in the vise is left alone. |
 | The table moves in whole dial divisions. | The table is always on a multiple of 0.05 mm. Only cranking an axis moves it, and never against the wheel or further than it. A crank that isn't refused turns the wheel by all that was asked. | Turning drags, clicks and keys into divisions, and the power feed. |
 | After a reversal, it stays still until all the play is taken up. | The table stands still for exactly the play, and then follows the wheel division for division. That holds however a turn is cut into steps. | The cutaway that shows the play. |
 | Only a tap moves the vise, and only setting a dial changes its zero. | Both, for every move. A dial reads what it was set to, and then follows its wheel. It counts from a touch only if the lowered probe has been to that edge. It keeps its touch when it's set again more than 1 mm from the edge's touch. | How far each tap swings the vise, and the three numbers that a dial can be set to. |
 | A move is refused only for a true reason. | A crank is refused exactly when something is in its way, and stops one division short of it. Any other move is refused exactly when one of the reasons below holds, and then changes nothing. The reason that's given is true. No tool is ever crushed, and no hole is centered off the block or cuts into another. | The wording of the commoner refusals. |
-| The gauge and the probe tell the truth. | The gauge reads where the jaw really is. A lowered probe lights exactly when it's within its radius of the block. A vise that a current sweep shows as square is out by no more than 0.035 mm in 100. | That a sweep keeps its widest ends, and that a square vise does show as square. How far the probe is pressed in. |
-| Holes are judged from the block's true edges. | A hole goes where the spindle really is, and no later move changes it. The report lists every hole once, by letter, measured from the two edges at the drawing's corner. That place depends only on the table and the vise at that moment, and not on the dials. Each hole counts as the nearest one that was still undrilled, and is good exactly when it's within the job's tolerance. A part is scrap exactly when a hole is bad. It's accepted exactly when there's a hole within tolerance of every place on the drawing, whatever the dials read and in whatever order it was drilled. | That the formula for a skewed vise is a true rotation, which is compared with sines and cosines to a micron. The jobs' own figures. That only an accepted part is saved as your best. |
-| The listed causes add up to the measured miss. | They add up exactly, in X and in Y. Each share in the report has the size that's given below, under its own cause and axis, from the dials as they were when the hole was drilled. A square vise, a radius that's allowed for, a probe that never went to that edge, play that's taken up the same way and the right number on the dial each give a share of zero. So does a setting that was allowed for, which leaves just the touch's error and the slip from the second number. | The causes' printed names, and the table and the arrows that show the shares. |
-| A cause whose share of a miss is zero is never blamed for that hole. | Every misplaced hole has a main cause, which is chosen by the rule below, and which pushed it some way along its miss. A small share is the main cause only when no share that isn't small pushed the hole that way. A lesson names exactly the misplaced holes that its cause led, or would have spoiled by itself. | Printing them. The numbers and directions that the lessons give. |
+| The gauge and the probe tell the truth. | The gauge reads where the jaw really is. A lowered probe lights exactly when it's within its radius of the block, and is pressed in by the difference. A vise that a current sweep shows as square is out by no more than 0.035 mm in 100. | That a sweep keeps its widest ends, and that a square vise does show as square. |
+| Holes are judged from the block's true edges. | A hole goes where the spindle really is, and no later move changes it. The report lists every hole once, by letter, measured from the two edges at the drawing's corner. That place depends only on the table and the vise at that moment, and not on the dials. Each hole counts as the nearest one that was still undrilled, and is good exactly when it's within the job's tolerance of the drawing's own figures. A part is scrap exactly when a hole is bad. It's accepted exactly when there's a hole within tolerance of every place on the drawing, whatever the dials read and in whatever order it was drilled. | That the formula for a skewed vise is a true rotation, which is compared with sines and cosines to a micron. The three jobs' own figures. That only an accepted part is saved as your best. |
+| The listed causes add up to the measured miss. | They add up exactly, in X and in Y. Each share in the report has the size that's given below, under its own cause and axis, from the dials as they were when the hole was drilled. A square vise, a radius that's allowed for, a probe that never went to that edge, play that's taken up the same way and the right number on the dial each give a share of zero. So does a setting that was allowed for, which leaves just the touch's error and the slip from the second number. Between divisions is listed exactly for a drawing that has such a figure. | The causes' printed names, and the table and the arrows that show the shares. |
+| A cause whose share of a miss is zero is never blamed for that hole. | Every misplaced hole has a main cause, which is chosen by the rule below, and which pushed it some way along its miss. A small share is the main cause only when no share that isn't small pushed the hole that way. A lesson names exactly the misplaced holes that its cause led, or would have spoiled by itself. Between divisions is never a main cause, and has no lesson. | Printing them. The numbers and directions that the lessons give. |
 | The instructor sends a crooked vise back. | They do so exactly when the probe or the drill is fitted, a hole is still to do, and the vise is really out by more than 0.035 mm in 100. So they never have a hole drilled in such a vise, or a dial set for one. They never send back a vise that they call square. | Their words and their button, and that the hasty student takes no notice. That a student who hasn't yet set a dial, and from then on does all that they say, makes an accepted part. That's tried on generated mills, for each job, from each step, and with stray cranks, taps and changes of tool on the way. |
 
 The three classic mistakes are proved to cost this much, on each axis:
 
 - **A crooked vise** costs its skew times the distance from the touch along the other axis, to within 0.013 mm, if it wasn't tapped in between.
-- **A forgotten radius** leaves a hole one probe radius too near its datum edge, if the dial showed the drawing's number. A reversed one costs two.
+- **A forgotten radius** leaves a hole one probe radius too near its datum edge, if the dial showed the number to dial. A reversed one costs two.
 - **A reversal** leaves a hole short by the screw's whole play, if the table came to it the other way from the touch. It costs nothing if the table came the same way. Both suppose that the wheel wasn't then eased back inside the play.
 
-The proofs stop at the edge of site/src/rules. Those about what a move changes are about `Mill.apply`, which is the only method that the page can change a mill by. Starting a new part and lending the mill to a demonstration are only tested. The proofs cover calls that return, so they say nothing about numbers that overflow 64 bits, which are checked at run time. Everything that the page draws or prints is only tested. So is the rest of the instructor's advice. Nobody has listened to the sounds, but test/sound.py checks when they start. It needs Python, and `stet test --scripts` runs it.
+The proofs hold for any drawing. Apart from Delete's question, they stop at the edge of site/src/rules. Those about what a move changes are about `Mill.apply`, which is the only method that the page can change a mill by. Starting a new part and lending the mill to a demonstration are only tested. The proofs cover calls that return, so they say nothing about numbers that overflow 64 bits, which are checked at run time. Everything that the page draws or prints is only tested. So is the rest of the instructor's advice. Nobody has listened to the sounds, but test/sound.py checks when they start. It needs Python, and `stet test --scripts` runs it.
 
 ## Where the brief was silent
 
-- **There are five causes, and not three.** A student can also set a zero off the edge, or crank to the wrong number, and blaming those on the other three would be false. Each is worked out by itself, and none is a remainder.
-- **The shares** count from a dial's touch, or from where it was set if it has none. Crooked vise is how far the spindle has gone along the block, less how far the table has. Backlash is the table's travel, less the wheel's. Probe radius is the error in a touch's setting, if that leaves the radius out, reverses it or doubles it. Zero off the edge is any other error in the touch or the setting. Wrong number is how far the dial was from its number.
-- **The main cause.** A share is *small* if it's less than 0.050 mm either way in X, and also in Y, since nobody can crank finer than one division. Small shares are listed and drawn, but the main cause is chosen among the others. If none of those pushes the hole some way along its miss, it's chosen among all five. If curing one of them alone would bring the hole within tolerance, it's the one whose cure brings the hole nearest. Otherwise it's the one that pushes the hole furthest in the direction of its miss. A tie goes to the cause that's listed first.
+- **There are five mistakes, and not three.** A student can also set a zero off the edge, or crank to the wrong number, and blaming those on the other three would be false. Each is worked out by itself, and none is a remainder.
+- **The shares** count from a dial's touch, or from where it was set if it has none. Crooked vise is how far the spindle has gone along the block, less how far the table has. Backlash is the table's travel, less the wheel's. Probe radius is the error in a touch's setting, if that leaves the radius out, reverses it or doubles it. Zero off the edge is any other error in the touch or the setting. Wrong number is how far the dial was from its number. Between divisions is the number to dial, less the drawing's figure.
+- **The main cause.** A share is *small* if it's less than 0.050 mm either way in X, and also in Y, since nobody can crank finer than one division. Small shares are listed and drawn, but the main cause is chosen among the others. If none of those pushes the hole some way along its miss, it's chosen among all five mistakes. If curing one of them alone would bring the hole within tolerance, it's the one whose cure brings the hole nearest. Otherwise it's the one that pushes the hole furthest in the direction of its miss. A tie goes to the cause that's listed first.
 - A turn is 5 mm, in 100 divisions. A mill has 0.25 to 0.45 mm of play in each screw, and its vise starts 0.6 to 0.8 mm out in 100.
 - A crank stops one division short of whatever is in its way. From the middle of the fixed jaw, the spindle can go 80 mm to each side, 75 forward and 30 back. A lowered gauge stays within 50 mm of the middle, and presses in 5 mm at most. A lowered probe gives 1 mm.
 - A dial can be set to 0, or to one probe radius either side of it. Zeroing at the touch is no mistake if you then move over and zero again, or add the radius to every number.
 - A dial is set *at a datum edge* if its axis is within 1 mm of the touch, and the lowered probe has at some time stood beside that edge, within 1 mm of lighting. So you can raise the probe or change tools before you set the dial. Only the drawing's two datum edges count as touches, so a perfect hole that's worked from a far edge lists Zero off the edge and Wrong number that cancel.
-- **Whether you allowed for a setting is a guess at what you meant,** made on each axis by itself. A dial that was set at a datum edge, and perhaps set again elsewhere since, has two numbers for a hole: the drawing's own, and the one that allows for how the dial was set. If it was strictly nearer to the second when the drill went in, you allowed for the setting. The setting then gets no share, and Wrong number is measured from that second number. An error in the touch itself stays under Zero off the edge. Otherwise, and for a dial that was never set at a datum edge, Wrong number is measured from the drawing's number, and the setting goes under Probe radius or Zero off the edge. The dials can't show what you meant, so the guess has limits. After a second zero, a forgotten radius may show as Wrong number. Allowing for the play by number shows as Backlash and Wrong number that cancel.
+- **Whether you allowed for a setting is a guess at what you meant,** made on each axis by itself. A dial that was set at a datum edge, and perhaps set again elsewhere since, has two numbers for a hole: the division nearest to the drawing's figure, and the one that allows for how the dial was set. If it was strictly nearer to the second when the drill went in, you allowed for the setting. The setting then gets no share, and Wrong number is measured from that second number. An error in the touch itself stays under Zero off the edge. Otherwise, and for a dial that was never set at a datum edge, Wrong number is measured from the first number, and the setting goes under Probe radius or Zero off the edge. The dials can't show what you meant, so the guess has limits. After a second zero, a forgotten radius may show as Wrong number. Allowing for the play by number shows as Backlash and Wrong number that cancel.
 - A drilled hole counts as the undrilled hole of the drawing that's nearest to where it really is on the block. A tie goes to the earlier letter. The drill's button and the drawing's "nearest" mark name that same hole.
 - A tap needs the gauge fitted, and can't crush it or swing the vise past 1.2 mm in 100. The gauge and the probe can't be lowered where they couldn't be cranked to, and the drill goes down only to drill.
 - The drill has to be fitted, and needs both dials set and a hole still to do. Its center has to be on the block, and it won't cut into another hole. A hole that breaks out of the block is drilled and scrapped, as on a real mill.
 - You may inspect a part at any time, and carry on. It's accepted only when every hole is drilled and good.
 - "Square the vise first." comes before any advice on edges or holes, and goes by how the vise really is, whether or not you've swept. It's only advice, and no move is refused because of it.
-- The instructor tells you the right setting for a dial, but lets you set 0 and find out. They work only in the drawing's numbers, so if a dial's 0 is more than a radius from its edge, they say so and guide you to no more holes.
+- The instructor tells you the right setting for a dial, but lets you set 0 and find out. They work only in the drawing's numbers, so if a dial's 0 is more than a radius from its edge, they say so and guide you to no more holes. If you forget the radius on a drawing whose holes are near an edge or each other, the hole that they call for may be refused, or count as another.
+- The instructor takes the holes in order, unless the dials are within 3 mm of another that's still to do. Even then they keep to the first if the X dial is on its number and not the other's.
+- A title is kept as it's typed, with any spaces, and its characters are counted as Unicode code points. A figure may have a plus sign, or no digit before its point. 12.320 is refused for its three decimals, and a width of 60.0 is whole.
+- An edit keeps a drawing's place in Jobs. If it makes the drawing the same as another, only that other stays, with its own result. A drawing is never the same as one of the three jobs, even with its title and figures. A pass counts only while its drawing is listed.
+- Reloading a link opens its drawing again. Once you edit or delete that drawing, it's taken out of the address, so that a reload doesn't bring it back. A damaged saved drawing is dropped at the next save.
+- Your own drawings have their letters inside the holes, since there may be no room beside them.
 
 ## The code
 
 | In site/src | What it has |
 |-|-|
-| rules/ | The machine, in whole microns, with no vars or views. Start with slide.stet, mill.stet and inspection.stet. method.stet is the instructor's method. good_part.stet, shares.stet and blame.stet are only for proofs, and say what the report has to find. |
-| shop.stet, demo.stet, logbook.stet | The state: the mill in use, the demonstrations, and what's saved |
+| rules/ | The machine, in whole microns, with no vars or views. Start with slide.stet, mill.stet and inspection.stet. method.stet is the instructor's method. job.stet has a drawing's limits, and draft.stet, shelf.stet and link.stet read, keep and send one. good_part.stet, shares.stet and blame.stet are only for proofs, and say what the report has to find. So is makeable.stet, which is about a drawing's limits and the instructor's holes. |
+| shop.stet, demo.stet, logbook.stet, address.stet | The state: the mill in use, the demonstrations, what's saved, and what the address asks for |
 | views/ | The pictures and controls, each beside its style sheet |
 
 It uses Stet's look, icons, data tables, dialogs and shortcuts. These parts were left out:
 
 - **Tabs** take the arrow keys, which here crank the table. The four steps are plain buttons.
-- **Toasts** go away on a timer, and a held key would raise one after another. A refusal is one line over the table, until the next move.
+- **Toasts** go away on a timer, and a held key would raise one after another. A refusal is one line over the table, until the next move. The warning about a bad link stays until it's dismissed.
 - **Zoomable** also takes the arrow keys and the pointer. The close-ups follow the spindle by themselves.
