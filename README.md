@@ -31,7 +31,7 @@ Each new part gets a mill with its own skew and play. Add `?mill=42` to the addr
 
 | Rule | Proved | Only tested |
 |-|-|-|
-| Any drawing that's accepted keeps the limits. | Every drawing in the page has its title's length, its block, probe and tolerance, and the number, margins and spacing of its holes within the limits above. The form refuses one exactly when it has a problem to show. | That a title isn't all spaces, which is checked whenever a drawing is made or read. Reading what's typed, that every drawing within the limits is taken, and the wording of the problems. |
+| Any drawing that's accepted keeps the limits. | Every drawing in the page has its title's length, its block, probe and tolerance, and the number, margins and spacing of its holes within the limits above. That's because they're on its type, and are checked whenever one is made or read. The form refuses one exactly when it has a problem to show. | That a title isn't all spaces, which is checked in the same way. Reading what's typed, that every drawing within the limits is taken, and the wording of the problems. |
 | Following the instructor makes any drawing. | They have a dial set only at a clean touch: at the first glow, on the side of a datum edge, with the play taken up and the radius allowed for. If both dials count from such touches, a hole that's drilled on their word is within 0.15 mm of its figures. | That they get to the end, and that the mill takes each hole. That's tried on generated drawings and mills, going 0.5 to 10 past each number. That both demonstrations reach the report. |
 | A link opens exactly the drawing that was shared. | The text that goes in a link reads back as the same drawing. | Putting that text in the address and taking it out, and that a link that's cut short is refused. |
 | A best result belongs to one drawing. | The list never has the same drawing twice. Adding, editing, deleting or passing one leaves the others' results alone, and an edit that makes a new drawing has none. The page deletes one only after a yes. | Saving the list and reading it back, damaged or not. That the part in the vise is left alone. |

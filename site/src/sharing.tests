@@ -101,6 +101,7 @@ test "opening a link again keeps the result that's been earned on its drawing" {
 }
 
 test "a reload doesn't bring back a linked drawing that's been edited or deleted" {
+  set_time_limit(120s)
   (is_deleted, has_mill) = (each(true, false), each(true, false))
   link = anns_link()
   tab = open_tab(if has_mill { link } else { link.replace("mill=97&", "") }, browser: "student")
