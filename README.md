@@ -27,6 +27,17 @@ Each new part gets a mill with its own skew and play. Add `?mill=42` to the addr
 - **Saved drawings** follow the three jobs, and the same one is never listed twice. An edit that changes anything clears the best result, and so does Delete. Neither touches the part in the vise. A damaged drawing is left out, and the rest still open.
 - **Share** shows a link that holds the whole drawing, and the address's mill number if it has one. Opening it starts the drawing, and adds it to Jobs. If its drawing is cut short or breaks a rule, the page says so, starts the Practice plate, and saves nothing.
 
+## The report in inches
+
+**Inches** is a switch on the report, and on a demonstration's too. It's off at first, and the browser keeps it with your other settings. With it on, the two tables, the place where the traced hole was wanted and the tolerance are in inches, at 25.4 mm to the inch, with four decimals. The lessons and everything outside the report stay in millimeters. The switch changes no verdict, main cause, lesson or best result, and keeps the traced hole and the exaggeration.
+
+Every figure is less than 0.0001 in from the length that it stands for. It's the nearest one, except where that would make the report contradict itself:
+
+- **The causes add up to the measured miss as they're printed.** If their nearest figures don't, those that lost most in rounding are rounded the other way. A share of zero is always 0.0000.
+- **A miss prints as more than the tolerance exactly when its hole is out of place.** So the tolerance is rounded down, and a miss that's very near it is rounded toward its own side. With 0.15 mm allowed, which is 0.0059 in, a miss of 0.151 mm is 0.0060. With 0.20 mm allowed, both that and a miss of 0.200 mm are 0.0078. The measured miss in X and in Y is rounded in the same way.
+
+Places are always the nearest figure, so Real X less the wanted X can differ from the measured miss in its last digit.
+
 ## The rules it keeps
 
 | Rule | Proved | Only tested |
