@@ -32,7 +32,7 @@ pub type Finding {
   pub readonly miss: Point,
   pub readonly shares: List<Share>,
   pub readonly is_good: Bool,
-  tolerance: Int,
+  pub readonly tolerance: Int,
 }
   claim @miss.x == @landed.x - @wanted.x and @miss.y == @landed.y - @wanted.y
   claim @is_good == (@miss.x * @miss.x + @miss.y * @miss.y <= @tolerance * @tolerance)
