@@ -8,6 +8,7 @@ import ./rules/shelf { Shelf, read_shelf, saved_text }
 data Logbook {
   has_instructor: Bool = true,
   has_sound: Bool = false,
+  shows_inches: Bool = false,
   best_misses: Map<Text, Int> = Map(),
 }
 
@@ -25,10 +26,13 @@ live drawings = storage.slot("drawings", Shelf(), from_text: read_shelf, to_text
 pub live shelf = @drawings.value
 pub live has_instructor = @saved.value.has_instructor
 pub live has_sound = @saved.value.has_sound
+pub live shows_inches = @saved.value.shows_inches
 
 pub fn set_instructor(is_on: Bool) { @saved.change(book => book.has_instructor = is_on) }
 
 pub fn set_sound(is_on: Bool) { @saved.change(book => book.has_sound = is_on) }
+
+pub fn set_inches(is_on: Bool) { @saved.change(book => book.shows_inches = is_on) }
 
 pub fn add_drawing(drawing: Drawing) { @drawings.change(kept => kept.add(drawing)) }
 

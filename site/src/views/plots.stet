@@ -1,4 +1,6 @@
 // The inspection report's two pictures.
+import ../logbook
+import ../rules/inches { in_inches, inch_text }
 import ../rules/inspection { Finding, Report }
 import ../rules/job { drill_radius, hole_name }
 import ../rules/units { Axis, Point, in_mm, mm_text }
@@ -91,6 +93,11 @@ fn running_totals(finding: Finding) -> List<Point> {
 pub view MissPlot(finding: Finding, tolerance: Int) {
   live stops = running_totals(finding)
   live frame = frame_around(@stops, tolerance)
+  live allowed = if logbook.shows_inches {
+    "{inch_text(in_inches(finding).tolerance)} in"
+  } else {
+    "{mm_text(tolerance)} mm"
+  }
 
   <svg
     class="miss-plot"
@@ -112,7 +119,7 @@ pub view MissPlot(finding: Finding, tolerance: Int) {
     }
   </svg>
   <p>
-    "The green circle is the {mm_text(tolerance)} mm allowed. The dot is the hole's real center."
+    "The green circle is the {@allowed} allowed. The dot is the hole's real center."
   </p>
 }
 

@@ -31,6 +31,9 @@ h3 { margin: 0; font-size: 1rem }
 .stamp-scrap { color: #c22a18 }
 .stamp-accepted { color: #0f7040 }
 
+.units { gap: 8px; color: inherit; font-size: 1rem }
+.units-note { margin: -4px 0; color: var(--muted-foreground); font-size: 0.87rem }
+
 .lessons { display: grid; grid-template-columns: repeat(auto-fit, minmax(200px, 1fr)); gap: 10px 28px; margin: 0; padding: 0 0 14px; border-bottom: 1px solid var(--border); list-style: none }
 .lessons:not(:has(li)) { display: none }
 .lessons li, .lessons p { margin: 0 }
@@ -40,7 +43,7 @@ h3 { margin: 0; font-size: 1rem }
 section { display: grid; grid-template-columns: minmax(0, 1fr); align-content: start; gap: 5px }
 label { display: flex; gap: 12px; align-items: center; min-height: 28px; color: var(--muted-foreground); font-size: 0.87rem; font-weight: 400 }
 label span { flex: 0 0 11rem }
-input { flex: 1; min-width: 0 }
+input[type="range"] { flex: 1; min-width: 0 }
 
 @media (prefers-reduced-motion: no-preference) {
   .stamp { animation: stamp 260ms ease-in }

@@ -1,4 +1,6 @@
 // The inspection report.
+import ../logbook
+import ../rules/inches { in_inches, inch_text }
 import ../rules/inspection { Cause, Finding, Report, inspect, measure }
 import ../rules/job { Job, hole_name }
 import ../rules/mill { Hole, Mill }
@@ -20,8 +22,20 @@ pub view Inspection(children: view()) {
         <h2>{summary(@report)}</h2>
       </div>
       <p class="stamp stamp-{@verdict.name}">{@verdict.name}</p>
+      <label class="units">
+        <input
+          type="checkbox"
+          role="switch"
+          checked={logbook.shows_inches}
+          on.change={logbook.set_inches(checked)}
+        />
+        "Inches"
+      </label>
       <div class="row next">children()</div>
     </header>
+    if logbook.shows_inches {
+      <p class="units-note">"Measurements are in inches. Lessons are in millimeters, like the dials."</p>
+    }
     if @report.worst() is some(worst) {
       <Lessons report={@report}/>
       <Measurements report={@report} worst={worst}/>
@@ -51,6 +65,12 @@ view Measurements(report: Report, worst: Finding) {
   // A miss that spoils a part is often too small to see, so it starts out about 5 mm long.
   var times = if worst.is_good { 1 } else { (5 * mm / worst.miss.length()).clamp(1, 20) }
   live finding = report.findings.first_where(found => found.target == @chosen) else worst
+  live wanted = if logbook.shows_inches {
+    place = in_inches(@finding).wanted
+    "X {inch_text(place.x)}, Y {inch_text(place.y)}"
+  } else {
+    "X {mm_text(@finding.wanted.x)}, Y {mm_text(@finding.wanted.y)}"
+  }
 
   <div class="measurements">
     <section>
@@ -71,9 +91,7 @@ view Measurements(report: Report, worst: Finding) {
       <FindingsTable report={report} chosen={@chosen} on.choose={@chosen = value}/>
     </section>
     <section class="traced">
-      <h3>
-        "Hole {hole_name(@finding.target)}, wanted at X {mm_text(@finding.wanted.x)}, Y {mm_text(@finding.wanted.y)}"
-      </h3>
+      <h3>"Hole {hole_name(@finding.target)}, wanted at {@wanted}"</h3>
       <MissPlot finding={@finding} tolerance={report.job.tolerance}/>
       <SharesTable finding={@finding}/>
     </section>
