@@ -1,5 +1,5 @@
 import test_tabs { BrowserTab, css }
-import ./classroom { open_with }
+import ./classroom { crank, open_with, rows, zero_both_dials }
 import ./rules/draft { Draft }
 
 with test_tabs
@@ -54,4 +54,39 @@ test "the largest drawing fits every picture and table" {
   expect_inside(tab, ".measurements svg:has(.block)", ".block, .datum, .landed, .place")
   expect_inside(tab, ".findings", "td")
   expect_inside(tab, ".shares", "td")
+}
+
+fn expect_report_fits(tab: BrowserTab) {
+  for width in [320, 360, 1366] {
+    tab.resize(width, 740)
+    for frame in ["html", ".findings", ".shares"] {
+      expect not tab.overflows_horizontally(css(frame))
+    }
+
+    expect_inside(tab, ".report", "td, h3, p, label")
+    expect_inside(tab, ".findings", "th, td, button, .cause")
+    expect_inside(tab, ".shares", "th, td, .cause")
+  }
+}
+
+test "so does its report in inches" {
+  set_time_limit(120s)
+  tab = open_with(largest)
+  tab.click("Start the {largest.title}")
+  tab.click("Watch it go wrong")
+  tab.click("Skip ahead")
+  tab.click("Inches")
+  expect tab.count(css(".landed")) == 12
+  expect_report_fits(tab)
+
+  // This has the longest name that a main cause can have, beside places that both have a sign.
+  tab.click("Your turn")
+  tab.click("Drill")
+  crank(tab, "X", 9500)
+  crank(tab, "Y", -7000)
+  zero_both_dials(tab)
+  tab.click("Drill hole D")
+  tab.click("Inspect")
+  expect rows(tab, "findings", 5)[0].ends_with("Zero off the edge")
+  expect_report_fits(tab)
 }

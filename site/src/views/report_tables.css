@@ -5,5 +5,5 @@ button[aria-pressed="true"] { background: var(--blueprint); color: #fff }
 .shares :global(tr:has(.total) td) { border-top: 2px solid var(--foreground); font-weight: 700 }
 
 @media (max-width: 760px) {
-  .findings :global(:is(th, td)) { min-width: 0; padding-inline: 4px; font-size: 0.8rem }
+  .findings :global(:is(th, td)), .shares :global(:is(th, td)) { min-width: 0; padding-inline: 4px; font-size: 0.8rem }
 }
