@@ -91,7 +91,8 @@ pub fn rows(tab: BrowserTab, name: Str, width: Int) -> List<Text> {
 
 // The traced hole's shares and its miss, leaving out those that are nothing.
 pub fn shares(tab: BrowserTab) -> List<Text> {
-  rows(tab, "shares", 3).filter(row => not row.ends_with(" 0.000 0.000") and not row.ends_with(" 0.0000 0.0000"))
+  rows(tab, "shares", 3)
+    .filter(row => not row.ends_with(" 0.000 0.000") and not row.ends_with(" 0.0000 0.0000"))
 }
 
 pub fn lessons(tab: BrowserTab) -> List<Text> { tab.texts(css(".lessons h3")) }

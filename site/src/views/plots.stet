@@ -118,9 +118,7 @@ pub view MissPlot(finding: Finding, tolerance: Int) {
       }
     }
   </svg>
-  <p>
-    "The green circle is the {@allowed} allowed. The dot is the hole's real center."
-  </p>
+  <p>"The green circle is the {@allowed} allowed. The dot is the hole's real center."</p>
 }
 
 view Arrow(frame: Frame, from: Point, amount: Point) {

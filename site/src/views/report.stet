@@ -34,7 +34,9 @@ pub view Inspection(children: view()) {
       <div class="row next">children()</div>
     </header>
     if logbook.shows_inches {
-      <p class="units-note">"Measurements are in inches. Lessons are in millimeters, like the dials."</p>
+      <p class="units-note">
+        "Measurements are in inches. Lessons are in millimeters, like the dials."
+      </p>
     }
     if @report.worst() is some(worst) {
       <Lessons report={@report}/>

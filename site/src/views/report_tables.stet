@@ -16,7 +16,9 @@ fn finding_row(finding: Finding, shows_inches: Bool) -> FindingRow {
     figures = in_inches(finding)
     [figures.landed.x, figures.landed.y, figures.distance].map(inch_text)
   } else {
-    [finding.landed.x, finding.landed.y, finding.miss.length()].map(length => mm_text(length, places: 3))
+    [finding.landed.x, finding.landed.y, finding.miss.length()].map(
+      length => mm_text(length, places: 3)
+    )
   }
 
   FindingRow {
