@@ -31,10 +31,10 @@ Each new part gets a mill with its own skew and play. Add `?mill=42` to the addr
 
 **Inches** is a switch on the report, and on a demonstration's too. It's off at first, and the browser keeps it with your other settings. With it on, the two tables, the place where the traced hole was wanted and the tolerance are in inches, at 25.4 mm to the inch, with four decimals. The lessons and everything outside the report stay in millimeters. The switch changes no verdict, main cause, lesson or best result, and keeps the traced hole and the exaggeration.
 
-Every figure is less than 0.0001 in from the length that it stands for. It's the nearest one, except where that would make the report contradict itself:
+Every figure is less than 0.0001 in from the length that it stands for. It's the nearest one, except as these two rules need:
 
-- **The causes add up to the measured miss as they're printed.** If their nearest figures don't, those that lost most in rounding are rounded the other way. A share of zero is always 0.0000.
-- **A miss prints as more than the tolerance exactly when its hole is out of place.** So the tolerance is rounded down, and a miss that's very near it is rounded toward its own side. With 0.15 mm allowed, which is 0.0059 in, a miss of 0.151 mm is 0.0060. With 0.20 mm allowed, both that and a miss of 0.200 mm are 0.0078. The measured miss in X and in Y is rounded in the same way.
+- **The causes add up to the measured miss as they're printed.** If their nearest figures don't, those that were rounded furthest the wrong way are rounded the other way, and a tie goes to the first listed. A share of zero is always 0.0000.
+- **A miss prints as more than the tolerance exactly when its hole is out of place.** So the tolerance is rounded down, and a miss that's very near it is rounded toward its own side. With 0.15 mm allowed, which is 0.0059 in, a miss of 0.151 mm is 0.0060. With 0.20 mm allowed, both that and a miss of 0.200 mm are 0.0078. The measured miss in X and in Y is rounded in the same way. Miss is converted from its figure in millimeters, which is rounded up to a micron.
 
 Places are always the nearest figure, so Real X less the wanted X can differ from the measured miss in its last digit.
 
@@ -54,6 +54,8 @@ Places are always the nearest figure, so Real X less the wanted X can differ fro
 | Holes are judged from the block's true edges. | A hole goes where the spindle really is, and no later move changes it. The report lists every hole once, by letter, measured from the two edges at the drawing's corner. That place depends only on the table and the vise at that moment, and not on the dials. Each hole counts as the nearest one that was still undrilled, and is good exactly when it's within the job's tolerance of the drawing's own figures. A part is scrap exactly when a hole is bad. It's accepted exactly when there's a hole within tolerance of every place on the drawing, whatever the dials read and in whatever order it was drilled. | That the formula for a skewed vise is a true rotation, which is compared with sines and cosines to a micron. The three jobs' own figures. That only an accepted part is saved as your best. |
 | The listed causes add up to the measured miss. | They add up exactly, in X and in Y. Each share in the report has the size that's given below, under its own cause and axis, from the dials as they were when the hole was drilled. A square vise, a radius that's allowed for, a probe that never went to that edge, play that's taken up the same way and the right number on the dial each give a share of zero. So does a setting that was allowed for, which leaves just the touch's error and the slip from the second number. Between divisions is listed exactly for a drawing that has such a figure. | The causes' printed names, and the table and the arrows that show the shares. |
 | A cause whose share of a miss is zero is never blamed for that hole. | Every misplaced hole has a main cause, which is chosen by the rule below, and which pushed it some way along its miss. A small share is the main cause only when no share that isn't small pushed the hole that way. A lesson names exactly the misplaced holes that its cause led, or would have spoiled by itself. Between divisions is never a main cause, and has no lesson. | Printing them. The numbers and directions that the lessons give. |
+| No figure in inches is as much as 0.0001 from its length. | That holds for the numbers worked out for each place, miss, share and tolerance, and Miss is compared with its true length, before any rounding. Places are the nearest figure. The causes' figures add up exactly to the measured miss's, in X and in Y. Miss is more than the tolerance's figure exactly when the hole is out of place, and is never less than its figure in X or in Y. | Writing those numbers with four decimals and a sign, each in its own cell. Which share is rounded the other way. That they fit a phone 320 pixels wide. |
+| The switch never changes a verdict, a main cause, a lesson or a best result. | Nothing is claimed. The code that judges a part and records it doesn't read the switch. | All four, with the switch on and off. That the switch is remembered, and that what was saved before it still opens. |
 | The instructor sends a crooked vise back. | They do so exactly when the probe or the drill is fitted, a hole is still to do, and the vise is really out by more than 0.035 mm in 100. So they never have a hole drilled in such a vise, or a dial set for one. They never send back a vise that they call square. | Their words and their button, and that the hasty student takes no notice. That a student who hasn't yet set a dial, and from then on does all that they say, makes an accepted part. That's tried on generated mills, for each job, from each step, and with stray cranks, taps and changes of tool on the way. |
 
 The three classic mistakes are proved to cost this much, on each axis:
@@ -90,7 +92,7 @@ The proofs hold for any drawing. Apart from Delete's question, they stop at the 
 
 | In site/src | What it has |
 |-|-|
-| rules/ | The machine, in whole microns, with no vars or views. Start with slide.stet, mill.stet and inspection.stet. method.stet is the instructor's method. job.stet has a drawing's limits, and draft.stet, shelf.stet and link.stet read, keep and send one. good_part.stet, shares.stet and blame.stet are only for proofs, and say what the report has to find. So is makeable.stet, which is about a drawing's limits and the instructor's holes. |
+| rules/ | The machine, in whole microns, with no vars or views. Start with slide.stet, mill.stet and inspection.stet. method.stet is the instructor's method, and inches.stet rounds a finding to inches. job.stet has a drawing's limits, and draft.stet, shelf.stet and link.stet read, keep and send one. good_part.stet, shares.stet and blame.stet are only for proofs, and say what the report has to find. So is makeable.stet, which is about a drawing's limits and the instructor's holes. |
 | shop.stet, demo.stet, logbook.stet, address.stet | The state: the mill in use, the demonstrations, what's saved, and what the address asks for |
 | views/ | The pictures and controls, each beside its style sheet |
 
