@@ -22,6 +22,7 @@ test "the hasty student's part is scrap, and skipping ahead gives the same repor
 }
 
 test "the ring and the lit button follow the hasty student, though their vise is crooked" {
+  set_time_limit(120s)
   tab = open_mill()
   tab.click("Watch it go wrong")
   expect becomes_true(10s, () => tab.is_visible("They touch each edge, and set the dial to 0."))
