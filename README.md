@@ -40,23 +40,25 @@ Places are always the nearest figure, so Real X less the wanted X can differ fro
 
 ## The rules it keeps
 
+A *touch* is where the probe met a datum edge, and a dial that's set there *counts from* it. A *clean* touch is at the first glow, on the side of the edge, with the play taken up and the radius allowed for. A *share* is the part of a hole's miss that's put down to one cause. The next section has the details.
+
 | Rule | Proved | Only tested |
 |-|-|-|
-| Any drawing that's accepted keeps the limits. | Every drawing in the page has its title's length, its block, probe and tolerance, and the number, margins and spacing of its holes within the limits above. That's because they're on its type, and are checked whenever one is made or read. The form refuses one exactly when it has a problem to show. | That a title isn't all spaces, which is checked in the same way. Reading what's typed, that every drawing within the limits is taken, and the wording of the problems. |
-| Following the instructor makes any drawing. | They have a dial set only at a clean touch: at the first glow, on the side of a datum edge, with the play taken up and the radius allowed for. If both dials count from such touches, a hole that's drilled on their word is within 0.15 mm of its figures. | That they get to the end, and that the mill takes each hole. That's tried on generated drawings and mills, going 0.5 to 10 past each number. That both demonstrations reach the report. |
+| Any drawing that's accepted keeps the limits. | No drawing of your own breaks the limits above, since they're checked whenever one is entered, loaded or opened from a link. The form refuses one exactly when it has a problem to show. | That a title of only spaces is refused. Reading what's typed, that every drawing within the limits is taken, and the wording of the problems. |
+| Following the instructor makes any drawing. | They tell you to set a dial only at a clean touch. If both dials count from clean touches, a hole that they tell you to drill is within 0.15 mm of its figures. That doesn't cover a dial that you set when they hadn't said to, and they may not notice a bad one. | The finer tolerances of the Gearbox cover and the Bolt circle. That the mill takes each hole, and that both demonstrations reach the report. That the instructor gets to the end, which is tried on generated drawings and mills, going 0.5 to 10 past each number. If you turn back whenever the advice changes in the middle of a move, they may not: see REVIEWS.md. |
 | A link opens exactly the drawing that was shared. | The text that goes in a link reads back as the same drawing. | Putting that text in the address and taking it out, and that a link that's cut short is refused. |
-| A best result belongs to one drawing. | The list never has the same drawing twice. Adding, editing, deleting or passing one leaves the others' results alone, and an edit that makes a new drawing has none. The page deletes one only after a yes. | Saving the list and reading it back, damaged or not. That the part in the vise is left alone. |
+| A best result belongs to one drawing. | The list never has the same drawing twice. Adding, editing, deleting or passing one leaves the others' results alone. A drawing that's edited into a new one has no result. Delete acts only after a yes. | Saving the list and reading it back, damaged or not. That the part in the vise is left alone. |
 | The table moves in whole dial divisions. | The table is always on a multiple of 0.05 mm. Only cranking an axis moves it, and never against the wheel or further than it. A crank that isn't refused turns the wheel by all that was asked. | Turning drags, clicks and keys into divisions, and the power feed. |
 | After a reversal, it stays still until all the play is taken up. | The table stands still for exactly the play, and then follows the wheel division for division. That holds however a turn is cut into steps. | The cutaway that shows the play. |
-| Only a tap moves the vise, and only setting a dial changes its zero. | Both, for every move. A dial reads what it was set to, and then follows its wheel. It counts from a touch only if the lowered probe has been to that edge. It keeps its touch when it's set again more than 1 mm from the edge's touch. | How far each tap swings the vise, and the three numbers that a dial can be set to. |
+| Only a tap moves the vise, and only setting a dial changes its zero. | Both, for every move. A dial reads what it was set to, and then follows its wheel. It counts from a touch only if the lowered probe has been to that edge. If it's then set again, more than 1 mm from where the probe would touch, it still counts from that touch. | How far each tap swings the vise, and the three numbers that a dial can be set to. |
 | A move is refused only for a true reason. | A crank is refused exactly when something is in its way, and stops one division short of it. Any other move is refused exactly when one of the reasons below holds, and then changes nothing. The reason that's given is true. No tool is ever crushed, and no hole is centered off the block or cuts into another. | The wording of the commoner refusals. |
 | The gauge and the probe tell the truth. | The gauge reads where the jaw really is. A lowered probe lights exactly when it's within its radius of the block, and is pressed in by the difference. A vise that a current sweep shows as square is out by no more than 0.035 mm in 100. | That a sweep keeps its widest ends, and that a square vise does show as square. |
 | Holes are judged from the block's true edges. | A hole goes where the spindle really is, and no later move changes it. The report lists every hole once, by letter, measured from the two edges at the drawing's corner. That place depends only on the table and the vise at that moment, and not on the dials. Each hole counts as the nearest one that was still undrilled, and is good exactly when it's within the job's tolerance of the drawing's own figures. A part is scrap exactly when a hole is bad. It's accepted exactly when there's a hole within tolerance of every place on the drawing, whatever the dials read and in whatever order it was drilled. | That the formula for a skewed vise is a true rotation, which is compared with sines and cosines to a micron. The three jobs' own figures. That only an accepted part is saved as your best. |
-| The listed causes add up to the measured miss. | They add up exactly, in X and in Y. Each share in the report has the size that's given below, under its own cause and axis, from the dials as they were when the hole was drilled. A square vise, a radius that's allowed for, a probe that never went to that edge, play that's taken up the same way and the right number on the dial each give a share of zero. So does a setting that was allowed for, which leaves just the touch's error and the slip from the second number. Between divisions is listed exactly for a drawing that has such a figure. | The causes' printed names, and the table and the arrows that show the shares. |
-| A cause whose share of a miss is zero is never blamed for that hole. | Every misplaced hole has a main cause, which is chosen by the rule below, and which pushed it some way along its miss. A small share is the main cause only when no share that isn't small pushed the hole that way. A lesson names exactly the misplaced holes that its cause led, or would have spoiled by itself. Between divisions is never a main cause, and has no lesson. | Printing them. The numbers and directions that the lessons give. |
-| No figure in inches is as much as 0.0001 from its length. | That holds for the numbers worked out for each place, miss, share and tolerance, and Miss is compared with its true length, before any rounding. Places are the nearest figure. The causes' figures add up exactly to the measured miss's, in X and in Y. Miss is more than the tolerance's figure exactly when the hole is out of place, and is never less than its figure in X or in Y. | Writing those numbers with four decimals and a sign, each in its own cell. Which share is rounded the other way. That they fit a phone 320 pixels wide. |
-| The switch never changes a verdict, a main cause, a lesson or a best result. | Nothing is claimed. The code that judges a part and records it doesn't read the switch. | All four, with the switch on and off. That the switch is remembered, and that what was saved before it still opens. |
-| The instructor sends a crooked vise back. | They do so exactly when the probe or the drill is fitted, a hole is still to do, and the vise is really out by more than 0.035 mm in 100. So they never have a hole drilled in such a vise, or a dial set for one. They never send back a vise that they call square. | Their words and their button, and that the hasty student takes no notice. That a student who hasn't yet set a dial, and from then on does all that they say, makes an accepted part. That's tried on generated mills, for each job, from each step, and with stray cranks, taps and changes of tool on the way. |
+| The listed causes add up to the measured miss. | They add up exactly, in X and in Y. Each share has the size that's given below, from the dials as they were when the hole was drilled. Crooked vise is zero if the vise was perfectly square at both the touch and the drilling. Probe radius is zero if you allowed for it, or never probed that edge. Backlash is zero if the play was taken up as it was at the touch. Wrong number is zero if the dial showed the hole's number. Between divisions is listed exactly when the drawing has such a figure. | The causes' printed names, and the table and the arrows that show the shares. |
+| A cause whose share of a miss is zero is never blamed for that hole. | Every misplaced hole has a main cause, which is chosen by the rule below, and which pushed it in the direction of its miss. A share that's under one division on both axes is chosen only if all that pushed that way are so small. A lesson names exactly the misplaced holes that have it as their main cause, or that its share would have spoiled alone. Between divisions is never a main cause, and has no lesson. | Printing them. The numbers and directions that the lessons give. |
+| No figure in inches is as much as 0.0001 from its length. | That holds for every place, miss, share and tolerance, and places are the nearest figure. The causes' figures add up exactly to the measured miss, in X and in Y. The figure under Miss is more than the tolerance's exactly when the hole is out of place, and is never less than the miss in X or in Y. | Printing them, with four decimals and a sign. Which way a miss or a share is rounded, where either way would do. That they fit a phone 320 pixels wide. |
+| The switch never changes a verdict, a main cause, a lesson or a best result. | Nothing. | All four, with the switch on and off. The code that judges a part and records it doesn't read the switch. That the switch is remembered, and that what was saved before it still opens. |
+| The instructor sends a crooked vise back. | They do so exactly when the probe or the drill is fitted, a hole is still to do, and the vise is really out by more than 0.035 mm in 100. So while a hole is still to do, they never tell you to drill or to set a dial in such a vise. They never send back a vise that they call square. | Their words and their button, and that the hasty student takes no notice. That a student who hasn't yet set a dial, and from then on does all that they say, makes an accepted part. That's tried on generated mills, for each job, from each step, and with stray cranks, taps and changes of tool on the way. |
 
 The three classic mistakes are proved to cost this much, on each axis:
 
@@ -64,7 +66,9 @@ The three classic mistakes are proved to cost this much, on each axis:
 - **A forgotten radius** leaves a hole one probe radius too near its datum edge, if the dial showed the number to dial. A reversed one costs two.
 - **A reversal** leaves a hole short by the screw's whole play, if the table came to it the other way from the touch. It costs nothing if the table came the same way. Both suppose that the wheel wasn't then eased back inside the play.
 
-The proofs hold for any drawing. Apart from Delete's question, they stop at the edge of site/src/rules. Those about what a move changes are about `Mill.apply`, which is the only method that the page can change a mill by. Starting a new part and lending the mill to a demonstration are only tested. The proofs cover calls that return, so they say nothing about numbers that overflow 64 bits, which are checked at run time. Everything that the page draws or prints is only tested. So is the rest of the instructor's advice. Nobody has listened to the sounds, but test/sound.py checks when they start. It needs Python, and `stet test --scripts` runs it.
+The report can't know what you meant. What's proved about causes is for the hole that yours counts as, which is the nearest undrilled one, and for the report's guess at whether you allowed for a dial's setting. So where holes are close together, or after a second zero, a forgotten radius can be listed as Wrong number, even for the hasty student.
+
+The proofs hold for any drawing. Apart from Delete's question, they cover only the code in site/src/rules. They cover every move at the mill, but starting a new part and lending the mill to a demonstration are only tested. The proofs cover calls that return, so they say nothing about numbers that overflow 64 bits, which are checked at run time. Everything that the page draws or prints is only tested. So is the rest of the instructor's advice. Nobody has listened to the sounds, but test/sound.py checks when they start. It needs Python, and `stet test --scripts` runs it.
 
 ## Where the brief was silent
 
