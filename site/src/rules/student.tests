@@ -149,6 +149,67 @@ test "following the instructor makes any drawing, however far one goes past a nu
   expect inspect(mill).verdict() == :accepted
 }
 
+// What each of a wheel's buttons turns it by, in divisions.
+table Button | divisions: Int {
+  large      | 100
+  medium     | 10
+  small      | 1
+}
+
+// Reads the advice after each press, until there's no more cranking to do. Each press is of the
+// next of `habit`, or of the largest button that doesn't pass a number to stop at.
+fn press_to_a_hole(edit mill: Mill, habit: [Button]) {
+  for turn in 0..10_000 {
+    wanted = habit[turn % habit.size].divisions
+    match next_step(mill) {
+      :overshoot(axis, _, way) => mill.apply(:crank(axis, -way * wanted))
+      :approach(axis, reading, way) => {
+        room = min(wanted, (reading - mill.readings().along(axis)).abs() / division)
+        button = Button.all.first_where(fitting => fitting.divisions <= room)
+          else panic("the dial is on that number already")
+        mill.apply(:crank(axis, way * button.divisions))
+      }
+      else => return
+    }
+  }
+
+  panic("the instructor is going round in circles")
+}
+
+// A place up to 6.4 mm each way from one of the drawing's holes, drilled or not.
+data Detour { hole: u8, x: i8, y: i8 }
+
+fn take_detour(edit mill: Mill, detour: Detour) {
+  numbers = mill.job.numbers(Int(detour.hole) % mill.job.targets.size)
+  mill.apply(dial_to(mill, :x, numbers.x + Int(detour.x) * division))
+  mill.apply(dial_to(mill, :y, numbers.y + Int(detour.y) * division))
+}
+
+fn obey_until_drill_is_fitted(edit mill: Mill, student: Student) {
+  var attempt = Attempt(student)
+  while mill.tool != :drill {
+    for move in attempt.next_moves(mill) { mill.apply(move) }
+  }
+}
+
+test "any buttons make any drawing, from anywhere, with the advice read after each press" (
+  seed: Seed,
+  number: u16,
+  habit: (Button, Button, Button),
+  detours: List<Detour?>,
+) {
+  var mill = Mill(seed.drawing(), faults_of(number))
+  obey_until_drill_is_fitted(edit mill, :careful)
+  for drilled in 0..mill.job.targets.size {
+    if detours.get(drilled) is some(some(detour)) { take_detour(edit mill, detour) }
+    press_to_a_hole(edit mill, [habit.0, habit.1, habit.2])
+    expect next_step(mill) == :drill
+    mill.apply(:drill)
+  }
+
+  expect inspect(mill).verdict() == :accepted
+}
+
 test "the careful student makes any drawing, however nearly square the vise is" (
   seed: Seed,
   number: u16,
