@@ -1,4 +1,5 @@
 // The instructor's method: given a mill in any state, what to do next.
+import ./headway { comes_up_to, is_next_in_order }
 import ./job { Job, squared_gap }
 import ./mill { Mill }
 import ./sweep
@@ -235,23 +236,37 @@ fn beside_edge(mill: Mill, axis: Axis) -> Point {
     .plus(if axis == :x { Point { ..middle, x: clear } } else { Point { ..middle, y: clear } })
 }
 
-// The instructor goes in the drawing's order, unless the student has clearly picked another hole.
-// Always taking the nearest would change the advice partway through a move.
+// The instructor goes in the drawing's order, unless the student is coming up to another hole.
+// Their advice for that hole only brings the dials nearer to it, so they never turn back from it.
 pub fn next_hole(mill: Mill) -> Int? {
   claim match result {
     some(target) => 0 <= target < mill.job.targets.size and not mill.has_drilled(target)
     none => every target in 0..mill.job.targets.size { mill.has_drilled(target) }
   }
 
-  (job, dials, undrilled) = (mill.job, mill.readings(), mill.undrilled())
-  first = try undrilled.first()
-  picked = undrilled.first_where(target => job.numbers(target).minus(dials).is_within(3 * mm))
-    else return first
+  claim if result is some(chosen) and not comes_up_to(mill, chosen) {
+    is_next_in_order(mill, chosen)
+      and every target in 0..mill.job.targets.size { not comes_up_to(mill, target) }
+  }
 
-  // X is cranked before Y, so the way to the first hole may stop beside another. Turning to that
-  // one, and back again once it's been gone past, would never end.
-  is_on_the_way = dials.x == job.numbers(first).x and dials.x != job.numbers(picked).x
-  if is_on_the_way { first } else { picked }
+  undrilled = mill.undrilled()
+  undrilled.first_where(target => is_coming_up_to(mill, target)) else undrilled.first()
+}
+
+fn is_coming_up_to(mill: Mill, target: Int) -> Bool {
+  claim if not mill.has_drilled(target) { result == comes_up_to(mill, target) }
+
+  mill.job.numbers(target).minus(mill.readings()).is_within(3 * mm)
+    and Axis.all.all(axis => crank_for(mill, target, axis) is not some(:overshoot(_, _, _)))
+}
+
+// This is none once a dial is on a hole's number, with the play taken up.
+fn crank_for(mill: Mill, target: Int, axis: Axis) -> Step? {
+  reading = mill.job.numbers(target).along(axis)
+  way = mill.zero(axis).way(axis, mill.slide(axis).play)
+  to_go = (reading - mill.readings().along(axis)) * way
+  if to_go < mill.slide(axis).play_toward(way) * division { return :overshoot(axis, reading, way) }
+  if to_go > 0 { :approach(axis, reading, way) } else { none }
 }
 
 fn drilling(mill: Mill) -> Step {
@@ -263,16 +278,5 @@ fn drilling(mill: Mill) -> Step {
   index = next_hole(mill) else return :finished
   if Axis.all.any(axis => needs_touch(mill, axis)) { return :needs_edges }
   if axis_to_zero(mill) is some(shifted) { return :shifted_zero(shifted) }
-  for axis in Axis.all {
-    reading = mill.job.numbers(index).along(axis)
-    way = mill.zero(axis).way(axis, mill.slide(axis).play)
-    to_go = (reading - mill.readings().along(axis)) * way
-    if to_go < mill.slide(axis).play_toward(way) * division {
-      return :overshoot(axis, reading, way)
-    }
-
-    if to_go > 0 { return :approach(axis, reading, way) }
-  }
-
-  :drill
+  crank_for(mill, index, :x) else crank_for(mill, index, :y) else :drill
 }
