@@ -1,10 +1,11 @@
-// The way from hole to hole, for a student who reads the advice again after every press.
+// The instructor's advice on the way from hole to hole.
 import test_tabs { BrowserTab, css }
 import ./classroom {
-  approach, crank, crank_to, dial, in_hundredths, obey, obey_until, open_mill, open_with, order,
-  set_up_plate, start_and_touch,
+  approach, crank, crank_to, dial, dials, in_hundredths, obey, obey_to_the_end, obey_until,
+  open_mill, open_with, order, rows, set_up_plate, start_and_touch,
 }
 import ./rules/draft { Draft }
+import ./rules/job { Corner }
 
 with test_tabs
 
@@ -16,7 +17,8 @@ fn set_up(holes: Str) -> BrowserTab {
   tab
 }
 
-// Each press is of the largest of `buttons`, in hundredths, that doesn't pass a number to stop at.
+// Reads the advice after each press, which is of the largest of `buttons`, in hundredths, that
+// doesn't pass a number to stop at.
 fn press_to_the_end(tab: BrowserTab, buttons: [Int], most_presses: Int) {
   for _ in 0..most_presses {
     match order(tab).split(' ').list() {
@@ -74,4 +76,57 @@ test "a student who comes up to a later hole from the proper side is guided to i
   }
 
   expect order(tab) == "Drill hole C."
+}
+
+// Sets each dial to 0 at its touch, and then follows the advice until there's no more cranking.
+fn forget_the_radius(draft: Draft) -> BrowserTab {
+  tab = open_with(Draft { ..draft, title: "Lid", probe_radius: 5000 })
+  start_and_touch(tab, "Lid")
+  tab.click("Set the X dial to 0")
+  obey_until(tab, "That's the touch.")
+  tab.click("Set the Y dial to 0")
+  tab.click("Fit the drill")
+  while order(tab).contains("crank") { obey(tab) }
+  tab
+}
+
+fn advice(tab: BrowserTab) -> List<Text> { tab.texts(css(".instructor :is(strong, span)")) }
+
+test "a hole that would cut into another isn't called for, and can be made with the dials put right" {
+  set_time_limit(120s)
+  tab = forget_the_radius(Draft { holes: "30, 20\n22, 20" })
+  expect dials(tab) == ["30.00", "20.00"] and order(tab) == "Drill hole A."
+  tab.click("Drill hole B")
+  expect advice(tab) == [
+    "Hole A can't be drilled here.",
+    "There's a hole here already. X should read −5 and Y −5 at the touch.",
+  ]
+
+  // The dials were 5 too high. Setting each to −5 where it reads 0 puts that right.
+  for axis in ["X", "Y"] {
+    crank_to(tab, axis, 0)
+    tab.click("Set the {axis} dial to −5")
+  }
+
+  obey_to_the_end(tab)
+  expect rows(tab, "findings", 5)[0] == "A 30.000 20.000 0.000 In tolerance"
+}
+
+test "nor is a hole that would be off the block" {
+  set_time_limit(120s)
+  (datum, hole, numbers, settings) = each(
+    (Corner.front_left, "4, 4", "4.00, 4.00", "−5 and Y −5"),
+    (Corner.front_right, "-4, 4", "−4.00, 4.00", "+5 and Y −5"),
+  )
+  tab = forget_the_radius(Draft { width: "20", depth: "20", datum, holes: hole })
+  expect dials(tab).join(", ") == numbers
+  expect advice(tab) == [
+    "Hole A can't be drilled here.",
+    "The drill isn't over the block. X should read {settings} at the touch.",
+  ]
+  tab.click("Inspect")
+  expect tab.texts(css("h2, .report > p")) == [
+    "There's nothing to measure yet.",
+    "Drill at least one hole, and the inspector will measure it from the block's true edges.",
+  ]
 }
