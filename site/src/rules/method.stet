@@ -1,7 +1,7 @@
 // The instructor's method: given a mill in any state, what to do next.
 import ./headway { comes_up_to, is_next_in_order }
 import ./job { Job, squared_gap }
-import ./mill { Mill }
+import ./mill { Mill, Refusal }
 import ./sweep
 import ./tool { Tool, gauge_travel, probe_give, sweep_reach }
 import ./units { Axis, Point, division, mm }
@@ -88,6 +88,11 @@ pub fn next_step(mill: Mill) -> Step {
   // They have a hole drilled only on its numbers.
   claim if result == :drill {
     next_hole(mill) is some(target) and every axis: Axis { is_on_number(mill, target, axis) }
+  }
+
+  // They never call for a hole that the mill would refuse, however the dials were set.
+  claim if result == :drill {
+    every reason: Refusal { not mill.has_grounds(:drill, reason) }
   }
 
   // A vise that the instructor calls square is never one that they'd send back.

@@ -240,7 +240,7 @@ spec fn Mill.is_clear_for(self, axis: Axis, turn: Int) -> Bool {
 }
 
 // Whether a reason for refusing a move is true of the mill.
-spec fn Mill.has_grounds(self, move: Move, reason: Refusal) -> Bool {
+pub spec fn Mill.has_grounds(self, move: Move, reason: Refusal) -> Bool {
   (x, y) = (@x.table * 50, @y.table * 50)
   (across, deep) =
     (vise.along_block(@job, x, y, @skew, :x), vise.along_block(@job, x, y, @skew, :y))
