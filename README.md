@@ -45,8 +45,9 @@ A *touch* is where the probe met a datum edge, and a dial that's set there *coun
 | Rule | Proved | Only tested |
 |-|-|-|
 | Any drawing that's accepted keeps the limits. | No drawing of your own breaks the limits above, since they're checked whenever one is entered, loaded or opened from a link. The form refuses one exactly when it has a problem to show. | That a title of only spaces is refused. Reading what's typed, that every drawing within the limits is taken, and the wording of the problems. |
-| Following the instructor makes any drawing. | They tell you to set a dial only at a clean touch. If both dials count from clean touches, a hole that they tell you to drill is within 0.15 mm of its figures. That doesn't cover a dial that you set when they hadn't said to, and they may not notice a bad one. | The finer tolerances of the Gearbox cover and the Bolt circle. That the mill takes each hole, and that both demonstrations reach the report. That the instructor gets to the end, which is tried on generated drawings and mills, going 0.5 to 10 past each number, and with any buttons, reading the advice after each press. |
+| Following the instructor makes any drawing. | They tell you to set a dial only at a clean touch. If both dials count from clean touches, a hole that they tell you to drill is within 0.15 mm of its figures. That doesn't cover a dial that you set when they hadn't said to, and they may not notice a bad one. | The finer tolerances of the Gearbox cover and the Bolt circle. That they find every hole drillable, and that both demonstrations reach the report. That the instructor gets to the end, which is tried on generated drawings and mills, going 0.5 to 10 past each number, and with any buttons, reading the advice after each press. |
 | The advice always leads to a hole. | Once they tell you to crank to a hole, wherever the table is, each crank that does as they say leaves less to do, so they can't send you back and forth for ever. That holds for cranks of any length that don't pass a number to stop at, with the advice read after each. If you come up to a hole, it's the one that they choose. | That the end of the table's travel never stops such a crank, and that a dial can land exactly on its number. The advice on the vise and the edges. |
+| The instructor never calls for a hole that the mill would refuse. | That holds however the dials were set. They say that a hole can't be drilled only when the dials are on its numbers, and the reason that they give is true. | Their words, and the two settings that they give. |
 | A link opens exactly the drawing that was shared. | The text that goes in a link reads back as the same drawing. | Putting that text in the address and taking it out, and that a link that's cut short is refused. |
 | A best result belongs to one drawing. | The list never has the same drawing twice. Adding, editing, deleting or passing one leaves the others' results alone. A drawing that's edited into a new one has no result. Delete acts only after a yes. | Saving the list and reading it back, damaged or not. That the part in the vise is left alone. |
 | The table moves in whole dial divisions. | The table is always on a multiple of 0.05 mm. Only cranking an axis moves it, and never against the wheel or further than it. A crank that isn't refused turns the wheel by all that was asked. | Turning drags, clicks and keys into divisions, and the power feed. |
@@ -86,7 +87,8 @@ The proofs hold for any drawing. Apart from Delete's question, they cover only t
 - The drill has to be fitted, and needs both dials set and a hole still to do. Its center has to be on the block, and it won't cut into another hole. A hole that breaks out of the block is drilled and scrapped, as on a real mill.
 - You may inspect a part at any time, and carry on. It's accepted only when every hole is drilled and good.
 - "Square the vise first." comes before any advice on edges or holes, and goes by how the vise really is, whether or not you've swept. It's only advice, and no move is refused because of it.
-- The instructor tells you the right setting for a dial, but lets you set 0 and find out. They work only in the drawing's numbers, so if a dial's 0 is more than a radius from its edge, they say so and guide you to no more holes. If you forget the radius on a drawing whose holes are near an edge or each other, the hole that they call for may be refused, or count as another.
+- The instructor tells you the right setting for a dial, but lets you set 0 and find out. They work only in the drawing's numbers, so if a dial's 0 is more than a radius from its edge, they say so and guide you to no more holes.
+- If the dials are on a hole's numbers and the mill would refuse it, the instructor says "Hole A can't be drilled here.", with the mill's reason and what each dial should read at its touch.
 - The instructor takes the holes in order, unless you come up to another that's still to do. That's when the dials are within 3 mm of its numbers, and each can go straight on to its number the way that it has to end, with room to take up the play. If you then go past a number, they return to the next hole in order.
 - A title is kept as it's typed, with any spaces, and its characters are counted as Unicode code points. A figure may have a plus sign, or no digit before its point. 12.320 is refused for its three decimals, and a width of 60.0 is whole.
 - An edit keeps a drawing's place in Jobs. If it makes the drawing the same as another, only that other stays, with its own result. A drawing is never the same as one of the three jobs, even with its title and figures. A pass counts only while its drawing is listed.

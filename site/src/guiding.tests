@@ -103,11 +103,8 @@ test "a hole that would cut into another isn't called for, and can be made with 
   ]
 
   // The dials were 5 too high. Setting each to −5 where it reads 0 puts that right.
-  for axis in ["X", "Y"] {
-    crank_to(tab, axis, 0)
-    tab.click("Set the {axis} dial to −5")
-  }
-
+  approach(tab, 0, 0)
+  for axis in ["X", "Y"] { tab.click("Set the {axis} dial to −5") }
   obey_to_the_end(tab)
   expect rows(tab, "findings", 5)[0] == "A 30.000 20.000 0.000 In tolerance"
 }

@@ -8,7 +8,7 @@ import ./units { Axis }
 // hole, even if it makes them change their advice.
 pub proof fn advice_leads_to_a_hole(mill: Mill, axis: Axis, turn: Int) {
   claim if obeys(mill, next_step(mill), axis, turn) and cranked(mill, axis, turn) is some(after) {
-    next_step(after) is :approach(_, _, _) | :overshoot(_, _, _) | :drill
+    next_step(after) is :approach(_, _, _) | :overshoot(_, _, _) | :drill | :cannot_drill(_)
       and (next_hole(mill), next_hole(after)) is (some(from), some(to))
       and work_left(after, to) < work_left(mill, from)
   }

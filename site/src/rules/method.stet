@@ -28,6 +28,7 @@ pub type Step =
   | approach(axis: Axis, reading: Int, way: Int)
   | overshoot(axis: Axis, reading: Int, way: Int)
   | drill
+  | cannot_drill(Refusal)
   | finished
 
 pub fn Step.spot(self) -> Point? {
@@ -95,6 +96,13 @@ pub fn next_step(mill: Mill) -> Step {
     every reason: Refusal { not mill.has_grounds(:drill, reason) }
   }
 
+  // They say that a hole can't be drilled only on its numbers, and for a true reason.
+  claim if result is :cannot_drill(reason) {
+    mill.has_grounds(:drill, reason)
+      and next_hole(mill) is some(target)
+      and every axis: Axis { is_on_number(mill, target, axis) }
+  }
+
   // A vise that the instructor calls square is never one that they'd send back.
   claim if result == :squared { mill.skew.abs() <= 350 }
 
@@ -130,7 +138,7 @@ fn mounting(mill: Mill) -> Step {
 
 fn squaring(mill: Mill, reading: Int) -> Step {
   claim if result == :squared { mill.skew.abs() <= 350 }
-  claim result is not :needs_squaring | :drill | :set_dial(_, _)
+  claim result is not :needs_squaring | :drill | :cannot_drill(_) | :set_dial(_, _)
 
   here = mill.pose().spindle
   (left, right) = (Point { x: -sweep_reach, y: here.y }, Point { x: sweep_reach, y: here.y })
@@ -186,7 +194,7 @@ fn is_shifted(mill: Mill, axis: Axis) -> Bool {
 }
 
 fn touching(mill: Mill, axis: Axis) -> Step {
-  claim result is not :needs_squaring | :squared | :drill
+  claim result is not :needs_squaring | :squared | :drill | :cannot_drill(_)
   claim if result is :set_dial(named, preset) {
     named == axis and is_clean_touch(mill, axis, mill.pose(), preset.radii * mill.job.probe_radius)
   }
@@ -276,12 +284,18 @@ fn crank_for(mill: Mill, target: Int, axis: Axis) -> Step? {
 
 fn drilling(mill: Mill) -> Step {
   claim result is not :needs_squaring | :squared | :set_dial(_, _)
-  claim if result == :drill {
+  claim if result is :drill | :cannot_drill(_) {
     next_hole(mill) is some(target) and every axis: Axis { is_on_number(mill, target, axis) }
   }
 
   index = next_hole(mill) else return :finished
   if Axis.all.any(axis => needs_touch(mill, axis)) { return :needs_edges }
   if axis_to_zero(mill) is some(shifted) { return :shifted_zero(shifted) }
-  crank_for(mill, index, :x) else crank_for(mill, index, :y) else :drill
+  crank_for(mill, index, :x) else crank_for(mill, index, :y) else try_drilling(mill)
+}
+
+// This drills a copy, so the mill's own rules decide.
+fn try_drilling(take trial: Mill) -> Step {
+  trial.apply(:drill) catch reason { return :cannot_drill(reason) }
+  :drill
 }

@@ -69,7 +69,7 @@ fn obey(mill: Mill, step: Step) -> List<Move> {
     :approach(axis, reading, _) => [dial_to(mill, axis, reading)]
     :overshoot(axis, reading, way) => [dial_to(mill, axis, reading - way * mm)]
     :drill => [:drill]
-    :finished => []
+    :cannot_drill(_) | :finished => []
   }
 }
 

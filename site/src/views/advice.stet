@@ -5,6 +5,7 @@ import ../rules/mill { Mill }
 import ../rules/student { Student }
 import ../rules/tool { Tool }
 import ../rules/units { mm_text, setting_text }
+import ./notice { explain }
 
 pub data Advice { order: Text, reason: Text }
 
@@ -88,6 +89,14 @@ pub fn advice(mill: Mill, step: Step) -> Advice {
       "Both dials are on the divisions nearest to the drawing, and the play is taken up.",
     )
     :drill => say("Drill hole {hole}.", "Both dials match the drawing, and the play is taken up.")
+    :cannot_drill(refusal) => {
+      x = setting_text(mill.job.touch_position(:x))
+      y = setting_text(mill.job.touch_position(:y))
+      say(
+        "Hole {hole} can't be drilled here.",
+        "{explain(refusal)} X should read {x} and Y {y} at the touch.",
+      )
+    }
     :finished => say("That's the last hole.", "Now see where they really landed.")
   }
 }
