@@ -150,11 +150,16 @@ test "the hasty student skips a hole that's off the block, and skipping ahead do
 }
 
 test "both demonstrations reach the report, though the hasty student's only hole is refused" {
-  tab = open_with(Draft { ..small, holes: "4, 4" })
+  set_time_limit(120s)
+  tab = open_with(Draft { ..small, width: "20", depth: "20", holes: "4, 4" })
   tab.click("Start the Small")
   tab.click("Watch it go wrong")
-  wait(40s)
-  expect tab.texts(css("h2, .stamp")) == ["There's nothing to measure yet.", "unfinished"]
+  if each(false, true) { tab.click("Skip ahead") } else { wait(40s) }
+  expect tab.texts(css("h2, .stamp, .report > p")) == [
+    "The hasty student missed the block.",
+    "unfinished",
+    "They forgot the probe's radius when they set the dials, so the drill was off the block at every hole.",
+  ]
   tab.click("Watch it done right")
   tab.click("Skip ahead")
   expect tab.texts(css("h2, .stamp")) == ["The hole is where the drawing wants it.", "accepted"]
