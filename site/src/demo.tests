@@ -1,5 +1,7 @@
 import test_tabs { becomes_true, css, open_blank_tab, open_tab, wait }
 import ./classroom { dials, open_mill }
+import ./rules/link { link_text }
+import ./rules/samples { Seed }
 
 with test_tabs
 
@@ -19,6 +21,25 @@ test "the hasty student's part is scrap, and skipping ahead gives the same repor
   tab.click("Skip ahead")
   wait(30s)
   expect tab.screen() == watched
+}
+
+test "on any drawing, the hasty student's report says what went wrong, and asks for no hole" (
+  seed: Seed,
+  number: u16,
+) {
+  set_time_limit(120s)
+
+  // The fattest probe is the one that can put a hole off the block.
+  drawing = Seed { ..seed, probe: 3 }.drawing()
+  tab = open_tab("/?mill={number}&drawing={link_text(drawing)}")
+  tab.click("Watch it go wrong")
+  tab.click("Skip ahead")
+  expect not tab.screen().contains("Drill at least one hole")
+  if tab.count(css(".landed")) > 0 {
+    expect tab.count(css(".lessons li")) > 0
+  } else {
+    expect tab.is_visible("The hasty student missed the block.")
+  }
 }
 
 test "the ring and the lit button follow the hasty student, though their vise is crooked" {

@@ -258,3 +258,22 @@ test "a hasty student tries each hole of any drawing once, in order" (seed: Seed
   Student.hasty.finish(edit skipped_ahead)
   expect skipped_ahead == mill
 }
+
+// The report takes this for granted when they get no hole drilled.
+test "a hasty student who remembered the radius would never miss the block" (
+  seed: Seed,
+  number: u16,
+) {
+  var mill = Mill(seed.drawing(), faults_of(number)), attempt = Attempt(:hasty)
+  loop {
+    moves = attempt.next_moves(mill)
+    if moves.is_empty() { break }
+    for move in moves {
+      mill.apply(
+        if move is :set_dial(_, _) { obey(mill, Student.hasty.step(mill))[0] } else { move }
+      )
+    }
+  }
+
+  expect mill.holes.size == mill.job.targets.size
+}
