@@ -1,4 +1,5 @@
 // The inspection report.
+import ../demo
 import ../logbook
 import ../rules/inches { in_inches, inch_text }
 import ../rules/inspection { Cause, Finding, Report, inspect, measure }
@@ -14,12 +15,19 @@ import ./report_tables { CauseName, FindingsTable, SharesTable }
 pub view Inspection(children: view()) {
   live report = inspect(shop.machine)
   live verdict = @report.verdict()
+  live has_missed_block = demo.student == :hasty and @report.findings.is_empty()
 
   <main class="report light">
     <header>
       <div>
         <p class="eyebrow">"Inspection report · {@report.job.title} · Mill {shop.mill_number}"</p>
-        <h2>{summary(@report)}</h2>
+        <h2>
+          if @has_missed_block {
+            "The hasty student missed the block."
+          } else {
+            "{summary(@report)}"
+          }
+        </h2>
       </div>
       <p class="stamp stamp-{@verdict.name}">{@verdict.name}</p>
       <label class="units">
@@ -41,6 +49,10 @@ pub view Inspection(children: view()) {
     if @report.worst() is some(worst) {
       <Lessons report={@report}/>
       <Measurements report={@report} worst={worst}/>
+    } else if @has_missed_block {
+      <p class="muted">
+        "They forgot the probe's radius when they set the dials, so the drill was off the block at every hole."
+      </p>
     } else {
       <p class="muted">
         "Drill at least one hole, and the inspector will measure it from the block's true edges."
