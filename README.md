@@ -54,7 +54,7 @@ A *touch* is where the probe met a datum edge, and a dial that's set there *coun
 | After a reversal, it stays still until all the play is taken up. | The table stands still for exactly the play, and then follows the wheel division for division. That holds however a turn is cut into steps. | The cutaway that shows the play. |
 | Only a tap moves the vise, and only setting a dial changes its zero. | Both, for every move. A dial reads what it was set to, and then follows its wheel. It counts from a touch only if the lowered probe has been to that edge. If it's then set again, more than 1 mm from where the probe would touch, it still counts from that touch. | How far each tap swings the vise, and the three numbers that a dial can be set to. |
 | A move is refused only for a true reason. | A crank is refused exactly when something is in its way, and stops one division short of it. Any other move is refused exactly when one of the reasons below holds, and then changes nothing. The reason that's given is true. No tool is ever crushed, and no hole is centered off the block or cuts into another. | The wording of the commoner refusals. |
-| The gauge and the probe tell the truth. | The gauge reads where the jaw really is. A lowered probe lights exactly when it's within its radius of the block, and is pressed in by the difference. A vise that a current sweep shows as square is out by no more than 0.035 mm in 100. | That a sweep keeps its widest ends, and that a square vise does show as square. |
+| The gauge and the probe tell the truth. | The gauge reads where the jaw really is. A lowered probe lights exactly when it's within its radius of the block, and is pressed in by the difference. A vise that a current sweep shows as square is out by no more than 0.035 mm in 100. | That a sweep keeps its widest ends, that a square vise does show as square, and that each mark on the gauge is worth the 0.01 mm that its face says. |
 | Holes are judged from the block's true edges. | A hole goes where the spindle really is, and no later move changes it. The report lists every hole once, by letter, measured from the two edges at the drawing's corner. That place depends only on the table and the vise at that moment, and not on the dials. Each hole counts as the nearest one that was still undrilled, and is good exactly when it's within the job's tolerance of the drawing's own figures. A part is scrap exactly when a hole is bad. It's accepted exactly when there's a hole within tolerance of every place on the drawing, whatever the dials read and in whatever order it was drilled. | That the formula for a skewed vise is a true rotation, which is compared with sines and cosines to a micron. The three jobs' own figures. That only an accepted part is saved as your best. |
 | The listed causes add up to the measured miss. | They add up exactly, in X and in Y. Each share has the size that's given below, from the dials as they were when the hole was drilled. Crooked vise is zero if the vise was perfectly square at both the touch and the drilling. Probe radius is zero if you allowed for it, or never probed that edge. Backlash is zero if the play was taken up as it was at the touch. Wrong number is zero if the dial showed the hole's number. Between divisions is listed exactly when the drawing has such a figure. | The causes' printed names, and the table and the arrows that show the shares. |
 | A cause whose share of a miss is zero is never blamed for that hole. | Every misplaced hole has a main cause, which is chosen by the rule below, and which pushed it in the direction of its miss. A share that's under one division on both axes is chosen only if all that pushed that way are so small. A lesson names exactly the misplaced holes that have it as their main cause, or that its share would have spoiled alone. Between divisions is never a main cause, and has no lesson. | Printing them. The numbers and directions that the lessons give. |

@@ -4,7 +4,7 @@
 .ruby { fill: #ef4060 }
 .knurl { fill: none; stroke: #0006; stroke-width: 1.2; stroke-dasharray: 0.4 0.6 }
 .face { fill: #faf6e8; stroke: #222; stroke-width: 0.5 }
-.mark { stroke: #222; stroke-width: 0.25 }
+.mark { stroke: #222; stroke-width: 0.2 }
 .numeral { fill: #222; font-size: 3.5px; font-weight: 600; text-anchor: middle }
 .numeral.unit { font-size: 2.4px; font-weight: 400 }
 .needle { fill: #d22b20 }

@@ -1,7 +1,7 @@
 // Whatever is in the spindle, in the scene's millimeters.
 import ../rules/job { drill_radius }
 import ../rules/tool
-import ../rules/units { in_mm }
+import ../rules/units { hundredth, in_mm, mm, mm_text }
 import ../shop
 
 pub view Spindle() {
@@ -18,8 +18,11 @@ pub view Spindle() {
   </g>
 }
 
-// The needle goes round once in 2 mm.
-fn needle_degrees(reading: Int) -> F64 { F64(reading * 180) / 1000.0 }
+// What one turn of the needle is worth, and one mark on its face.
+const needle_turn = 2 * mm
+const gauge_mark = hundredth
+
+fn needle_degrees(reading: Int) -> F64 { F64(reading * 360) / F64(needle_turn) }
 
 // The bezel's marker keeps the reading from the sweep's left end, until Y is moved.
 fn marker() -> Int? {
@@ -39,11 +42,11 @@ view Gauge(reading: Int?) {
     <circle r="23" fill="url(#steel)"/>
     <circle class="knurl" r="22.4"/>
     <circle class="face" r="20.5"/>
-    for mark in 0..100 {
+    for mark in 0..needle_turn / gauge_mark {
       <path
         class="mark"
-        d="M0 -20v{if mark % 5 == 0 { 3.0 } else { 1.6 }}"
-        transform="rotate({F64(mark) * 3.6})"
+        d="M0 -20v{if mark % 10 == 0 { 3.0 } else if mark % 5 == 0 { 2.3 } else { 1.6 }}"
+        transform="rotate({needle_degrees(mark * gauge_mark)})"
       />
     }
     for step in -4..=5 {
@@ -54,7 +57,7 @@ view Gauge(reading: Int?) {
     }
     <text class="numeral" x="-5" y="-4">"−"</text>
     <text class="numeral" x="5" y="-4">"+"</text>
-    <text class="numeral unit" y="7.5">"0.01 mm"</text>
+    <text class="numeral unit" y="7.5">"{mm_text(gauge_mark)} mm"</text>
     if marker() is some(marked) {
       <path class="marker" d="M0 -16.5l-2.4 -7h4.8z" transform="rotate({needle_degrees(marked)})"/>
     }
