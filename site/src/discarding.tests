@@ -1,0 +1,75 @@
+// What's typed in the drawing form isn't lost by a slip.
+import test_tabs { BrowserTab, css }
+import ./classroom { open_mill, open_with, saved_drawings }
+import ./rules/samples { bracket }
+
+with test_tabs
+
+const question = "Throw away what you typed?"
+
+fn type_a_lid() -> BrowserTab {
+  tab = open_mill()
+  tab.click("Jobs")
+  tab.click("New drawing")
+  tab.type("Title", "Lid")
+  tab.type("Holes", "10, 10")
+  tab
+}
+
+fn is_form_open(tab: BrowserTab) -> Bool { tab.count(css(".drawing-form")) == 1 }
+
+test "Escape asks about a new drawing, and Escape on the question means no" {
+  tab = type_a_lid()
+  for _ in 0..4 {
+    tab.press("escape")
+    expect tab.is_visible(question)
+    tab.press("escape")
+    expect not tab.is_visible(question)
+    expect (tab.value("Title"), tab.value("Holes")) == ("Lid", "10, 10")
+  }
+}
+
+test "saying no keeps the drawing, and saying yes goes back to Jobs with nothing saved" {
+  tab = type_a_lid()
+  tab.press("escape")
+  tab.click("Keep editing")
+  expect (tab.value("Title"), tab.value("Holes")) == ("Lid", "10, 10")
+  tab.press("escape")
+  tab.click("Throw away")
+  expect not is_form_open(tab) and tab.is_visible("Choose a job")
+  expect saved_drawings(tab) == [] and tab.stored(:local, "drawings") is none
+  tab.reload()
+  expect tab.browser_messages() == []
+}
+
+test "the browser asks before a reload, even while the page is asking" {
+  tab = type_a_lid()
+  if each(false, true) { tab.press("escape") }
+  tab.reload()
+  expect tab.browser_messages() == ["Leave site?"]
+}
+
+test "Escape closes an edit at once if nothing was changed, and asks if only its datum was" {
+  tab = open_with(bracket)
+  tab.click("Edit the Bracket")
+  tab.press("escape")
+  expect not is_form_open(tab) and not tab.is_visible(question)
+  tab.click("Edit the Bracket")
+  tab.type("Datum", "back_left")
+  tab.press("escape")
+  expect is_form_open(tab) and tab.is_visible(question)
+}
+
+test "Save and Cancel don't ask, and then a reload asks only if a part is begun" {
+  (button, is_part_begun) = (each("Save", "Cancel"), each(false, true))
+  tab = open_mill()
+  if is_part_begun { tab.click("Tap back") }
+  tab.click("Jobs")
+  tab.click("New drawing")
+  tab.type("Title", "Lid")
+  tab.type("Holes", "10, 10")
+  tab.click(button)
+  expect not is_form_open(tab) and not tab.is_visible(question)
+  tab.reload()
+  expect tab.browser_messages().size == if is_part_begun { 1 } else { 0 }
+}
