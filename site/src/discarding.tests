@@ -73,3 +73,51 @@ test "Save and Cancel don't ask, and then a reload asks only if a part is begun"
   tab.reload()
   expect tab.browser_messages().size == if is_part_begun { 1 } else { 0 }
 }
+
+// Each field has something else to type in it.
+table Field | label: Str     | other: Str {
+  title     | "Title"        | "Lid"
+  width     | "Width"        | "60.5"
+  depth     | "Depth"        | ""
+  tolerance | "Tolerance"    | "0.150"
+  datum     | "Datum"        | "back_left"
+  radius    | "Probe radius" | "5000"
+  holes     | "Holes"        | " "
+}
+
+type Deed = change(Field) | change_back(Field) | escape_twice
+type Deeds = List<Deed> where it.size <= 6
+
+fn typed(tab: BrowserTab) -> List<Text> { Field.all.map(field => tab.value(field.label)) }
+
+test "leaving the form asks exactly when it differs from how it opened" (
+  is_new: Bool,
+  deeds: Deeds,
+  is_reloaded: Bool,
+) {
+  set_time_limit(120s)
+  tab = open_with(bracket)
+  tab.click(if is_new { "New drawing" } else { "Edit the Bracket" })
+  opened = typed(tab)
+  for deed in deeds {
+    before = typed(tab)
+    match deed {
+      :change(field) => tab.type(field.label, field.other)
+      :change_back(field) => tab.type(field.label, opened[Int(field)])
+      :escape_twice => if before != opened {
+        tab.press("escape")
+        tab.press("escape")
+        expect is_form_open(tab) and typed(tab) == before
+      }
+    }
+  }
+
+  differs = typed(tab) != opened
+  if is_reloaded {
+    tab.reload()
+    expect tab.browser_messages().size == if differs { 1 } else { 0 }
+  } else {
+    tab.press("escape")
+    expect tab.is_visible(question) == differs and is_form_open(tab) == differs
+  }
+}
