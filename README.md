@@ -23,6 +23,7 @@ Each new part gets a mill with its own skew and play. Add `?mill=42` to the addr
 **New drawing**, in Jobs, takes a drawing in millimeters. It has a title of 1 to 40 characters that aren't all spaces, a whole width of 20 to 100, a whole depth of 20 to 60, a datum at any corner, a probe radius of 2, 2.5, 3 or 5, and a tolerance of 0.15 to 1. It has one to twelve holes, one to a line as "X, Y". Each is at least 4 inside every edge, and at least 7 from any other. Figures have two decimals at most. A drawing that breaks a rule isn't saved, rounded or corrected, and the form says what's wrong.
 
 - **A figure between divisions,** such as 12.32, is shown and judged as it was typed. The number to dial is the nearest division, 12.30. The difference is a sixth cause, Between divisions, which is listed last, and only for drawings that have such a figure. It's never a main cause, and has no lesson.
+- **While the form differs from how it opened,** Escape asks "Throw away what you typed?", and the browser asks before a reload or leaving. Escape on the question means no. Save and Cancel don't ask.
 - **The hasty student** tries each hole once, in order, and skips any that the mill refuses. If that's all of them, the report says "The hasty student missed the block.", and blames the forgotten radius.
 - **Saved drawings** follow the three jobs, and the same one is never listed twice. An edit that changes anything clears the best result, and so does Delete. Neither touches the part in the vise. A damaged drawing is left out, and the rest still open.
 - **Share** shows a link that holds the whole drawing, and the address's mill number if it has one. Opening it starts the drawing, and adds it to Jobs. If its drawing is cut short or breaks a rule, the page says so, starts the Practice plate, and saves nothing.
@@ -107,4 +108,5 @@ It uses Stet's look, icons, data tables, dialogs and shortcuts. These parts were
 
 - **Tabs** take the arrow keys, which here crank the table. The four steps are plain buttons.
 - **Toasts** go away on a timer, and a held key would raise one after another. A refusal is one line over the table, until the next move. The warning about a bad link stays until it's dismissed.
+- **dialog.confirm** asks Delete's question, but not the form's. It leaves Escape to the browser, which closes every open dialog after a few quick presses. So the form draws its question in an AlertDialog, and takes the key itself.
 - **Zoomable** also takes the arrow keys and the pointer. The close-ups follow the spindle by themselves.

@@ -29,6 +29,15 @@ test "Escape asks about a new drawing, and Escape on the question means no" {
   }
 }
 
+test "holding Escape down asks once" {
+  tab = type_a_lid()
+  tab.key_down("escape")
+  for _ in 0..4 {
+    tab.key_repeat("escape")
+    expect tab.is_visible(question) and is_form_open(tab)
+  }
+}
+
 test "saying no keeps the drawing, and saying yes goes back to Jobs with nothing saved" {
   tab = type_a_lid()
   tab.press("escape")

@@ -94,6 +94,7 @@ test "keys in the form do nothing to the mill, and Escape goes back to Jobs" {
   tab.click("New drawing")
   for key in ["r", "right"] { tab.press_in("Title", key) }
   tab.press("escape")
+  tab.click("Throw away")
   tab.click("Keep working")
   expect dials(tab) == ["0.00", "0.00"] and tab.is_visible("Raise the gauge")
 }

@@ -1,12 +1,17 @@
 // The dialog in which a drawing is entered or edited.
+import router
 import widgets/dialog
 import ../rules/draft { Draft, Problem }
 import ../rules/job { Corner, Drawing, figure_limits, hole_name, probe_radii }
 import ../rules/units { mm_text, short_mm_text }
 import ./drawing { Sketch }
 
+const question = "Throw away what you typed?"
+
 pub view DrawingForm(heading: Str, start: Draft, on.save: Drawing, on.close) {
   var draft = start
+  var is_asking = false
+  live is_changed = @draft != start
 
   // Nobody is told off for a field that they haven't got to yet.
   var is_refused = false
@@ -18,7 +23,29 @@ pub view DrawingForm(heading: Str, start: Draft, on.save: Drawing, on.close) {
     Window.scroll_into_view("problems")
   }
 
-  <dialog.AlertDialog class="drawing-form" aria-label={heading} on.close={on.close()}>
+  fn back_out() {
+    if @is_changed { @is_asking = not @is_asking } else { on.close() }
+  }
+
+  // If Escape is left to the browser, a few presses in a row close every dialog without asking.
+  fn take_escape(event: KeyEvent) {
+    if event.key != "Escape" { return }
+    event.prevent_default()
+    if not event.repeat { back_out() }
+  }
+
+  task guard_draft {
+    run while @is_changed
+
+    await router.ask_before_leaving(question)
+  }
+
+  <dialog.AlertDialog
+    class="drawing-form"
+    aria-label={heading}
+    on.close={back_out()}
+    on.keydown={take_escape(event)}
+  >
     <h2>{heading}</h2>
     <form on.submit={save()}>
       <div class="fields">
@@ -82,6 +109,19 @@ pub view DrawingForm(heading: Str, start: Draft, on.save: Drawing, on.close) {
       </footer>
     </form>
   </dialog.AlertDialog>
+  if @is_asking {
+    <dialog.AlertDialog
+      aria-label={question}
+      on.close={@is_asking = false}
+      on.keydown={take_escape(event)}
+    >
+      <h2>{question}</h2>
+      <footer>
+        <button autofocus on.click={@is_asking = false}>"Keep editing"</button>
+        <button class="danger" on.click={on.close()}>"Throw away"</button>
+      </footer>
+    </dialog.AlertDialog>
+  }
 }
 
 view Figure(label: Str, is_wrong: Bool, edit typed: Text) {
