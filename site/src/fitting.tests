@@ -1,5 +1,5 @@
-import test_tabs { BrowserTab, css }
-import ./classroom { crank, open_with, rows, zero_both_dials }
+import test_tabs { BrowserTab, css, wait }
+import ./classroom { crank, open_mill, open_with, rows, zero_both_dials }
 import ./rules/draft { Draft }
 
 with test_tabs
@@ -89,4 +89,30 @@ test "so does its report in inches" {
   tab.click("Inspect")
   expect rows(tab, "findings", 5)[0].ends_with("Zero off the edge")
   expect_report_fits(tab)
+}
+
+fn expect_heading_in_view(tab: BrowserTab, dialog: Str, height: Int) {
+  (frame, heading) = (tab.bounding_box(css(dialog)), tab.bounding_box(css("{dialog} h2")))
+  expect max(frame.y, 0.0) <= heading.y
+  expect heading.y + heading.height <= min(frame.y + frame.height, F64(height))
+}
+
+fn each_phone() -> (Int, Int) { each((375, 667), (360, 640), (844, 390)) }
+
+test "on a phone, Help opens at its heading, even after it's been read to the end" {
+  set_time_limit(120s)
+  (width, height) = each_phone()
+  tab = open_mill()
+  tab.resize(width, height)
+  tab.click("Help")
+  expect_heading_in_view(tab, ".help", height)
+  tab.scroll_by(css(".help"), 0.0, 2000.0)
+  wait(1s)
+  expect tab.bounding_box(css(".help h2")).y < tab.bounding_box(css(".help")).y
+  tab.click("Close")
+  expect tab.count(css(".help")) == 0
+  tab.click("Help")
+  expect_heading_in_view(tab, ".help", height)
+  tab.press("escape")
+  expect tab.count(css(".help")) == 0
 }
