@@ -116,3 +116,27 @@ test "on a phone, Help opens at its heading, even after it's been read to the en
   tab.press("escape")
   expect tab.count(css(".help")) == 0
 }
+
+test "so does every dialog, with the longest title there can be" {
+  set_time_limit(120s)
+  (width, height) = each_phone()
+  tab = open_with(largest)
+  tab.click("Keep working")
+  tab.resize(width, height)
+  for (button, dialog, way_out) in [
+    ("Help", ".help", "Close"),
+    ("Jobs", ".job-board", ""),
+    ("Edit the {largest.title}", ".drawing-form", "Cancel"),
+    ("Share the {largest.title}", ".share", "Close"),
+    ("Delete the {largest.title}", ".confirm", "Cancel"),
+    ("New drawing", ".drawing-form", ""),
+  ] {
+    tab.click(button)
+    expect_heading_in_view(tab, dialog, height)
+    if way_out != "" { tab.click(way_out) }
+  }
+
+  tab.type("Title", "Lid")
+  tab.press("escape")
+  expect_heading_in_view(tab, "[aria-label^=Throw]", height)
+}
