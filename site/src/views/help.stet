@@ -4,7 +4,8 @@ import ../keys
 
 pub view Help(on.close) {
   <dialog.Dialog class="help" aria-label="How the mill works" on.close={on.close()}>
-    <h2>"Most ruined parts are lost before cutting starts"</h2>
+    // The focus would otherwise start on Close, and scroll a phone to the end.
+    <h2 tabindex="-1" autofocus>"Most ruined parts are lost before cutting starts"</h2>
     <div class="columns">
       <div class="stack wide">
         <p>
