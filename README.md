@@ -46,7 +46,7 @@ A *touch* is where the probe met a datum edge, and a dial that's set there *coun
 | Rule | Proved | Only tested |
 |-|-|-|
 | Any drawing that's accepted keeps the limits. | No drawing of your own breaks the limits above, since they're checked whenever one is entered, loaded or opened from a link. The form refuses one exactly when it has a problem to show. | That a title of only spaces is refused. Reading what's typed, that every drawing within the limits is taken, and the wording of the problems. |
-| Following the instructor makes any drawing. | They tell you to set a dial only at a clean touch. If both dials count from clean touches, a hole that they tell you to drill is within 0.15 mm of its figures. That doesn't cover a dial that you set when they hadn't said to, and they may not notice a bad one. | The finer tolerances of the Gearbox cover and the Bolt circle. That they find every hole drillable, and that both demonstrations reach the report. That the instructor gets to the end, which is tried on generated drawings and mills, going 0.5 to 10 past each number, and with any buttons, reading the advice after each press. |
+| Following the instructor makes any drawing. | They tell you to set a dial only at a clean touch. If both dials count from clean touches, a hole that they tell you to drill is within 0.15 mm of its figures. | The finer tolerances of the Gearbox cover and the Bolt circle. That they find every hole drillable, and that both demonstrations reach the report. That the instructor gets to the end, which is tried on generated drawings and mills, going 0.5 to 10 past each number, and with any buttons, reading the advice after each press. |
 | The advice always leads to a hole. | Once they tell you to crank to a hole, wherever the table is, each crank that does as they say leaves less to do, so they can't send you back and forth for ever. That holds for cranks of any length that don't pass a number to stop at, with the advice read after each. If you come up to a hole, it's the one that they choose. | That the end of the table's travel never stops such a crank, and that a dial can land exactly on its number. The advice on the vise and the edges. |
 | The instructor never calls for a hole that the mill would refuse. | That holds however the dials were set. They say that a hole can't be drilled only when the dials are on its numbers, and the reason that they give is true. | Their words, and the two settings that they give. |
 | A link opens exactly the drawing that was shared. | The text that goes in a link reads back as the same drawing. | Putting that text in the address and taking it out, and that a link that's cut short is refused. |
@@ -69,9 +69,19 @@ The three classic mistakes are proved to cost this much, on each axis:
 - **A forgotten radius** leaves a hole one probe radius too near its datum edge, if the dial showed the number to dial. A reversed one costs two.
 - **A reversal** leaves a hole short by the screw's whole play, if the table came to it the other way from the touch. It costs nothing if the table came the same way. Both suppose that the wheel wasn't then eased back inside the play.
 
-The report can't know what you meant. What's proved about causes is for the hole that yours counts as, which is the nearest undrilled one, and for the report's guess at whether you allowed for a dial's setting. So where holes are close together, or after a second zero, a forgotten radius can be listed as Wrong number, even for the hasty student.
+What's proved about causes is for the hole that yours counts as, which is the nearest undrilled one, and for the report's guess at whether you allowed for a dial's setting.
 
 The proofs hold for any drawing. Apart from Delete's question, they cover only the code in site/src/rules. They cover every move at the mill, but starting a new part and lending the mill to a demonstration are only tested. The proofs cover calls that return, so they say nothing about numbers that overflow 64 bits, which are checked at run time. Everything that the page draws or prints is only tested. So is the rest of the instructor's advice. Nobody has listened to the sounds, but test/sound.py checks when they start. It needs Python, and `stet test --scripts` runs it.
+
+## Limits
+
+- **A dial that's set against the advice is left for the report to find.** If you set one after "Too far", or to 0 at its touch, the instructor can still say "Both dials are set."
+- **The report can't know what you meant, so a cause or a lesson can mislead** in these four cases:
+  - *Close holes.* A hole can count as its neighbor, and a forgotten radius is then listed as Wrong number, even for the hasty student.
+  - *A second zero.* A forgotten radius may show as Wrong number, with a number in its lesson that you had no reason to dial.
+  - *A far edge.* A perfect hole lists Zero off the edge and Wrong number that cancel, and both earn lessons if anything else spoils it. A radius that's forgotten there is listed as Zero off the edge.
+  - *Allowing for the play by number.* That shows as Backlash and Wrong number that cancel, and they too can earn lessons.
+- **A damaged setting resets the others,** and the three jobs' best results.
 
 ## Where the brief was silent
 
@@ -81,8 +91,8 @@ The proofs hold for any drawing. Apart from Delete's question, they cover only t
 - A turn is 5 mm, in 100 divisions. A mill has 0.25 to 0.45 mm of play in each screw, and its vise starts 0.6 to 0.8 mm out in 100.
 - A crank stops one division short of whatever is in its way. From the middle of the fixed jaw, the spindle can go 80 mm to each side, 75 forward and 30 back. A lowered gauge stays within 50 mm of the middle, and presses in 5 mm at most. A lowered probe gives 1 mm.
 - A dial can be set to 0, or to one probe radius either side of it. Zeroing at the touch is no mistake if you then move over and zero again, or add the radius to every number.
-- A dial is set *at a datum edge* if its axis is within 1 mm of the touch, and the lowered probe has at some time stood beside that edge, within 1 mm of lighting. So you can raise the probe or change tools before you set the dial. Only the drawing's two datum edges count as touches, so a perfect hole that's worked from a far edge lists Zero off the edge and Wrong number that cancel.
-- **Whether you allowed for a setting is a guess at what you meant,** made on each axis by itself. A dial that was set at a datum edge, and perhaps set again elsewhere since, has two numbers for a hole: the division nearest to the drawing's figure, and the one that allows for how the dial was set. If it was strictly nearer to the second when the drill went in, you allowed for the setting. The setting then gets no share, and Wrong number is measured from that second number. An error in the touch itself stays under Zero off the edge. Otherwise, and for a dial that was never set at a datum edge, Wrong number is measured from the first number, and the setting goes under Probe radius or Zero off the edge. The dials can't show what you meant, so the guess has limits. After a second zero, a forgotten radius may show as Wrong number. Allowing for the play by number shows as Backlash and Wrong number that cancel.
+- A dial is set *at a datum edge* if its axis is within 1 mm of the touch, and the lowered probe has at some time stood beside that edge, within 1 mm of lighting. So you can raise the probe or change tools before you set the dial. Only the drawing's two datum edges count as touches.
+- **Whether you allowed for a setting is a guess at what you meant,** made on each axis by itself. A dial that was set at a datum edge, and perhaps set again elsewhere since, has two numbers for a hole: the division nearest to the drawing's figure, and the one that allows for how the dial was set. If it was strictly nearer to the second when the drill went in, you allowed for the setting. The setting then gets no share, and Wrong number is measured from that second number. An error in the touch itself stays under Zero off the edge. Otherwise, and for a dial that was never set at a datum edge, Wrong number is measured from the first number, and the setting goes under Probe radius or Zero off the edge.
 - A drilled hole counts as the undrilled hole of the drawing that's nearest to where it really is on the block. A tie goes to the earlier letter. The drill's button and the drawing's "nearest" mark name that same hole.
 - A tap needs the gauge fitted, and can't crush it or swing the vise past 1.2 mm in 100. The gauge and the probe can't be lowered where they couldn't be cranked to, and the drill goes down only to drill.
 - The drill has to be fitted, and needs both dials set and a hole still to do. Its center has to be on the block, and it won't cut into another hole. A hole that breaks out of the block is drilled and scrapped, as on a real mill.
