@@ -75,7 +75,7 @@ The proofs hold for any drawing. Apart from Delete's question, they cover only t
 
 ## Limits
 
-- **A dial that's set against the advice is left for the report to find.** If you set one after "Too far", or to 0 at its touch, the instructor can still say "Both dials are set."
+- **A dial that's set against the advice is left for the report to find.** The instructor tells you the right setting, but lets you set 0, or set it after "Too far", and find out.
 - **The report can't know what you meant, so a cause or a lesson can mislead** in these four cases:
   - *Close holes.* A hole can count as its neighbor, and a forgotten radius is then listed as Wrong number, even for the hasty student.
   - *A second zero.* A forgotten radius may show as Wrong number, with a number in its lesson that you had no reason to dial.
@@ -98,7 +98,7 @@ The proofs hold for any drawing. Apart from Delete's question, they cover only t
 - The drill has to be fitted, and needs both dials set and a hole still to do. Its center has to be on the block, and it won't cut into another hole. A hole that breaks out of the block is drilled and scrapped, as on a real mill.
 - You may inspect a part at any time, and carry on. It's accepted only when every hole is drilled and good.
 - "Square the vise first." comes before any advice on edges or holes, and goes by how the vise really is, whether or not you've swept. It's only advice, and no move is refused because of it.
-- The instructor tells you the right setting for a dial, but lets you set 0 and find out. They work only in the drawing's numbers, so if a dial's 0 is more than a radius from its edge, they say so and guide you to no more holes.
+- The instructor works only in the drawing's numbers, so if a dial's 0 is more than a radius from its edge, they say so and guide you to no more holes.
 - If the dials are on a hole's numbers and the mill would refuse it, the instructor says "Hole A can't be drilled here.", with the mill's reason and what each dial should read at its touch.
 - The instructor takes the holes in order, unless you come up to another that's still to do. That's when the dials are within 3 mm of its numbers, and each can go straight on to its number the way that it has to end, with room to take up the play. If you then go past a number, they return to the next hole in order.
 - A title is kept as it's typed, with any spaces, and its characters are counted as Unicode code points. A figure may have a plus sign, or no digit before its point. 12.320 is refused for its three decimals, and a width of 60.0 is whole.
