@@ -1,5 +1,5 @@
 import test_tabs { css }
-import ./classroom { open_mill, transform_of }
+import ./classroom { open_mill, skip_to_hasty_report, transform_of }
 
 with test_tabs
 
@@ -16,8 +16,7 @@ test "the mill and the report fit a phone" {
   tab = open_mill()
   tab.resize(360, 740)
   expect not tab.overflows_horizontally(css("html"))
-  tab.click("Watch it go wrong")
-  tab.click("Skip ahead")
+  skip_to_hasty_report(tab)
   expect not tab.overflows_horizontally(css("html"))
 }
 

@@ -6,6 +6,19 @@ import ./rules/draft { Draft }
 // and its Y screw 0.40. The spindle starts over the table's point (−50, 11.6).
 pub fn open_mill() -> BrowserTab { open_tab("/?mill=97") }
 
+pub fn start_job(tab: BrowserTab, title: Str) {
+  tab.click("Jobs")
+  tab.click("Start the {title}")
+}
+
+// This leaves mill 97's vise perfectly square.
+pub fn square_vise(tab: BrowserTab) { click_times(tab, "Knock forward", 6) }
+
+pub fn skip_to_hasty_report(tab: BrowserTab) {
+  tab.click("Watch it go wrong")
+  tab.click("Skip ahead")
+}
+
 pub fn transform_of(tab: BrowserTab, selector: Str) -> Text {
   tab.attribute(css(selector), "transform") else panic("that has no transform")
 }
@@ -106,7 +119,7 @@ pub fn set_up_plate(tab: BrowserTab, preset: Str) {
 
 // The first half of `set_up_plate`, which stops at the lamp's first glow.
 pub fn touch_left_edge(tab: BrowserTab) {
-  click_times(tab, "Knock forward", 6)
+  square_vise(tab)
   tab.click("Find the edges")
   crank(tab, "Y", -2000)
   tab.click("Lower the probe")
@@ -124,9 +137,8 @@ pub fn finish_setting_up(tab: BrowserTab, preset: Str) {
 
 // Starts the bolt circle, squares the vise, and sets each dial at its edge, turning downward.
 pub fn set_up_bolt_circle(tab: BrowserTab) {
-  tab.click("Jobs")
-  tab.click("Start the Bolt circle")
-  click_times(tab, "Knock forward", 6)
+  start_job(tab, "Bolt circle")
+  square_vise(tab)
   tab.click("Find the edges")
   crank(tab, "X", 9000)
   crank(tab, "Y", -2000)
@@ -175,13 +187,18 @@ pub fn open_with(draft: Draft) -> BrowserTab {
   tab
 }
 
+pub fn delete_drawing(tab: BrowserTab, title: Str) {
+  tab.click("Delete the {title}")
+  tab.click(css(".confirm-buttons .danger"))
+}
+
 // The titles and the results that follow the three jobs'.
 pub fn saved_drawings(tab: BrowserTab) -> List<Text> { tab.texts(css(".jobs h3, .record"))[6..] }
 
 // Starts a saved drawing, squares mill 97's vise, and follows the instructor to the X touch.
 pub fn start_and_touch(tab: BrowserTab, title: Str) {
   tab.click("Start the {title}")
-  click_times(tab, "Knock forward", 6)
+  square_vise(tab)
   tab.click("Find the edges")
   obey_until(tab, "That's the touch.")
 }

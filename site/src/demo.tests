@@ -1,5 +1,5 @@
 import test_tabs { becomes_true, css, open_blank_tab, open_tab, wait }
-import ./classroom { dials, open_mill }
+import ./classroom { dials, open_mill, skip_to_hasty_report }
 import ./rules/link { link_text }
 import ./rules/samples { Seed }
 
@@ -32,8 +32,7 @@ test "on any drawing, the hasty student's report says what went wrong, and asks 
   // The fattest probe is the one that can put a hole off the block.
   drawing = Seed { ..seed, probe: 3 }.drawing()
   tab = open_tab("/?mill={number}&drawing={link_text(drawing)}")
-  tab.click("Watch it go wrong")
-  tab.click("Skip ahead")
+  skip_to_hasty_report(tab)
   expect not tab.screen().contains("Drill at least one hole")
   if tab.count(css(".landed")) > 0 {
     expect tab.count(css(".lessons li")) > 0
@@ -54,8 +53,7 @@ test "the ring and the lit button follow the hasty student, though their vise is
 test "watching earns no record, and the student's own work comes back" {
   tab = open_mill()
   tab.click("Crank X +5")
-  tab.click("Watch it go wrong")
-  tab.click("Skip ahead")
+  skip_to_hasty_report(tab)
   tab.click("Watch it done right")
   tab.click("Skip ahead")
   expect tab.texts(css(".stamp")) == ["accepted"]

@@ -1,5 +1,5 @@
 import test_tabs { BrowserTab, css, wait }
-import ./classroom { crank, open_mill, open_with, rows, zero_both_dials }
+import ./classroom { crank, open_mill, open_with, rows, skip_to_hasty_report, zero_both_dials }
 import ./rules/draft { Draft }
 
 with test_tabs
@@ -47,8 +47,7 @@ test "the largest drawing fits every picture and table" {
   expect_inside(tab, ".blueprint", "rect, circle, text")
   expect_inside(tab, ".drawing", "td")
 
-  tab.click("Watch it go wrong")
-  tab.click("Skip ahead")
+  skip_to_hasty_report(tab)
   expect not tab.overflows_horizontally(css("html"))
   expect tab.count(css(".landed")) == 12
   expect_inside(tab, ".measurements svg:has(.block)", ".block, .datum, .landed, .place")
@@ -73,8 +72,7 @@ test "so does its report in inches" {
   set_time_limit(120s)
   tab = open_with(largest)
   tab.click("Start the {largest.title}")
-  tab.click("Watch it go wrong")
-  tab.click("Skip ahead")
+  skip_to_hasty_report(tab)
   tab.click("Inches")
   expect tab.count(css(".landed")) == 12
   expect_report_fits(tab)

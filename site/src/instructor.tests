@@ -1,7 +1,7 @@
 import test_tabs { css, open_tab, wait }
 import ./classroom {
   approach, click_times, crank, obey_to_the_end, open_mill, order, set_up_bolt_circle, set_up_plate,
-  zero_both_dials,
+  square_vise, start_job, zero_both_dials,
 }
 
 with test_tabs
@@ -68,7 +68,7 @@ test "a vise that's knocked between holes is sent back, but only as advice, unti
 
 test "a student who runs the probe in hard is told to back off and come again" {
   tab = open_mill()
-  click_times(tab, "Knock forward", 6)
+  square_vise(tab)
   tab.click("Find the edges")
   expect tab.attribute(css(".ring"), "cx") == "-44.5" and tab.attribute(css(".ring"), "cy") == "25"
   tab.click(css(".ring"))
@@ -111,9 +111,8 @@ test "a dial that's reset by a slip of the finger sends the student back to that
 
 test "a dial that's zeroed at the start of the sweep doesn't pass for a found edge" {
   tab = open_mill()
-  tab.click("Jobs")
-  tab.click("Start the Gearbox cover")
-  click_times(tab, "Knock forward", 6)
+  start_job(tab, "Gearbox cover")
+  square_vise(tab)
   tab.click("Set the X dial to 0")
   tab.click("Find the edges")
   expect order(tab) == "Bring the probe beside the block's left edge."

@@ -1,5 +1,7 @@
 import test_tabs { BrowserTab, css, open_tab, wait }
-import ./classroom { approach, dials, drill_plate, open_mill, set_up_plate }
+import ./classroom {
+  approach, dials, drill_plate, open_mill, set_up_plate, skip_to_hasty_report, start_job,
+}
 
 with test_tabs
 
@@ -12,8 +14,7 @@ fn make_plate(tab: BrowserTab, overshoot: Int) {
 test "another job has its own drawing and probe, and stops a feed that's running" {
   tab = open_mill()
   tab.click("Sweep")
-  tab.click("Jobs")
-  tab.click("Start the Gearbox cover")
+  start_job(tab, "Gearbox cover")
   wait(3s)
   expect dials(tab) == ["0.00", "0.00"]
   expect tab.texts(css(".drawing td"))[..3] == ["A", "10.50", "−9.50"]
@@ -137,12 +138,10 @@ test "any work on a part is asked about before it's left, from every screen" {
 
 test "nothing is asked about a fresh mill, a demonstration or a finished part's report" {
   tab = open_mill()
-  tab.click("Watch it go wrong")
-  tab.click("Skip ahead")
+  skip_to_hasty_report(tab)
   tab.reload()
   tab.click("Tap back")
-  tab.click("Jobs")
-  tab.click("Start the Practice plate")
+  start_job(tab, "Practice plate")
   tab.reload()
   make_plate(tab, 50)
   tab.reload()

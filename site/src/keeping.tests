@@ -1,6 +1,7 @@
 import test_tabs { BrowserTab, css }
 import ./classroom {
-  enter, obey_to_the_end, obey_until, open_mill, open_with, rows, saved_drawings, start_and_touch,
+  delete_drawing, enter, obey_to_the_end, obey_until, open_mill, open_with, rows, saved_drawings,
+  start_and_touch,
 }
 import ./rules/draft { Draft }
 import ./rules/samples { bracket }
@@ -67,8 +68,7 @@ test "Delete asks first, takes the result with it, and spares the part in the vi
   expect tab.is_visible("Delete “Bracket”?")
   tab.click("Cancel")
   expect saved_drawings(tab) == passed
-  tab.click("Delete the Bracket")
-  tab.click(css(".confirm-buttons .danger"))
+  delete_drawing(tab, "Bracket")
   tab.click("Keep working")
 
   tab.click("Back to the mill")
@@ -97,8 +97,7 @@ test "two tabs that have forms open at once both keep their work" {
   first.click("Edit the Bracket")
   first.type("Title", "Edited")
   second.click("Jobs")
-  second.click("Delete the Bracket")
-  second.click(css(".confirm-buttons .danger"))
+  delete_drawing(second, "Bracket")
   enter(second, Draft { ..bracket, title: "Entered" })
   first.click("Save")
   second.click("Save")

@@ -1,8 +1,8 @@
 import test_tabs { BrowserTab, css, open_tab }
 import ./classroom {
   approach, click_times, crank, crank_to, drill_plate, finish_setting_up, lessons, obey, open_mill,
-  order, rows, shares, set_up_bolt_circle, set_up_plate, touch_left_edge, transform_of,
-  zero_both_dials,
+  order, rows, set_up_bolt_circle, set_up_plate, shares, skip_to_hasty_report, square_vise,
+  start_job, touch_left_edge, transform_of, zero_both_dials,
 }
 
 with test_tabs
@@ -111,10 +111,8 @@ test "several causes are listed and drawn, and add up to the miss" {
 
 test "a part that's measured from its back edge is drawn and explained from there" {
   tab = open_mill()
-  tab.click("Jobs")
-  tab.click("Start the Gearbox cover")
-  tab.click("Watch it go wrong")
-  tab.click("Skip ahead")
+  start_job(tab, "Gearbox cover")
+  skip_to_hasty_report(tab)
   expect tab.attribute(css(".place", text: "C"), "transform") == "translate(79.5 40.5)"
   expect tab.has_text(css(".lessons"), "Set X to −5 there, and Y to +5.")
 }
@@ -241,9 +239,8 @@ test "when one cure would save a hole, the main cause is the one whose cure is b
 test "a dial that's one division off is blamed on the number, and not on touches at the first glow" {
   set_time_limit(120s)
   tab = open_mill()
-  tab.click("Jobs")
-  tab.click("Start the Bolt circle")
-  click_times(tab, "Knock forward", 6)
+  start_job(tab, "Bolt circle")
+  square_vise(tab)
   tab.click("Tap forward")
   tab.click("Find the edges")
   while order(tab) != "Both dials are set." { obey(tab) }
@@ -284,8 +281,7 @@ test "a vise that the instructor called square isn't blamed, though curing it wo
 test "a hole that only small shares have spoiled still has a main cause" {
   set_time_limit(120s)
   tab = open_mill()
-  tab.click("Jobs")
-  tab.click("Start the Bolt circle")
+  start_job(tab, "Bolt circle")
   click_times(tab, "Knock forward", 4)
   tab.click("Find the edges")
   crank(tab, "X", 9000)
@@ -342,9 +338,8 @@ test "a dial that's one division past halfway has allowed for the radius" {
 // The gauge starts 5 mm left of the cover, which is just where its probe would touch.
 test "the probe's radius isn't blamed when the probe was never fitted" {
   tab = open_mill()
-  tab.click("Jobs")
-  tab.click("Start the Gearbox cover")
-  click_times(tab, "Knock forward", 6)
+  start_job(tab, "Gearbox cover")
+  square_vise(tab)
   tab.click("Drill")
   zero_both_dials(tab)
   approach(tab, 1050, -4050)

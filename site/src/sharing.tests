@@ -1,5 +1,5 @@
 import test_tabs { BrowserTab, css, open_tab }
-import ./classroom { enter, open_with, rows, saved_drawings }
+import ./classroom { delete_drawing, enter, open_with, rows, saved_drawings }
 import ./rules/draft { Draft }
 import ./rules/samples { bracket }
 
@@ -109,8 +109,7 @@ test "a reload doesn't bring back a linked drawing that's been edited or deleted
   tab.click("Tap back")
   tab.click("Jobs")
   if is_deleted {
-    tab.click("Delete the {anns.title}")
-    tab.click(css(".confirm-buttons .danger"))
+    delete_drawing(tab, anns.title)
   } else {
     tab.click("Edit the {anns.title}")
     tab.type("Title", "Mine")

@@ -2,7 +2,7 @@
 import test_tabs { BrowserTab, css, open_tab }
 import ./classroom {
   approach, crank_to, drill_plate, lessons, obey_until, open_mill, open_with, rows, saved_drawings,
-  set_up_plate, shares, start_and_touch,
+  set_up_plate, shares, skip_to_hasty_report, start_and_touch,
 }
 import ./rules/draft { Draft }
 import ./rules/samples { bracket }
@@ -151,11 +151,6 @@ test "the switch is remembered beside what was saved before, and isn't in a link
   expect not other.is_checked("Inches")
 }
 
-fn watch_it_go_wrong(tab: BrowserTab) {
-  tab.click("Watch it go wrong")
-  tab.click("Skip ahead")
-}
-
 fn judgment(tab: BrowserTab) -> List<Text> {
   tab.texts(css("h2, .stamp, .lessons li, .findings :is(.cause, .good)"))
 }
@@ -163,7 +158,7 @@ fn judgment(tab: BrowserTab) -> List<Text> {
 test "a demonstration's report has the switch too, and it stays on for the student's own" {
   set_time_limit(120s)
   tab = open_mill()
-  watch_it_go_wrong(tab)
+  skip_to_hasty_report(tab)
   before = judgment(tab)
   tab.click("Inches")
   expect judgment(tab) == before and tab.texts(css(".stamp")) == ["scrap"]
@@ -183,7 +178,7 @@ test "a demonstration's report has the switch too, and it stays on for the stude
 
 test "the causes add up as they're printed, though their nearest figures wouldn't" {
   tab = open_mill()
-  watch_it_go_wrong(tab)
+  skip_to_hasty_report(tab)
   tab.click("Inches")
   tab.click("Trace hole A")
 
@@ -203,7 +198,7 @@ test "switching on and off again leaves any job's report, and its record, as the
   tab.store(:local, "logbook", `{"best_misses":{"plate":90,"cover":42,"flange":100}}`)
   records = tab.texts(css(".record"))
   tab.click("Start the {each("Gearbox cover", "Bolt circle", "Bracket")}")
-  watch_it_go_wrong(tab)
+  skip_to_hasty_report(tab)
   (screen, judged) = (tab.screen(), judgment(tab))
   tab.click("Inches")
   expect judgment(tab) == judged and tab.screen() != screen

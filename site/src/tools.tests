@@ -1,5 +1,5 @@
 import test_tabs { css }
-import ./classroom { click_times, crank, dials, open_mill, set_up_plate, transform_of }
+import ./classroom { crank, dials, open_mill, set_up_plate, square_vise, transform_of }
 
 with test_tabs
 
@@ -22,7 +22,7 @@ test "a sweep shows how crooked the vise is, and another shows that taps have cu
     expect tab.texts(css(".gauge-reading")) == [reading]
   }
 
-  click_times(tab, "Knock forward", 6)
+  square_vise(tab)
   expect tab.is_visible("Tapped since this sweep")
   crank(tab, "X", -10_500)
   expect tab.is_visible("0.00 out in 100 mm") and tab.count(css(".trace.square")) == 1
@@ -32,7 +32,7 @@ test "a sweep shows how crooked the vise is, and another shows that taps have cu
 
 test "the probe's lamp lights one radius from the edge" {
   tab = open_mill()
-  click_times(tab, "Knock forward", 6)
+  square_vise(tab)
   tab.click("Find the edges")
   expect tab.is_visible("Raised") and tab.is_visible("radius 3")
   crank(tab, "Y", -2000)

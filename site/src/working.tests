@@ -1,7 +1,7 @@
 import test_tabs { BrowserTab, css, wait }
 import ./classroom {
   crank_to, lessons, obey, obey_to_the_end, obey_until, open_with, order, rows, saved_drawings,
-  shares, start_and_touch,
+  shares, skip_to_hasty_report, square_vise, start_and_touch,
 }
 import ./rules/draft { Draft }
 import ./rules/samples { bracket }
@@ -20,7 +20,7 @@ test "the instructor makes the bracket to the nearest divisions, and the pass is
   expect rows(tab, "drawing", 4)
     == ["A −12.32 10.00 to do", "B −47.68 10.00 to do", "C −30.00 27.53 to do"]
   expect tab.texts(css(".presets button")) == ["−2.5", "0", "+2.5", "−2.5", "0", "+2.5"]
-  for _ in 0..6 { tab.click("Knock forward") }
+  square_vise(tab)
   tab.click("Find the edges")
   expect order(tab) == "Bring the probe beside the block's right edge."
   expect tab.texts(css(".radius")) == ["radius 2.5"]
@@ -54,8 +54,7 @@ test "the instructor makes the bracket to the nearest divisions, and the pass is
   expect saved_drawings(tab) == ["Bracket", "Passed: within 0.020 mm"]
 
   tab.click("Start the Practice plate")
-  tab.click("Watch it go wrong")
-  tab.click("Skip ahead")
+  skip_to_hasty_report(tab)
   expect tab.texts(css(".shares .cause"))
     == ["Crooked vise", "Probe radius", "Backlash", "Zero off the edge", "Wrong number"]
 }
@@ -144,8 +143,7 @@ test "the hasty student skips a hole that's off the block, and skipping ahead do
     == ["B", "Probe radius", "C", "Probe radius"]
   watched = tab.screen()
   tab.click("Your turn")
-  tab.click("Watch it go wrong")
-  tab.click("Skip ahead")
+  skip_to_hasty_report(tab)
   expect tab.screen() == watched
 }
 
@@ -179,8 +177,7 @@ test "so does the careful student" {
   set_time_limit(120s)
   tab = open_with(close_pair)
   tab.click("Start the Close pair")
-  tab.click("Watch it go wrong")
-  tab.click("Skip ahead")
+  skip_to_hasty_report(tab)
   tab.click("Watch it done right")
   wait(60s)
   expect tab.texts(css(".stamp")) == ["accepted"]
