@@ -50,12 +50,24 @@ pub fn crank_to(tab: BrowserTab, axis: Str, reading: Int) {
   crank(tab, axis, reading - dial(tab, axis))
 }
 
-// Goes to a pair of readings, and takes up the play upward, or downward if `way` is -1.
-pub fn approach(tab: BrowserTab, x: Int, y: Int, way: Int = 1) {
-  for (axis, reading) in [("X", x), ("Y", y)] {
-    crank_to(tab, axis, reading - 50 * way)
+pub table Way | sign: Int {
+  up          | 1
+  down        | -1
+}
+
+// Comes up to a pair of readings. X's move and Y's each end going their way, with the play taken
+// up.
+pub fn approach(tab: BrowserTab, x: Int, y: Int, ways: (Way, Way) = (:up, :up)) {
+  for (axis, reading, way) in [("X", x, ways.0), ("Y", y, ways.1)] {
+    crank_to(tab, axis, reading - 50 * way.sign)
     crank_to(tab, axis, reading)
   }
+}
+
+// `hole` is the letter that the drill's button has to show there.
+pub fn drill_at(tab: BrowserTab, hole: Str, x: Int, y: Int, ways: (Way, Way) = (:up, :up)) {
+  approach(tab, x, y, ways: ways)
+  tab.click("Drill hole {hole}")
 }
 
 pub fn zero_both_dials(tab: BrowserTab) {
@@ -152,18 +164,14 @@ pub fn set_up_bolt_circle(tab: BrowserTab) {
   tab.click("Drill")
 }
 
-// Drills the plate after `set_up_plate(tab, "−3")`. X has to reverse for the last hole, and goes
-// `overshoot` hundredths past it before it comes back.
-pub fn drill_plate(tab: BrowserTab, overshoot: Int) {
-  crank(tab, "X", 1000)
-  crank(tab, "Y", 1500)
-  tab.click("Drill hole A")
-  crank(tab, "X", 5000)
-  tab.click("Drill hole B")
-  crank(tab, "X", -2500 - overshoot)
-  crank(tab, "X", overshoot)
-  crank(tab, "Y", 2600)
-  tab.click("Drill hole C")
+// Makes the plate and opens its report. It's perfect unless a move to its last hole ends going
+// down.
+pub fn make_plate(tab: BrowserTab, last_ways: (Way, Way) = (:up, :up)) {
+  set_up_plate(tab, "−3")
+  drill_at(tab, "A", 1500, 1200)
+  drill_at(tab, "B", 6500, 1200)
+  drill_at(tab, "C", 4000, 3800, ways: last_ways)
+  tab.click("Inspect")
 }
 
 // Opens a new drawing from Jobs, and types a draft in without saving it.

@@ -1,8 +1,8 @@
 // The instructor's advice on the way from hole to hole.
 import test_tabs { BrowserTab, css }
 import ./classroom {
-  approach, crank, crank_to, dial, dials, in_hundredths, obey, obey_to_the_end, obey_until,
-  open_mill, open_with, order, rows, set_up_plate, start_and_touch,
+  approach, crank, crank_to, dial, dials, drill_at, in_hundredths, obey, obey_to_the_end,
+  obey_until, open_mill, open_with, order, rows, set_up_plate, start_and_touch,
 }
 import ./rules/draft { Draft }
 import ./rules/job { Corner }
@@ -57,8 +57,7 @@ test "the largest buttons finish the plate from beside its last hole" {
   set_time_limit(120s)
   tab = open_mill()
   set_up_plate(tab, "−3")
-  approach(tab, 1500, 1200)
-  tab.click("Drill hole A")
+  drill_at(tab, "A", 1500, 1200)
   crank_to(tab, "Y", 3800)
   crank_to(tab, "X", 3600)
   press_to_the_end(tab, [500, 50, 5], 150)

@@ -1,7 +1,7 @@
 import test_tabs { css, open_tab, wait }
 import ./classroom {
-  approach, click_times, crank, obey_to_the_end, open_mill, order, set_up_bolt_circle, set_up_plate,
-  square_vise, start_job, zero_both_dials,
+  approach, click_times, crank, drill_at, obey_to_the_end, open_mill, order, set_up_bolt_circle,
+  set_up_plate, square_vise, start_job, zero_both_dials,
 }
 
 with test_tabs
@@ -50,8 +50,7 @@ test "a vise that's out by 0.040 in 100 is sent back, and one that's out by 0.03
 test "a vise that's knocked between holes is sent back, but only as advice, until the last hole" {
   tab = open_mill()
   set_up_plate(tab, "−3")
-  approach(tab, 1500, 1200)
-  tab.click("Drill hole A")
+  drill_at(tab, "A", 1500, 1200)
   tab.click("Square the vise")
   tab.click("Knock back")
   tab.click("Drill")
@@ -121,7 +120,7 @@ test "a dial that's zeroed at the start of the sweep doesn't pass for a found ed
 test "a student who zeroes at the circle's center isn't told that they haven't found the edges" {
   tab = open_mill()
   set_up_bolt_circle(tab)
-  approach(tab, -3500, -2800, way: -1)
+  approach(tab, -3500, -2800, ways: (:down, :down))
   zero_both_dials(tab)
   expect order(tab) == "The X dial's 0 isn't on the block's right edge."
   expect tab.is_visible(

@@ -1,15 +1,9 @@
-import test_tabs { BrowserTab, css, open_tab, wait }
+import test_tabs { css, open_tab, wait }
 import ./classroom {
-  approach, dials, drill_plate, open_mill, set_up_plate, skip_to_hasty_report, start_job,
+  dials, drill_at, make_plate, open_mill, set_up_plate, skip_to_hasty_report, start_job,
 }
 
 with test_tabs
-
-fn make_plate(tab: BrowserTab, overshoot: Int) {
-  set_up_plate(tab, "−3")
-  drill_plate(tab, overshoot)
-  tab.click("Inspect")
-}
 
 test "another job has its own drawing and probe, and stops a feed that's running" {
   tab = open_mill()
@@ -56,7 +50,7 @@ test "looking at the jobs loses no work" {
 
 test "scrap isn't recorded" {
   tab = open_mill()
-  make_plate(tab, 0)
+  make_plate(tab, last_ways: (:down, :up))
   tab.click("New part")
   expect tab.texts(css(".record"))[0] == "To pass: within 0.15 mm"
   tab.click("Start the Practice plate")
@@ -67,17 +61,14 @@ test "a part is recorded only once it's finished, and by its worst hole" {
   set_time_limit(120s)
   tab = open_mill()
   set_up_plate(tab, "−3")
-  approach(tab, 1500, 1200)
-  tab.click("Drill hole A")
+  drill_at(tab, "A", 1500, 1200)
   tab.click("Inspect")
   tab.click("New part")
   expect tab.texts(css(".record"))[0] == "To pass: within 0.15 mm"
   tab.click("Keep working")
   tab.click("Back to the mill")
-  approach(tab, 6510, 1205)
-  tab.click("Drill hole B")
-  approach(tab, 4005, 3800)
-  tab.click("Drill hole C")
+  drill_at(tab, "B", 6510, 1205)
+  drill_at(tab, "C", 4005, 3800)
   tab.click("Inspect")
   tab.click("New part")
   expect tab.texts(css(".record"))[0] == "Passed: within 0.112 mm"
@@ -86,7 +77,7 @@ test "a part is recorded only once it's finished, and by its worst hole" {
 test "a better part replaces the record, which outlasts a reload" {
   tab = open_mill()
   tab.store(:local, "logbook", `{"best_misses":{"plate":90,"cover":42}}`)
-  make_plate(tab, 50)
+  make_plate(tab)
   tab.reload()
   tab.click("Jobs")
   expect tab.texts(css(".record"))
@@ -97,8 +88,9 @@ test "a worse part leaves the record alone" {
   tab = open_mill()
   tab.store(:local, "logbook", `{"best_misses":{"plate":20}}`)
   set_up_plate(tab, "−3")
-  tab.click("Crank X +0.05")
-  drill_plate(tab, 50)
+  drill_at(tab, "A", 1505, 1200)
+  drill_at(tab, "B", 6505, 1200)
+  drill_at(tab, "C", 4005, 3800)
   tab.click("Inspect")
   expect tab.texts(css(".stamp")) == ["accepted"]
   tab.click("New part")
@@ -143,7 +135,7 @@ test "nothing is asked about a fresh mill, a demonstration or a finished part's 
   tab.click("Tap back")
   start_job(tab, "Practice plate")
   tab.reload()
-  make_plate(tab, 50)
+  make_plate(tab)
   tab.reload()
   expect tab.browser_messages() == []
 }
@@ -163,7 +155,7 @@ test "the key that opens a dialog loses no work if it's pressed again" {
 test "a saved record that no part could earn is ignored, and gives way to a real one" {
   tab = open_mill()
   tab.store(:local, "logbook", `{"best_misses":{"plate":-9223372036854775808,"cover":9000}}`)
-  make_plate(tab, 50)
+  make_plate(tab)
   tab.click("New part")
   expect tab.texts(css(".record"))[..2] == ["Passed: within 0.000 mm", "To pass: within 0.12 mm"]
 }

@@ -1,8 +1,8 @@
 import test_tabs { BrowserTab, css, open_tab }
 import ./classroom {
-  approach, click_times, crank, crank_to, drill_plate, finish_setting_up, lessons, obey, open_mill,
-  order, rows, set_up_bolt_circle, set_up_plate, shares, skip_to_hasty_report, square_vise,
-  start_job, touch_left_edge, transform_of, zero_both_dials,
+  approach, click_times, crank, crank_to, drill_at, finish_setting_up, lessons, make_plate, obey,
+  open_mill, order, rows, set_up_bolt_circle, set_up_plate, shares, skip_to_hasty_report,
+  square_vise, start_job, touch_left_edge, transform_of, zero_both_dials,
 }
 
 with test_tabs
@@ -32,10 +32,8 @@ test "a part can be checked after its first hole, and then carried on" {
 test "a hole is traced by its letter when an earlier one is still undrilled" {
   tab = open_mill()
   set_up_plate(tab, "−3")
-  approach(tab, 6505, 1200)
-  tab.click("Drill hole B")
-  approach(tab, 4000, 3820)
-  tab.click("Drill hole C")
+  drill_at(tab, "B", 6505, 1200)
+  drill_at(tab, "C", 4000, 3820)
   tab.click("Inspect")
   expect shares(tab) == ["Wrong number 0.000 +0.200", "Measured miss 0.000 +0.200"]
   tab.click("Trace hole B")
@@ -45,9 +43,7 @@ test "a hole is traced by its letter when an earlier one is still undrilled" {
 
 test "careful work is accepted" {
   tab = open_mill()
-  set_up_plate(tab, "−3")
-  drill_plate(tab, 50)
-  tab.click("Inspect")
+  make_plate(tab)
   expect tab.texts(css("h2, .stamp"))
     == ["All 3 holes are where the drawing wants them.", "accepted"]
   expect tab.count(css(".lessons li")) == 0
@@ -55,9 +51,7 @@ test "careful work is accepted" {
 
 test "one reversal spoils one hole, and the report says which and why" {
   tab = open_mill()
-  set_up_plate(tab, "−3")
-  drill_plate(tab, 0)
-  tab.click("Inspect")
+  make_plate(tab, last_ways: (:down, :up))
   expect tab.texts(css("h2, .stamp")) == ["1 hole is out of place, of 3 drilled.", "scrap"]
   expect rows(tab, "findings", 5) == [
     "A 15.000 12.000 0.000 In tolerance",
@@ -120,13 +114,12 @@ test "a part that's measured from its back edge is drawn and explained from ther
 // Zeroes both dials at the bolt circle's center, and drills A to E by their offsets from there.
 fn drill_five_from_center(tab: BrowserTab) {
   set_up_bolt_circle(tab)
-  approach(tab, -3500, -2800, way: -1)
+  approach(tab, -3500, -2800, ways: (:down, :down))
   zero_both_dials(tab)
   for (name, x, y) in [
     ("A", 2000, 0), ("B", 1000, 1730), ("C", -1000, 1730), ("D", -2000, 0), ("E", -1000, -1730),
   ] {
-    approach(tab, x, y, way: -1)
-    tab.click("Drill hole {name}")
+    drill_at(tab, name, x, y, ways: (:down, :down))
   }
 }
 
@@ -134,8 +127,7 @@ test "a bolt circle that's drilled from a zero at its center is accepted" {
   set_time_limit(120s)
   tab = open_mill()
   drill_five_from_center(tab)
-  approach(tab, 1000, -1730, way: -1)
-  tab.click("Drill hole F")
+  drill_at(tab, "F", 1000, -1730, ways: (:down, :down))
   tab.click("Inspect")
   expect tab.texts(css(".stamp")) == ["accepted"]
   expect rows(tab, "findings", 5) == [
@@ -173,15 +165,13 @@ test "a reversal after a zero at the circle's center is blamed on the play alone
 test "after a zero at one hole, the button and the drawing name the hole under the drill" {
   tab = open_mill()
   set_up_plate(tab, "−3")
-  approach(tab, 6500, 1200)
-  tab.click("Drill hole B")
+  drill_at(tab, "B", 6500, 1200)
   zero_both_dials(tab)
   approach(tab, -2500, 2600)
   expect rows(tab, "drawing", 4)
     == ["A 15.00 12.00 to do", "B 65.00 12.00 drilled", "C 40.00 38.00 nearest"]
   tab.click("Drill hole C")
-  approach(tab, -5000, 0)
-  tab.click("Drill hole A")
+  drill_at(tab, "A", -5000, 0)
   tab.click("Inspect")
   expect tab.texts(css(".stamp")) == ["accepted"]
 }
@@ -189,8 +179,7 @@ test "after a zero at one hole, the button and the drawing name the hole under t
 test "allowing too much for the play is blamed on the number, and not on a square vise" {
   tab = open_mill()
   set_up_plate(tab, "−3")
-  approach(tab, 6500, 1200)
-  tab.click("Drill hole B")
+  drill_at(tab, "B", 6500, 1200)
   crank_to(tab, "X", 3950)
   crank_to(tab, "Y", 3800)
   tab.click("Drill hole C")
@@ -208,8 +197,7 @@ test "when no one cure would save a hole, the main cause is the one that pushed 
   crank(tab, "X", 50)
   crank(tab, "X", -30)
   finish_setting_up(tab, "−3")
-  approach(tab, 1500, 1200)
-  tab.click("Drill hole A")
+  drill_at(tab, "A", 1500, 1200)
   tab.click("Inspect")
   expect rows(tab, "findings", 5) == ["A 15.200 12.000 0.200 Zero off the edge"]
   expect shares(tab)
@@ -245,8 +233,7 @@ test "a dial that's one division off is blamed on the number, and not on touches
   tab.click("Find the edges")
   while order(tab) != "Both dials are set." { obey(tab) }
   tab.click("Drill")
-  approach(tab, -1505, -2800, way: -1)
-  tab.click("Drill hole A")
+  drill_at(tab, "A", -1505, -2800, ways: (:down, :down))
   tab.click("Inspect")
   expect shares(tab) == [
     "Crooked vise 0.000 +0.004",
@@ -294,8 +281,7 @@ test "a hole that only small shares have spoiled still has a main cause" {
   while tab.is_visible("Not touching") { crank(tab, "Y", -5) }
   tab.click("Set the Y dial to +2")
   tab.click("Drill")
-  approach(tab, -1500, -2800, way: -1)
-  tab.click("Drill hole A")
+  drill_at(tab, "A", -1500, -2800, ways: (:down, :down))
   tab.click("Inspect")
   expect shares(tab) == [
     "Crooked vise −0.040 −0.046",
@@ -310,8 +296,7 @@ test "a hole that only small shares have spoiled still has a main cause" {
 fn inspect_from_zero_at_touch(x: Int) -> BrowserTab {
   tab = open_mill()
   set_up_plate(tab, "0")
-  approach(tab, x, 1500)
-  tab.click("Drill hole A")
+  drill_at(tab, "A", x, 1500)
   tab.click("Inspect")
   tab
 }
@@ -342,8 +327,7 @@ test "the probe's radius isn't blamed when the probe was never fitted" {
   square_vise(tab)
   tab.click("Drill")
   zero_both_dials(tab)
-  approach(tab, 1050, -4050)
-  tab.click("Drill hole D")
+  drill_at(tab, "D", 1050, -4050)
   tab.click("Inspect")
   expect shares(tab) == ["Zero off the edge −5.000 +11.600", "Measured miss −5.000 +11.600"]
   expect lessons(tab) == ["Zero off the edge: D"]
@@ -358,10 +342,9 @@ test "a student who adds the radius to every number isn't sent back to the drawi
 test "after a second zero that's reached backward, the lesson gives the way of the touch" {
   tab = open_mill()
   set_up_plate(tab, "−3")
-  approach(tab, 6500, 1200, way: -1)
+  approach(tab, 6500, 1200, ways: (:down, :down))
   zero_both_dials(tab)
-  approach(tab, -5000, 0, way: -1)
-  tab.click("Drill hole A")
+  drill_at(tab, "A", -5000, 0, ways: (:down, :down))
   tab.click("Inspect")
   expect lessons(tab) == ["Backlash: A"]
   expect tab.has_text(css(".lessons"), "X up (+) and Y up (+)")
@@ -373,8 +356,7 @@ test "a dial that was set inside the play gets its own warning, since neither wa
   touch_left_edge(tab)
   crank(tab, "X", -eased_back)
   finish_setting_up(tab, "−3")
-  approach(tab, 1500, 1200)
-  tab.click("Drill hole A")
+  drill_at(tab, "A", 1500, 1200)
   tab.click("Inspect")
   expect lessons(tab) == ["Backlash: A"]
   expect tab.has_text(css(".lessons"), "Don't ease the X wheel back") == is_warned

@@ -1,8 +1,8 @@
 // The report's switch between millimeters and inches.
 import test_tabs { BrowserTab, css, open_tab }
 import ./classroom {
-  approach, crank_to, drill_plate, lessons, obey_until, open_mill, open_with, rows, saved_drawings,
-  set_up_plate, shares, skip_to_hasty_report, start_and_touch,
+  drill_at, lessons, make_plate, obey_until, open_mill, open_with, rows, saved_drawings, shares,
+  skip_to_hasty_report, start_and_touch,
 }
 import ./rules/draft { Draft }
 import ./rules/samples { bracket }
@@ -11,21 +11,10 @@ with test_tabs
 
 const note = "Measurements are in inches. Lessons are in millimeters, like the dials."
 
-fn inspect_plate(c_way: Int) -> BrowserTab {
-  tab = open_mill()
-  set_up_plate(tab, "−3")
-  for (name, x, y, way) in [("A", 1500, 1200, 1), ("B", 6500, 1200, 1), ("C", 4000, 3800, c_way)] {
-    approach(tab, x, y, way: way)
-    tab.click("Drill hole {name}")
-  }
-
-  tab.click("Inspect")
-  tab
-}
-
 test "a good plate is measured in inches, and its record stays in millimeters" {
   set_time_limit(120s)
-  tab = inspect_plate(1)
+  tab = open_mill()
+  make_plate(tab)
   expect not tab.is_checked("Inches") and not tab.is_visible(note)
   tab.click("Inches")
   expect rows(tab, "findings", 5) == [
@@ -42,7 +31,8 @@ test "a good plate is measured in inches, and its record stays in millimeters" {
 
 test "a reversal is measured in inches, and its lesson stays in millimeters" {
   set_time_limit(120s)
-  tab = inspect_plate(-1)
+  tab = open_mill()
+  make_plate(tab, last_ways: (:down, :down))
   tab.click("Inches")
   expect rows(tab, "findings", 5)[2] == "C 1.5866 1.5118 0.0197 Backlash"
   expect shares(tab) == ["Backlash +0.0118 +0.0157", "Measured miss +0.0118 +0.0157"]
@@ -52,7 +42,8 @@ test "a reversal is measured in inches, and its lesson stays in millimeters" {
 
 test "switching keeps the traced hole and the exaggeration" {
   set_time_limit(120s)
-  tab = inspect_plate(-1)
+  tab = open_mill()
+  make_plate(tab, last_ways: (:down, :down))
   tab.click("Inches")
   tab.click("Trace hole B")
   tab.type("Exaggerate the misses", "3")
@@ -70,11 +61,7 @@ fn inspect_bracket(draft: Draft, x: Int, y: Int) -> BrowserTab {
   tab = open_with(draft)
   start_and_touch(tab, "Bracket")
   obey_until(tab, "Hole A")
-  for (axis, reading) in [("X", x + 50), ("X", x), ("Y", y - 50), ("Y", y)] {
-    crank_to(tab, axis, reading)
-  }
-
-  tab.click("Drill hole A")
+  drill_at(tab, "A", x, y, ways: (:down, :up))
   tab.click("Inspect")
   tab.click("Inches")
   tab
@@ -139,9 +126,7 @@ test "the switch is remembered beside what was saved before, and isn't in a link
   tab.click("Inches")
   tab.reload()
   expect_all_kept(tab)
-  set_up_plate(tab, "−3")
-  drill_plate(tab, 50)
-  tab.click("Inspect")
+  make_plate(tab)
   expect tab.is_checked("Inches")
   expect rows(tab, "findings", 5)[0] == "A 0.5906 0.4724 0.0000 In tolerance"
 
@@ -170,9 +155,7 @@ test "a demonstration's report has the switch too, and it stays on for the stude
   ]
 
   tab.click("Your turn")
-  set_up_plate(tab, "−3")
-  drill_plate(tab, 0)
-  tab.click("Inspect")
+  make_plate(tab, last_ways: (:down, :up))
   expect rows(tab, "findings", 5)[2] == "C 1.5866 1.4961 0.0118 Backlash" and tab.is_visible(note)
 }
 

@@ -1,7 +1,7 @@
 import test_tabs { BrowserTab, css, wait }
 import ./classroom {
-  crank_to, lessons, obey, obey_to_the_end, obey_until, open_with, order, rows, saved_drawings,
-  shares, skip_to_hasty_report, square_vise, start_and_touch,
+  crank_to, drill_at, lessons, obey, obey_to_the_end, obey_until, open_with, order, rows,
+  saved_drawings, shares, skip_to_hasty_report, square_vise, start_and_touch,
 }
 import ./rules/draft { Draft }
 import ./rules/samples { bracket }
@@ -67,20 +67,11 @@ fn set_up_bracket(x_setting: Str) -> BrowserTab {
   tab
 }
 
-// Arrives with X going down and Y going up, as at the bracket's touches.
-fn arrive(tab: BrowserTab, x: Int, y: Int) {
-  for (axis, reading) in [("X", x + 50), ("X", x), ("Y", y - 50), ("Y", y)] {
-    crank_to(tab, axis, reading)
-  }
-}
-
 test "a forgotten radius and a reversal get their lessons, and Between divisions gets none" {
   set_time_limit(120s)
   tab = set_up_bracket("0")
-  arrive(tab, -1230, 1000)
-  tab.click("Drill hole A")
-  arrive(tab, -5020, 1000)
-  tab.click("Drill hole B")
+  drill_at(tab, "A", -1230, 1000, ways: (:down, :up))
+  drill_at(tab, "B", -5020, 1000, ways: (:down, :up))
   crank_to(tab, "X", -3250)
   crank_to(tab, "Y", 2755)
   tab.click("Drill hole C")
@@ -109,8 +100,7 @@ test "a forgotten radius and a reversal get their lessons, and Between divisions
 
 fn inspect_a_at(x: Int) -> BrowserTab {
   tab = set_up_bracket("+2.5")
-  arrive(tab, x, 1000)
-  tab.click("Drill hole A")
+  drill_at(tab, "A", x, 1000, ways: (:down, :up))
   tab.click("Inspect")
   tab
 }
