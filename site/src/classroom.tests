@@ -1,6 +1,7 @@
 // Helpers for the page tests.
 import test_tabs { BrowserTab, css, open_tab, wait }
 import ./rules/draft { Draft }
+import ./rules/samples { bracket }
 
 // Mill 97's vise is 0.60 mm in 100 too far back at its right end. Its X screw has 0.30 mm of play,
 // and its Y screw 0.40. The spindle starts over the table's point (−50, 11.6).
@@ -104,6 +105,10 @@ pub fn obey(tab: BrowserTab, overshoot: Int = 50) {
   wait(3s)
 }
 
+pub fn obey_until(tab: BrowserTab, words: Str) {
+  while not order(tab).starts_with(words) { obey(tab) }
+}
+
 pub fn obey_to_the_end(tab: BrowserTab, overshoot: Int = 50) {
   while order(tab) != "That's the last hole." { obey(tab, overshoot: overshoot) }
   tab.click("Inspect the part")
@@ -195,6 +200,13 @@ pub fn open_with(draft: Draft) -> BrowserTab {
   tab
 }
 
+// Mill 97, with a drawing saved and started.
+pub fn start_drawing(draft: Draft) -> BrowserTab {
+  tab = open_with(draft)
+  tab.click("Start the {draft.title}")
+  tab
+}
+
 pub fn delete_drawing(tab: BrowserTab, title: Str) {
   tab.click("Delete the {title}")
   tab.click(css(".confirm-buttons .danger"))
@@ -203,14 +215,24 @@ pub fn delete_drawing(tab: BrowserTab, title: Str) {
 // The titles and the results that follow the three jobs'.
 pub fn saved_drawings(tab: BrowserTab) -> List<Text> { tab.texts(css(".jobs h3, .record"))[6..] }
 
-// Starts a saved drawing, squares mill 97's vise, and follows the instructor to the X touch.
-pub fn start_and_touch(tab: BrowserTab, title: Str) {
-  tab.click("Start the {title}")
+// Squares mill 97's vise, follows the instructor to each touch, and fits the drill. A dial is set
+// as they say, unless it's given another setting here.
+pub fn set_up(tab: BrowserTab, x_setting: Str? = none, y_setting: Str? = none) {
   square_vise(tab)
   tab.click("Find the edges")
-  obey_until(tab, "That's the touch.")
+  for (axis, setting) in [("X", x_setting), ("Y", y_setting)] {
+    obey_until(tab, "That's the touch.")
+    if setting is some(number) { tab.click("Set the {axis} dial to {number}") } else { obey(tab) }
+  }
+
+  tab.click("Fit the drill")
 }
 
-pub fn obey_until(tab: BrowserTab, words: Str) {
-  while not order(tab).starts_with(words) { obey(tab) }
+// The report on hole A alone, drilled at X `x` and Y 10.00. The draft has the bracket's datum.
+pub fn inspect_bracket(x: Int, draft: Draft = bracket) -> BrowserTab {
+  tab = start_drawing(draft)
+  set_up(tab)
+  drill_at(tab, "A", x, 1000, ways: (:down, :up))
+  tab.click("Inspect")
+  tab
 }

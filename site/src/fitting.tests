@@ -1,5 +1,7 @@
 import test_tabs { BrowserTab, css, wait }
-import ./classroom { crank, open_mill, open_with, rows, skip_to_hasty_report, zero_both_dials }
+import ./classroom {
+  crank, open_mill, open_with, rows, skip_to_hasty_report, start_drawing, zero_both_dials,
+}
 import ./rules/draft { Draft }
 
 with test_tabs
@@ -70,8 +72,7 @@ fn expect_report_fits(tab: BrowserTab) {
 
 test "so does its report in inches" {
   set_time_limit(120s)
-  tab = open_with(largest)
-  tab.click("Start the {largest.title}")
+  tab = start_drawing(largest)
   skip_to_hasty_report(tab)
   tab.click("Inches")
   expect tab.count(css(".landed")) == 12

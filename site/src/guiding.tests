@@ -2,20 +2,12 @@
 import test_tabs { BrowserTab, css }
 import ./classroom {
   approach, crank, crank_to, dial, dials, drill_at, in_hundredths, obey, obey_to_the_end,
-  obey_until, open_mill, open_with, order, rows, set_up_plate, start_and_touch,
+  obey_until, open_mill, order, rows, set_up, set_up_plate, start_drawing,
 }
 import ./rules/draft { Draft }
 import ./rules/job { Corner }
 
 with test_tabs
-
-// The dials are set as the instructor says, and the drill is fitted.
-fn set_up(holes: Str) -> BrowserTab {
-  tab = open_with(Draft { title: "Lid", holes })
-  start_and_touch(tab, "Lid")
-  obey_until(tab, "Hole")
-  tab
-}
 
 // Reads the advice after each press, which is of the largest of `buttons`, in hundredths, that
 // doesn't pass a number to stop at.
@@ -39,14 +31,17 @@ fn press_to_the_end(tab: BrowserTab, buttons: [Int], most_presses: Int) {
 
 test "the largest buttons get past a hole that lies on the way to another" {
   set_time_limit(120s)
-  tab = set_up(each("15, 38\n15, 11", "15, 39\n65, 39\n15, 11\n65, 11"))
+  holes = each("15, 38\n15, 11", "15, 39\n65, 39\n15, 11\n65, 11")
+  tab = start_drawing(Draft { title: "Lid", holes })
+  set_up(tab)
   press_to_the_end(tab, [500, 50, 5], 150)
   expect tab.texts(css(".stamp")) == ["accepted"]
 }
 
 test "so does one division at a time" {
   set_time_limit(120s)
-  tab = set_up("30, 10\n15, 30\n15.3, 11")
+  tab = start_drawing(Draft { title: "Lid", holes: "30, 10\n15, 30\n15.3, 11" })
+  set_up(tab)
   obey_until(tab, "Drill hole A.")
   obey(tab)
   press_to_the_end(tab, [5], 800)
@@ -77,23 +72,20 @@ test "a student who comes up to a later hole from the proper side is guided to i
   expect order(tab) == "Drill hole C."
 }
 
-// Sets each dial to 0 at its touch, and then follows the advice until there's no more cranking.
-fn forget_the_radius(draft: Draft) -> BrowserTab {
-  tab = open_with(Draft { ..draft, title: "Lid", probe_radius: 5000 })
-  start_and_touch(tab, "Lid")
-  tab.click("Set the X dial to 0")
-  obey_until(tab, "That's the touch.")
-  tab.click("Set the Y dial to 0")
-  tab.click("Fit the drill")
+// Its probe is the fattest, so a forgotten radius costs 5 mm.
+const lid = Draft { title: "Lid", probe_radius: 5000 }
+
+fn obey_while_told_to_crank(tab: BrowserTab) {
   while order(tab).contains("crank") { obey(tab) }
-  tab
 }
 
 fn advice(tab: BrowserTab) -> List<Text> { tab.texts(css(".instructor :is(strong, span)")) }
 
 test "a hole that would cut into another isn't called for, and can be made with the dials put right" {
   set_time_limit(120s)
-  tab = forget_the_radius(Draft { holes: "30, 20\n22, 20" })
+  tab = start_drawing(Draft { ..lid, holes: "30, 20\n22, 20" })
+  set_up(tab, x_setting: "0", y_setting: "0")
+  obey_while_told_to_crank(tab)
   expect dials(tab) == ["30.00", "20.00"] and order(tab) == "Drill hole A."
   tab.click("Drill hole B")
   expect advice(tab) == [
@@ -114,7 +106,9 @@ test "nor is a hole that would be off the block" {
     (Corner.front_left, "4, 4", "4.00, 4.00", "−5 and Y −5"),
     (Corner.front_right, "-4, 4", "−4.00, 4.00", "+5 and Y −5"),
   )
-  tab = forget_the_radius(Draft { width: "20", depth: "20", datum, holes: hole })
+  tab = start_drawing(Draft { ..lid, width: "20", depth: "20", datum, holes: hole })
+  set_up(tab, x_setting: "0", y_setting: "0")
+  obey_while_told_to_crank(tab)
   expect dials(tab).join(", ") == numbers
   expect advice(tab) == [
     "Hole A can't be drilled here.",

@@ -1,7 +1,7 @@
 import test_tabs { BrowserTab, css }
 import ./classroom {
   delete_drawing, enter, obey_to_the_end, obey_until, open_mill, open_with, rows, saved_drawings,
-  start_and_touch,
+  set_up, start_drawing,
 }
 import ./rules/draft { Draft }
 import ./rules/samples { bracket }
@@ -13,8 +13,8 @@ const not_passed: List<Text> = ["Bracket", "To pass: within 0.15 mm"]
 
 // Jobs is left open.
 fn pass_bracket() -> BrowserTab {
-  tab = open_with(bracket)
-  start_and_touch(tab, "Bracket")
+  tab = start_drawing(bracket)
+  set_up(tab)
   obey_to_the_end(tab)
   tab.click("New part")
   tab
@@ -31,7 +31,8 @@ test "an edit clears the best result only if it changes something, and spares th
   tab.click("Save")
   expect saved_drawings(tab) == passed
 
-  start_and_touch(tab, "Bracket")
+  tab.click("Start the Bracket")
+  set_up(tab)
   obey_until(tab, "Hole B")
   tab.click("Jobs")
   tab.click("Edit the Bracket")

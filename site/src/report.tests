@@ -1,7 +1,7 @@
 import test_tabs { BrowserTab, css, open_tab }
 import ./classroom {
   approach, click_times, crank, crank_to, drill_at, finish_setting_up, lessons, make_plate, obey,
-  open_mill, order, rows, set_up_bolt_circle, set_up_plate, shares, skip_to_hasty_report,
+  obey_until, open_mill, rows, set_up_bolt_circle, set_up_plate, shares, skip_to_hasty_report,
   square_vise, start_job, touch_left_edge, transform_of, zero_both_dials,
 }
 
@@ -231,7 +231,7 @@ test "a dial that's one division off is blamed on the number, and not on touches
   square_vise(tab)
   tab.click("Tap forward")
   tab.click("Find the edges")
-  while order(tab) != "Both dials are set." { obey(tab) }
+  obey_until(tab, "Both dials are set.")
   tab.click("Drill")
   drill_at(tab, "A", -1505, -2800, ways: (:down, :down))
   tab.click("Inspect")

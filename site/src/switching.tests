@@ -1,8 +1,8 @@
 // The report's switch between millimeters and inches.
 import test_tabs { BrowserTab, css, open_tab }
 import ./classroom {
-  drill_at, lessons, make_plate, obey_until, open_mill, open_with, rows, saved_drawings, shares,
-  skip_to_hasty_report, start_and_touch,
+  inspect_bracket, lessons, make_plate, open_mill, open_with, rows, saved_drawings, shares,
+  skip_to_hasty_report,
 }
 import ./rules/draft { Draft }
 import ./rules/samples { bracket }
@@ -56,20 +56,10 @@ test "switching keeps the traced hole and the exaggeration" {
   expect tab.is_visible("Misses exaggerated ×3") and tab.is_visible(note)
 }
 
-// Drills hole A with the dials at `x` and `y`, arriving as at the touches.
-fn inspect_bracket(draft: Draft, x: Int, y: Int) -> BrowserTab {
-  tab = open_with(draft)
-  start_and_touch(tab, "Bracket")
-  obey_until(tab, "Hole A")
-  drill_at(tab, "A", x, y, ways: (:down, :up))
-  tab.click("Inspect")
-  tab.click("Inches")
-  tab
-}
-
 test "a class's drawing is measured in inches, and stays in millimeters at the mill" {
   set_time_limit(120s)
-  tab = inspect_bracket(bracket, -1250, 1000)
+  tab = inspect_bracket(-1250)
+  tab.click("Inches")
   expect tab.is_visible("Hole A, wanted at X −0.4850, Y 0.3937")
   expect rows(tab, "findings", 5) == ["A −0.4921 0.3937 0.0071 Wrong number"]
   expect shares(tab) == [
@@ -85,14 +75,16 @@ test "a class's drawing is measured in inches, and stays in millimeters at the m
 // The miss is 150.3 microns, which is nearest to the 0.0059 in that's allowed.
 test "a hole that's just out of place misses by more than is allowed" {
   set_time_limit(120s)
-  tab = inspect_bracket(Draft { ..bracket, holes: "-12.30, 10.01" }, -1245, 1000)
+  tab = inspect_bracket(-1245, draft: Draft { ..bracket, holes: "-12.30, 10.01" })
+  tab.click("Inches")
   expect rows(tab, "findings", 5) == ["A −0.4902 0.3937 0.0060 Wrong number"]
   expect tab.has_text(css(".traced"), "The green circle is the 0.0059 in allowed.")
 }
 
 test "a hole that's on the limit misses by just what's allowed, in both tables" {
   set_time_limit(120s)
-  tab = inspect_bracket(Draft { ..bracket, tolerance: "0.2", holes: "-12.30, 10" }, -1250, 1000)
+  tab = inspect_bracket(-1250, draft: Draft { ..bracket, tolerance: "0.2", holes: "-12.30, 10" })
+  tab.click("Inches")
   expect rows(tab, "findings", 5) == ["A −0.4921 0.3937 0.0078 In tolerance"]
   expect shares(tab) == ["Wrong number −0.0078 0.0000", "Measured miss −0.0078 0.0000"]
   expect tab.has_text(css(".traced"), "The green circle is the 0.0078 in allowed.")

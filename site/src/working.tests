@@ -1,7 +1,7 @@
 import test_tabs { BrowserTab, css, wait }
 import ./classroom {
-  crank_to, drill_at, lessons, obey, obey_to_the_end, obey_until, open_with, order, rows,
-  saved_drawings, shares, skip_to_hasty_report, square_vise, start_and_touch,
+  crank_to, drill_at, inspect_bracket, lessons, obey, obey_to_the_end, obey_until, order, rows,
+  saved_drawings, set_up, shares, skip_to_hasty_report, square_vise, start_drawing,
 }
 import ./rules/draft { Draft }
 import ./rules/samples { bracket }
@@ -15,8 +15,7 @@ fn shares_of(tab: BrowserTab, hole: Str) -> List<Text> {
 
 test "the instructor makes the bracket to the nearest divisions, and the pass is kept" {
   set_time_limit(120s)
-  tab = open_with(bracket)
-  tab.click("Start the Bracket")
+  tab = start_drawing(bracket)
   expect rows(tab, "drawing", 4)
     == ["A −12.32 10.00 to do", "B −47.68 10.00 to do", "C −30.00 27.53 to do"]
   expect tab.texts(css(".presets button")) == ["−2.5", "0", "+2.5", "−2.5", "0", "+2.5"]
@@ -59,17 +58,10 @@ test "the instructor makes the bracket to the nearest divisions, and the pass is
     == ["Crooked vise", "Probe radius", "Backlash", "Zero off the edge", "Wrong number"]
 }
 
-fn set_up_bracket(x_setting: Str) -> BrowserTab {
-  tab = open_with(bracket)
-  start_and_touch(tab, "Bracket")
-  tab.click("Set the X dial to {x_setting}")
-  obey_until(tab, "Hole A")
-  tab
-}
-
 test "a forgotten radius and a reversal get their lessons, and Between divisions gets none" {
   set_time_limit(120s)
-  tab = set_up_bracket("0")
+  tab = start_drawing(bracket)
+  set_up(tab, x_setting: "0")
   drill_at(tab, "A", -1230, 1000, ways: (:down, :up))
   drill_at(tab, "B", -5020, 1000, ways: (:down, :up))
   crank_to(tab, "X", -3250)
@@ -98,16 +90,9 @@ test "a forgotten radius and a reversal get their lessons, and Between divisions
   expect tab.has_text(css(".lessons"), "Set X to +2.5 there, and Y to −2.5.")
 }
 
-fn inspect_a_at(x: Int) -> BrowserTab {
-  tab = set_up_bracket("+2.5")
-  drill_at(tab, "A", x, 1000, ways: (:down, :up))
-  tab.click("Inspect")
-  tab
-}
-
 test "Wrong number counts from the nearest division" {
   set_time_limit(120s)
-  tab = inspect_a_at(-1250)
+  tab = inspect_bracket(-1250)
   expect rows(tab, "findings", 5) == ["A −12.500 10.000 0.180 Wrong number"]
   expect shares(tab)
     == ["Wrong number −0.200 0.000", "Between divisions +0.020 0.000", "Measured miss −0.180 0.000"]
@@ -117,15 +102,14 @@ test "Wrong number counts from the nearest division" {
 
 test "a hole is judged against the drawing's own figure" {
   set_time_limit(120s)
-  expect rows(inspect_a_at(-1245), "findings", 5) == ["A −12.450 10.000 0.130 In tolerance"]
+  expect rows(inspect_bracket(-1245), "findings", 5) == ["A −12.450 10.000 0.130 In tolerance"]
 }
 
 const small = Draft { title: "Small", width: "40", depth: "30", probe_radius: 5000 }
 
 test "the hasty student skips a hole that's off the block, and skipping ahead does the same" {
   set_time_limit(120s)
-  tab = open_with(Draft { ..small, holes: "4, 4\n20, 15\n27, 15" })
-  tab.click("Start the Small")
+  tab = start_drawing(Draft { ..small, holes: "4, 4\n20, 15\n27, 15" })
   tab.click("Watch it go wrong")
   wait(40s)
   expect tab.texts(css("h2, .stamp")) == ["2 holes are out of place, of 2 drilled.", "scrap"]
@@ -139,8 +123,7 @@ test "the hasty student skips a hole that's off the block, and skipping ahead do
 
 test "both demonstrations reach the report, though the hasty student's only hole is refused" {
   set_time_limit(120s)
-  tab = open_with(Draft { ..small, width: "20", depth: "20", holes: "4, 4" })
-  tab.click("Start the Small")
+  tab = start_drawing(Draft { ..small, width: "20", depth: "20", holes: "4, 4" })
   tab.click("Watch it go wrong")
   if each(false, true) { tab.click("Skip ahead") } else { wait(40s) }
   expect tab.texts(css("h2, .stamp, .report > p")) == [
@@ -157,16 +140,15 @@ const close_pair = Draft { title: "Close pair", holes: "15, 30\n60, 45\n59.95, 3
 
 test "the instructor gets past a hole that lies beside the way to another" {
   set_time_limit(120s)
-  tab = open_with(close_pair)
-  start_and_touch(tab, "Close pair")
+  tab = start_drawing(close_pair)
+  set_up(tab)
   obey_to_the_end(tab, overshoot: each(50, 100, 500))
   expect tab.texts(css(".stamp")) == ["accepted"]
 }
 
 test "so does the careful student" {
   set_time_limit(120s)
-  tab = open_with(close_pair)
-  tab.click("Start the Close pair")
+  tab = start_drawing(close_pair)
   skip_to_hasty_report(tab)
   tab.click("Watch it done right")
   wait(60s)
