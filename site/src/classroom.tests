@@ -125,6 +125,11 @@ pub fn shares(tab: BrowserTab) -> List<Text> {
     .filter(row => not row.ends_with(" 0.000 0.000") and not row.ends_with(" 0.0000 0.0000"))
 }
 
+pub fn shares_of(tab: BrowserTab, hole: Str) -> List<Text> {
+  tab.click("Trace hole {hole}")
+  shares(tab)
+}
+
 pub fn lessons(tab: BrowserTab) -> List<Text> { tab.texts(css(".lessons h3")) }
 
 // Squares mill 97's vise, and touches the plate's left and front edges, setting each dial to

@@ -1,7 +1,9 @@
+// The two demonstrations: Watch it go wrong, and Watch it done right.
 import test_tabs { becomes_true, css, open_blank_tab, open_tab, wait }
-import ./classroom { dials, open_mill, skip_to_hasty_report }
+import ./classroom { dials, open_mill, skip_to_hasty_report, start_drawing }
+import ./rules/draft { Draft }
 import ./rules/link { link_text }
-import ./rules/samples { Seed }
+import ./rules/samples { Seed, close_pair }
 
 with test_tabs
 
@@ -39,6 +41,46 @@ test "on any drawing, the hasty student's report says what went wrong, and asks 
   } else {
     expect tab.is_visible("The hasty student missed the block.")
   }
+}
+
+const small = Draft { title: "Small", width: "40", depth: "30", probe_radius: 5000 }
+
+test "the hasty student skips a hole that's off the block, and skipping ahead does the same" {
+  set_time_limit(120s)
+  tab = start_drawing(Draft { ..small, holes: "4, 4\n20, 15\n27, 15" })
+  tab.click("Watch it go wrong")
+  wait(40s)
+  expect tab.texts(css("h2, .stamp")) == ["2 holes are out of place, of 2 drilled.", "scrap"]
+  expect tab.texts(css(".findings button, .findings .cause"))
+    == ["B", "Probe radius", "C", "Probe radius"]
+  watched = tab.screen()
+  tab.click("Your turn")
+  skip_to_hasty_report(tab)
+  expect tab.screen() == watched
+}
+
+test "both demonstrations reach the report, though the hasty student's only hole is refused" {
+  set_time_limit(120s)
+  tab = start_drawing(Draft { ..small, width: "20", depth: "20", holes: "4, 4" })
+  tab.click("Watch it go wrong")
+  if each(false, true) { tab.click("Skip ahead") } else { wait(40s) }
+  expect tab.texts(css("h2, .stamp, .report > p")) == [
+    "The hasty student missed the block.",
+    "unfinished",
+    "They forgot the probe's radius when they set the dials, so the drill was off the block at every hole.",
+  ]
+  tab.click("Watch it done right")
+  tab.click("Skip ahead")
+  expect tab.texts(css("h2, .stamp")) == ["The hole is where the drawing wants it.", "accepted"]
+}
+
+test "the careful student gets past a hole that lies beside the way to another" {
+  set_time_limit(120s)
+  tab = start_drawing(close_pair)
+  skip_to_hasty_report(tab)
+  tab.click("Watch it done right")
+  wait(60s)
+  expect tab.texts(css(".stamp")) == ["accepted"]
 }
 
 test "the ring and the lit button follow the hasty student, though their vise is crooked" {

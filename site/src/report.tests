@@ -1,9 +1,12 @@
+// The inspection report in millimeters: its verdict, tables, pictures, causes and lessons.
 import test_tabs { BrowserTab, css, open_tab }
 import ./classroom {
-  approach, click_times, crank, crank_to, drill_at, finish_setting_up, lessons, make_plate, obey,
-  obey_until, open_mill, rows, set_up_bolt_circle, set_up_plate, shares, skip_to_hasty_report,
-  square_vise, start_job, touch_left_edge, transform_of, zero_both_dials,
+  approach, click_times, crank, crank_to, drill_at, finish_setting_up, inspect_bracket, lessons,
+  make_plate, obey, obey_until, open_mill, rows, set_up, set_up_bolt_circle, set_up_plate, shares,
+  shares_of, skip_to_hasty_report, square_vise, start_drawing, start_job, touch_left_edge,
+  transform_of, zero_both_dials,
 }
+import ./rules/samples { bracket }
 
 with test_tabs
 
@@ -360,4 +363,51 @@ test "a dial that was set inside the play gets its own warning, since neither wa
   tab.click("Inspect")
   expect lessons(tab) == ["Backlash: A"]
   expect tab.has_text(css(".lessons"), "Don't ease the X wheel back") == is_warned
+}
+
+test "a forgotten radius and a reversal get their lessons, and Between divisions gets none" {
+  set_time_limit(120s)
+  tab = start_drawing(bracket)
+  set_up(tab, x_setting: "0")
+  drill_at(tab, "A", -1230, 1000, ways: (:down, :up))
+  drill_at(tab, "B", -5020, 1000, ways: (:down, :up))
+  crank_to(tab, "X", -3250)
+  crank_to(tab, "Y", 2755)
+  tab.click("Drill hole C")
+  tab.click("Inspect")
+  expect rows(tab, "findings", 5) == [
+    "A −9.800 10.000 2.520 Probe radius",
+    "B −47.700 10.000 0.020 In tolerance",
+    "C −30.300 27.550 0.301 Backlash",
+  ]
+  expect rows(tab, "shares", 3) == [
+    "Crooked vise 0.000 0.000",
+    "Probe radius +2.500 0.000",
+    "Backlash 0.000 0.000",
+    "Zero off the edge 0.000 0.000",
+    "Wrong number 0.000 0.000",
+    "Between divisions +0.020 0.000",
+    "Measured miss +2.520 0.000",
+  ]
+  expect tab.count(css(".cause-radius + .arrow.cause-between:last-child")) == 1
+  expect shares_of(tab, "B") == ["Between divisions −0.020 0.000", "Measured miss −0.020 0.000"]
+  expect shares_of(tab, "C")
+    == ["Backlash −0.300 0.000", "Between divisions 0.000 +0.020", "Measured miss −0.300 +0.020"]
+  expect lessons(tab) == ["Probe radius: A", "Backlash: C"]
+  expect tab.has_text(css(".lessons"), "Set X to +2.5 there, and Y to −2.5.")
+}
+
+test "Wrong number counts from the nearest division" {
+  set_time_limit(120s)
+  tab = inspect_bracket(-1250)
+  expect rows(tab, "findings", 5) == ["A −12.500 10.000 0.180 Wrong number"]
+  expect shares(tab)
+    == ["Wrong number −0.200 0.000", "Between divisions +0.020 0.000", "Measured miss −0.180 0.000"]
+  expect lessons(tab) == ["Wrong number: A"]
+  expect tab.has_text(css(".lessons"), "the X dial showed −12.50 in place of −12.30")
+}
+
+test "a hole is judged against the drawing's own figure" {
+  set_time_limit(120s)
+  expect rows(inspect_bracket(-1245), "findings", 5) == ["A −12.450 10.000 0.130 In tolerance"]
 }

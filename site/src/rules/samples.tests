@@ -13,6 +13,9 @@ pub const bracket = Draft {
   holes: "-12.32, 10\n−47.68, 10.00\n-30, 27.53",
 }
 
+// The way to hole B runs past hole C.
+pub const close_pair = Draft { title: "Close pair", holes: "15, 30\n60, 45\n59.95, 32.90" }
+
 pub fn drawn(draft: Draft) -> Drawing { draft.drawing() else panic("that drawing is refused") }
 
 // Any numbers make a drawing. A hole that's `beside` an earlier one is 3 mm from it at most on one

@@ -2,7 +2,7 @@ import ./draft { Draft }
 import ./inspection { Cause, inspect }
 import ./job { Standard }
 import ./mill { Faults, faults_of }
-import ./samples { Seed, drawn }
+import ./samples { Seed, close_pair, drawn }
 import ./tool { Tool }
 import ./units { Point }
 import ./vise { Tap }
@@ -130,7 +130,7 @@ fn follow_instructor(edit mill: Mill, overshoots: [Overshoot], is_watchful: Bool
 }
 
 test "a hole that lies beside the way to another doesn't lead the instructor in circles" {
-  job = drawn(Draft { title: "Close pair", holes: "15, 30\n60, 45\n59.95, 32.90" })
+  job = drawn(close_pair)
   var mill = Mill(job, faults_of(97))
   follow_instructor(edit mill, [each(10, 20, 100)], each(false, true))
   expect inspect(mill).verdict() == :accepted
