@@ -1,5 +1,5 @@
-import test_tabs { css }
-import ./classroom { open_mill, skip_to_hasty_report, transform_of }
+import test_tabs
+import ./classroom { open_mill, transform_of }
 
 with test_tabs
 
@@ -10,21 +10,6 @@ test "the page opens with the gauge on the left end of a crooked vise" {
 
   // The jaw is 0.133 mm too far back here, and the gauge is 0.1, so it reads 0.033.
   expect transform_of(tab, ".needle") == "rotate(5.94)"
-}
-
-test "the mill and the report fit a phone" {
-  tab = open_mill()
-  tab.resize(360, 740)
-  expect not tab.overflows_horizontally(css("html"))
-  skip_to_hasty_report(tab)
-  expect not tab.overflows_horizontally(css("html"))
-}
-
-test "the handwheels are in sight on a small laptop" {
-  tab = open_mill()
-  tab.resize(1366, 650)
-  axes = tab.bounding_box(css(".axes"))
-  expect axes.y + axes.height <= 650.0
 }
 
 test "random clicks and keys break nothing" {

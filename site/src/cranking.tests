@@ -1,3 +1,4 @@
+// Moving the table by its buttons, its handwheels and the power feed.
 import test_tabs { BrowserTab, css, open_blank_tab, wait }
 import ./classroom { click_times, dials, open_mill, transform_of }
 

@@ -1,3 +1,4 @@
+// The keyboard's shortcuts.
 import test_tabs { css }
 import ./classroom { crank, dials, open_mill, set_up_plate }
 

@@ -1,3 +1,4 @@
+// Sending a drawing in a link, and opening one.
 import test_tabs { BrowserTab, css, open_tab }
 import ./classroom { delete_drawing, enter, open_with, rows, saved_drawings }
 import ./rules/draft { Draft }

@@ -1,3 +1,4 @@
+// The gauge, the mallet, the probe and the drill.
 import test_tabs { css }
 import ./classroom { crank, dials, open_mill, set_up_plate, square_vise, transform_of }
 

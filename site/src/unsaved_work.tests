@@ -1,9 +1,70 @@
-// What's typed in the drawing form isn't lost by a slip.
+// Neither the part in the vise nor what's typed in the drawing form is lost by a slip.
 import test_tabs { BrowserTab, css }
-import ./classroom { open_mill, open_with, saved_drawings }
+import ./classroom {
+  dials, make_plate, open_mill, open_with, saved_drawings, set_up_plate, skip_to_hasty_report,
+  start_job,
+}
 import ./rules/samples { bracket }
 
 with test_tabs
+
+test "the browser asks before a reload throws a setup away" {
+  tab = open_mill()
+  set_up_plate(tab, "−3")
+  tab.reload()
+  expect tab.browser_messages() == ["Leave site?"]
+}
+
+test "any work on a part is asked about before it's left, from every screen" {
+  work = each("Tap back", "Set the X dial to 0", "Set the Y dial to 0")
+  way: List<Text> =
+    each(["Drill"], ["Inspect"], ["Watch it go wrong"], ["Watch it go wrong", "Skip ahead"])
+  tab = open_mill()
+  tab.click(work)
+  for button in way { tab.click(button) }
+  tab.reload()
+  expect tab.browser_messages() == ["Leave site?"]
+}
+
+test "nothing is asked about a fresh mill, a demonstration or a finished part's report" {
+  tab = open_mill()
+  skip_to_hasty_report(tab)
+  tab.reload()
+  tab.click("Tap back")
+  start_job(tab, "Practice plate")
+  tab.reload()
+  make_plate(tab)
+  tab.reload()
+  expect tab.browser_messages() == []
+}
+
+test "looking at the jobs loses no work" {
+  tab = open_mill()
+  tab.click("Crank X +5")
+  tab.click("Jobs")
+  tab.click("Keep working")
+  expect dials(tab) == ["5.00", "0.00"]
+}
+
+test "a second Enter on Jobs doesn't throw the part away" {
+  tab = open_mill()
+  set_up_plate(tab, "−3")
+  tab.press_in("Jobs", "enter")
+  tab.press("enter")
+  expect dials(tab) == ["5.00", "−3.00"]
+}
+
+test "the key that opens a dialog loses no work if it's pressed again" {
+  (button, key) = (each("Jobs", "New part", "Help"), each("enter", "space"))
+  tab = open_mill()
+  tab.click("Crank X +5")
+  tab.click("Inspect")
+  tab.press_in(button, key)
+  tab.press(key)
+  tab.press("escape")
+  tab.click("Drill")
+  expect dials(tab) == ["5.00", "0.00"]
+}
 
 const question = "Throw away what you typed?"
 

@@ -1,3 +1,4 @@
+// The form in which a drawing is typed, and what it refuses.
 import test_tabs { BrowserTab, css }
 import ./classroom { dials, enter, open_mill, open_with, saved_drawings }
 import ./rules/draft { Draft }
@@ -6,22 +7,6 @@ import ./rules/samples { bracket }
 with test_tabs
 
 fn problems(tab: BrowserTab) -> List<Text> { tab.texts(css(".problems p")) }
-
-test "a saved drawing follows the three jobs with its picture, and outlasts a reload" {
-  tab = open_with(bracket)
-  tab.reload()
-  tab.click("Jobs")
-  expect saved_drawings(tab) == ["Bracket", "To pass: within 0.15 mm"]
-  expect tab.texts(css("article:last-child text")) == ["60", "40", "0, 0", "A", "B", "C"]
-  expect tab.is_visible("3 holes, measured from the front right. The probe's radius is 2.5.")
-}
-
-test "a drawing that's entered twice is listed once" {
-  tab = open_with(bracket)
-  enter(tab, Draft { ..bracket, holes: "−12.32,10.0\n\n-47.68, 10\n-30.00, 27.53\n" })
-  tab.click("Save")
-  expect saved_drawings(tab) == ["Bracket", "To pass: within 0.15 mm"]
-}
 
 test "the picture follows what's typed, and a line that can't be read keeps its letter" {
   tab = open_mill()
@@ -97,19 +82,4 @@ test "keys in the form do nothing to the mill, and Escape goes back to Jobs" {
   tab.click("Throw away")
   tab.click("Keep working")
   expect dials(tab) == ["0.00", "0.00"] and tab.is_visible("Raise the gauge")
-}
-
-test "a damaged drawing is left out, and the rest still open, with today's settings and results" {
-  tab = open_with(Draft { ..bracket, title: "Spoiled" })
-  enter(tab, bracket)
-  tab.click("Save")
-  saved = tab.stored(:local, "drawings") else panic("nothing was saved")
-  tab.store(:local, "drawings", saved[20..].utf8_lossy())
-  tab.store(:local, "logbook", `{"has_instructor":false,"best_misses":{"cover":42}}`)
-  tab.reload()
-  tab.click("Jobs")
-  expect saved_drawings(tab) == ["Bracket", "To pass: within 0.15 mm"]
-  expect tab.texts(css(".record"))[1] == "Passed: within 0.042 mm"
-  tab.click("Start the Bracket")
-  expect tab.texts(css(".drawing h2")) == ["Bracket"] and not tab.is_checked("Instructor")
 }

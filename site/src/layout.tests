@@ -1,3 +1,4 @@
+// Everything fits, on a phone and on a laptop. These run in Chromium.
 import test_tabs { BrowserTab, css, wait }
 import ./classroom {
   crank, open_mill, open_with, rows, skip_to_hasty_report, start_drawing, zero_both_dials,
@@ -5,6 +6,21 @@ import ./classroom {
 import ./rules/draft { Draft }
 
 with test_tabs
+
+test "the mill and the report fit a phone" {
+  tab = open_mill()
+  tab.resize(360, 740)
+  expect not tab.overflows_horizontally(css("html"))
+  skip_to_hasty_report(tab)
+  expect not tab.overflows_horizontally(css("html"))
+}
+
+test "the handwheels are in sight on a small laptop" {
+  tab = open_mill()
+  tab.resize(1366, 650)
+  axes = tab.bounding_box(css(".axes"))
+  expect axes.y + axes.height <= 650.0
+}
 
 // Holes in every corner, and five as close as they can be.
 const largest = Draft {

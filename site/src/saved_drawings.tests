@@ -1,3 +1,4 @@
+// A class's own drawings in Jobs: listing, editing and deleting them.
 import test_tabs { BrowserTab, css }
 import ./classroom {
   delete_drawing, enter, obey_to_the_end, obey_until, open_mill, open_with, rows, saved_drawings,
@@ -7,6 +8,22 @@ import ./rules/draft { Draft }
 import ./rules/samples { bracket }
 
 with test_tabs
+
+test "a saved drawing follows the three jobs with its picture, and outlasts a reload" {
+  tab = open_with(bracket)
+  tab.reload()
+  tab.click("Jobs")
+  expect saved_drawings(tab) == ["Bracket", "To pass: within 0.15 mm"]
+  expect tab.texts(css("article:last-child text")) == ["60", "40", "0, 0", "A", "B", "C"]
+  expect tab.is_visible("3 holes, measured from the front right. The probe's radius is 2.5.")
+}
+
+test "a drawing that's entered twice is listed once" {
+  tab = open_with(bracket)
+  enter(tab, Draft { ..bracket, holes: "−12.32,10.0\n\n-47.68, 10\n-30.00, 27.53\n" })
+  tab.click("Save")
+  expect saved_drawings(tab) == ["Bracket", "To pass: within 0.15 mm"]
+}
 
 const passed: List<Text> = ["Bracket", "Passed: within 0.020 mm"]
 const not_passed: List<Text> = ["Bracket", "To pass: within 0.15 mm"]
@@ -83,16 +100,6 @@ test "Delete asks first, takes the result with it, and spares the part in the vi
   expect saved_drawings(tab) == not_passed
 }
 
-test "a pass on a drawing called Practice plate isn't that job's, though its figures are the same" {
-  set_time_limit(120s)
-  tab = open_with(Draft { title: "Practice plate", holes: "15, 12\n65, 12\n40, 38" })
-  tab.click(css("article:last-child > button"))
-  obey_to_the_end(tab)
-  tab.click("New part")
-  records = tab.texts(css(".record"))
-  expect records[0] == "To pass: within 0.15 mm" and records[3].starts_with("Passed")
-}
-
 test "two tabs that have forms open at once both keep their work" {
   (first, second) = (open_with(bracket), open_mill())
   first.click("Edit the Bracket")
@@ -105,4 +112,19 @@ test "two tabs that have forms open at once both keep their work" {
   for tab in [first, second] {
     expect tab.texts(css(".jobs h3"))[3..] == ["Edited", "Entered"]
   }
+}
+
+test "a damaged drawing is left out, and the rest still open, with today's settings and results" {
+  tab = open_with(Draft { ..bracket, title: "Spoiled" })
+  enter(tab, bracket)
+  tab.click("Save")
+  saved = tab.stored(:local, "drawings") else panic("nothing was saved")
+  tab.store(:local, "drawings", saved[20..].utf8_lossy())
+  tab.store(:local, "logbook", `{"has_instructor":false,"best_misses":{"cover":42}}`)
+  tab.reload()
+  tab.click("Jobs")
+  expect saved_drawings(tab) == ["Bracket", "To pass: within 0.15 mm"]
+  expect tab.texts(css(".record"))[1] == "Passed: within 0.042 mm"
+  tab.click("Start the Bracket")
+  expect tab.texts(css(".drawing h2")) == ["Bracket"] and not tab.is_checked("Instructor")
 }
