@@ -1,6 +1,8 @@
 // The best result that Jobs shows for each job and each drawing.
 import test_tabs { css }
-import ./classroom { drill_at, make_plate, obey_to_the_end, open_mill, open_with, set_up_plate }
+import ./classroom {
+  drill_at, make_plate, obey_to_the_end, open_mill, open_with, saved_drawings, set_up, set_up_plate,
+}
 import ./rules/draft { Draft }
 
 with test_tabs
@@ -78,4 +80,32 @@ test "a pass on a drawing called Practice plate isn't that job's, though its fig
   tab.click("New part")
   records = tab.texts(css(".record"))
   expect records[0] == "To pass: within 0.15 mm" and records[3].starts_with("Passed")
+}
+
+test "a drawing keeps its best pass through a worse one, scrap and a reload" {
+  set_time_limit(120s)
+  tab = open_with(Draft { title: "Lid", holes: "15.02, 12" })
+  for (x, verdict, best) in [
+    (1510, "accepted", "0.080"),
+    (1505, "accepted", "0.030"),
+    (1515, "accepted", "0.030"),
+    (1520, "scrap", "0.030"),
+  ] {
+    tab.click("Start the Lid")
+    set_up(tab)
+    drill_at(tab, "A", x, 1200)
+    tab.click("Inspect")
+    expect tab.texts(css(".stamp")) == [verdict]
+    tab.click("New part")
+    expect saved_drawings(tab) == ["Lid", "Passed: within {best} mm"]
+  }
+
+  tab.reload()
+  tab.click("Jobs")
+  expect tab.texts(css(".record")) == [
+    "To pass: within 0.15 mm",
+    "To pass: within 0.12 mm",
+    "To pass: within 0.10 mm",
+    "Passed: within 0.030 mm",
+  ]
 }

@@ -76,7 +76,12 @@ pub fn zero_both_dials(tab: BrowserTab) {
   tab.click("Set the Y dial to 0")
 }
 
+pub fn refusals(tab: BrowserTab) -> List<Text> { tab.texts(css(".notice p")) }
+
 pub fn order(tab: BrowserTab) -> Text { tab.texts(css(".instructor strong"))[0] }
+
+// The order, and the reason under it.
+pub fn advice(tab: BrowserTab) -> List<Text> { tab.texts(css(".instructor :is(strong, span)")) }
 
 // Does what the instructor's words say, knowing nothing else about the mill. To go past a number is
 // to go `overshoot` hundredths past it.

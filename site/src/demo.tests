@@ -1,6 +1,6 @@
 // The two demonstrations: Watch it go wrong, and Watch it done right.
 import test_tabs { becomes_true, css, open_blank_tab, open_tab, wait }
-import ./classroom { dials, open_mill, skip_to_hasty_report, start_drawing }
+import ./classroom { dials, lessons, open_mill, order, skip_to_hasty_report, start_drawing }
 import ./rules/draft { Draft }
 import ./rules/link { link_text }
 import ./rules/samples { Seed, close_pair }
@@ -23,6 +23,24 @@ test "the hasty student's part is scrap, and skipping ahead gives the same repor
   tab.click("Skip ahead")
   wait(30s)
   expect tab.screen() == watched
+}
+
+test "the hasty student gets the lesson on the vise, and the careful one's steps are told in turn" {
+  set_time_limit(120s)
+  tab = open_mill()
+  skip_to_hasty_report(tab)
+  expect lessons(tab)[0] == "Crooked vise: A, B"
+  expect tab.texts(css(".lessons p"))[0]
+    == "The block wasn't square to the table when you zeroed or drilled. Tap the vise straight first, and find the edges afterward."
+  tab.click("Watch it done right")
+  expect order(tab) == "A careful student sweeps, taps, and sweeps again."
+  for next in [
+    "They creep up on each edge until the probe lights.",
+    "They reach every hole from the same side.",
+  ] {
+    said = order(tab)
+    expect becomes_true(60s, () => order(tab) != said) and order(tab) == next
+  }
 }
 
 test "on any drawing, the hasty student's report says what went wrong, and asks for no hole" (

@@ -1,10 +1,10 @@
 // The instructor's advice: on a whole part, and then on the vise, the edges and the holes.
 import test_tabs { BrowserTab, css, open_tab, wait }
 import ./classroom {
-  approach, click_times, crank, crank_to, dial, dials, drill_at, in_hundredths, lessons, obey,
-  obey_to_the_end, obey_until, open_mill, order, rows, saved_drawings, set_up, set_up_bolt_circle,
-  set_up_plate, shares_of, skip_to_hasty_report, square_vise, start_drawing, start_job,
-  zero_both_dials,
+  advice, approach, click_times, crank, crank_to, dial, dials, drill_at, in_hundredths, lessons,
+  obey, obey_to_the_end, obey_until, open_mill, order, refusals, rows, saved_drawings, set_up,
+  set_up_bolt_circle, set_up_plate, shares_of, skip_to_hasty_report, square_vise, start_drawing,
+  start_job, zero_both_dials,
 }
 import ./rules/draft { Draft }
 import ./rules/job { Corner }
@@ -250,14 +250,38 @@ test "a student who comes up to a later hole from the proper side is guided to i
   expect order(tab) == "Drill hole C."
 }
 
+test "a student who goes past a later hole's number is sent to the next in order, until they return" {
+  tab = open_mill()
+  set_up_plate(tab, "−3")
+  approach(tab, 3900, 3700)
+  expect order(tab) == "Hole C: crank X up (+) to 40.00."
+  crank_to(tab, "X", 4005)
+  expect order(tab) == "Hole A: crank X down (−) past 15.00, by 0.5 or more."
+  crank_to(tab, "X", 3950)
+  expect order(tab) == "Hole C: crank X up (+) to 40.00."
+}
+
+test "a hole that's between divisions is called for on the nearest ones, and is drilled only once" {
+  set_time_limit(120s)
+  tab = start_drawing(Draft { title: "Lid", holes: "15.02, 12" })
+  set_up(tab)
+  approach(tab, 1500, 1200)
+  expect advice(tab) == [
+    "Drill hole A.",
+    "Both dials are on the divisions nearest to the drawing, and the play is taken up.",
+  ]
+  tab.click("Drill hole A")
+  expect tab.is_disabled("All drilled")
+  tab.press("d")
+  expect refusals(tab) == ["Every hole is drilled. Take the part to inspection."]
+}
+
 // Its probe is the fattest, so a forgotten radius costs 5 mm.
 const lid = Draft { title: "Lid", probe_radius: 5000 }
 
 fn obey_while_told_to_crank(tab: BrowserTab) {
   while order(tab).contains("crank") { obey(tab) }
 }
-
-fn advice(tab: BrowserTab) -> List<Text> { tab.texts(css(".instructor :is(strong, span)")) }
 
 test "a hole that would cut into another isn't called for, and can be made with the dials put right" {
   set_time_limit(120s)

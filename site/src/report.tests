@@ -365,6 +365,19 @@ test "a dial that was set inside the play gets its own warning, since neither wa
   expect tab.has_text(css(".lessons"), "Don't ease the X wheel back") == is_warned
 }
 
+test "a dial that's set past the first glow gets the lesson on a clean touch" {
+  tab = open_mill()
+  touch_left_edge(tab)
+  crank(tab, "X", 50)
+  finish_setting_up(tab, "−3")
+  drill_at(tab, "A", 1500, 1200)
+  tab.click("Inspect")
+  expect rows(tab, "findings", 5) == ["A 15.500 12.000 0.500 Zero off the edge"]
+  expect tab.texts(css(".lessons p")) == [
+    "A dial wasn't set from a clean touch on a datum edge. Creep up until the lamp first lights, and set it there.",
+  ]
+}
+
 test "a forgotten radius and a reversal get their lessons, and Between divisions gets none" {
   set_time_limit(120s)
   tab = start_drawing(bracket)

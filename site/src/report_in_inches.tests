@@ -1,8 +1,8 @@
 // The report's switch between millimeters and inches.
 import test_tabs { BrowserTab, css, open_tab }
 import ./classroom {
-  inspect_bracket, lessons, make_plate, open_mill, open_with, rows, saved_drawings, shares,
-  skip_to_hasty_report,
+  drill_at, inspect_bracket, lessons, make_plate, open_mill, open_with, rows, saved_drawings,
+  set_up_plate, shares, skip_to_hasty_report,
 }
 import ./rules/draft { Draft }
 import ./rules/samples { bracket }
@@ -38,6 +38,20 @@ test "a reversal is measured in inches, and its lesson stays in millimeters" {
   expect shares(tab) == ["Backlash +0.0118 +0.0157", "Measured miss +0.0118 +0.0157"]
   expect tab.texts(css(".stamp")) == ["scrap"] and lessons(tab) == ["Backlash: C"]
   expect tab.has_text(css(".lessons"), "This mill has 0.30 of play in X and 0.40 in Y.")
+}
+
+test "a wrong number on both dials has the same lesson in either unit" {
+  tab = open_mill()
+  set_up_plate(tab, "−3")
+  drill_at(tab, "A", 1520, 1170)
+  tab.click("Inspect")
+  lesson = "When the drill went in for hole A, the X dial showed 15.20 in place of 15.00, and the Y dial showed 11.70 in place of 12.00."
+  expect rows(tab, "findings", 5) == ["A 15.200 11.700 0.361 Wrong number"]
+  expect tab.texts(css(".lessons p")) == [lesson]
+  tab.click("Inches")
+  expect rows(tab, "findings", 5) == ["A 0.5984 0.4606 0.0142 Wrong number"]
+  expect shares(tab) == ["Wrong number +0.0079 −0.0118", "Measured miss +0.0079 −0.0118"]
+  expect tab.texts(css(".lessons p")) == [lesson]
 }
 
 test "switching keeps the traced hole and the exaggeration" {

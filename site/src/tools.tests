@@ -1,6 +1,8 @@
 // The gauge, the mallet, the probe and the drill.
 import test_tabs { css }
-import ./classroom { crank, dials, open_mill, set_up_plate, square_vise, transform_of }
+import ./classroom {
+  crank, crank_to, dials, open_mill, refusals, set_up_plate, square_vise, transform_of,
+}
 
 with test_tabs
 
@@ -94,4 +96,24 @@ test "the mallet and the chips show only for a tap or a hole, with the sound on"
   crank(tab, "Y", 1500)
   tab.click("Drill hole A")
   expect tab.count(css(".swarf")) > 0
+}
+
+test "the mill says why it won't swing the vise, drill, or lower the probe" {
+  tab = open_mill()
+  for _ in 0..6 {
+    tab.click("Knock back")
+    expect refusals(tab) == []
+  }
+
+  expect tab.texts(css(".gauge-reading")) == ["+0.17"]
+  tab.click("Knock back")
+  expect refusals(tab) == ["The vise is against its bolt, and won't swing any further."]
+  expect tab.texts(css(".gauge-reading")) == ["+0.17"]
+  tab.press("d")
+  expect refusals(tab) == ["That takes a different tool."]
+  tab.click("Find the edges")
+  crank_to(tab, "X", 2000)
+  crank_to(tab, "Y", -3000)
+  tab.click("Lower the probe")
+  expect refusals(tab) == ["The probe would land on the block. Move it clear first."]
 }
