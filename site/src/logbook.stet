@@ -1,6 +1,7 @@
 // What the browser remembers between evenings.
 import json { Json }
 import storage
+import ./rules/best_result
 import ./rules/inspection { Report }
 import ./rules/job { Drawing, Job, Standard }
 import ./rules/shelf { Shelf, read_shelf, saved_text }
@@ -14,10 +15,12 @@ data Logbook {
 
 Logbook is Json
 
-// Saved text may be damaged, so a miss that no accepted part could have is ignored.
 fn Logbook.best_miss(self, job: Standard) -> Int? {
-  miss = try @best_misses.get(job.name)
-  if 0 <= miss <= job.tolerance { miss } else { none }
+  best_result.trusted(@best_misses.get(job.name), job.tolerance)
+}
+
+fn Logbook.record(edit self, job: Standard, miss: Int) {
+  @best_misses[job.name] = best_result.after_pass(@best_misses.get(job.name), miss, job.tolerance)
 }
 
 live saved = storage.slot("logbook", Logbook {})
@@ -52,5 +55,5 @@ pub fn record(report: Report) {
   if report.verdict() != :accepted { return }
   miss = report.worst()?.miss.length() else return
   job = report.job.standard else return @drawings.change(kept => kept.record(report.job, miss))
-  @saved.change(book => book.best_misses[job.name] = min(miss, book.best_miss(job) else miss))
+  @saved.change(book => book.record(job, miss))
 }

@@ -1,8 +1,9 @@
 // The drawings that a browser keeps, each with its best result.
 import json { Json }
+import ./best_result
 import ./job { Drawing, Job }
 
-// `best_miss` is the worst miss on the best accepted part, in microns.
+// `best_miss` is the best result as it was saved, which may be damaged.
 pub data Entry { drawing: Drawing, best_miss: Int? = none }
 pub Entry is Json { is_saved = true }
 
@@ -21,10 +22,8 @@ fn Shelf.find(self, job: Job) -> Int? { @entries.find_where(entry => entry.drawi
 
 pub fn Shelf.has(self, job: Job) -> Bool { @find(job) is not none }
 
-// Saved text may be damaged, so a miss that no accepted part could have is ignored.
 pub fn Shelf.best_miss(self, job: Job) -> Int? {
-  miss = try @entries[try @find(job)].best_miss
-  if 0 <= miss <= job.tolerance { miss } else { none }
+  best_result.trusted(@entries[try @find(job)].best_miss, job.tolerance)
 }
 
 pub fn Shelf.add(edit self, drawing: Drawing) {
@@ -74,7 +73,7 @@ pub fn Shelf.record(edit self, job: Job, miss: Int) {
   }
 
   index = @find(job) else return
-  @entries[index].best_miss = min(miss, @best_miss(job) else miss)
+  @entries[index].best_miss = best_result.after_pass(@entries[index].best_miss, miss, job.tolerance)
 }
 
 // Each drawing is saved on a line of its own, so that damage to one spares the rest.
