@@ -1,9 +1,7 @@
 // The inspection report's two pictures.
-import ../logbook
-import ../rules/inches { in_inches, inch_text }
 import ../rules/inspection { Finding, Report }
 import ../rules/job { drill_radius, hole_name }
-import ../rules/units { Axis, Point, in_mm, mm_text }
+import ../rules/units { Axis, Point, in_mm }
 import ./ironwork { DatumMark, Metals, has_letters_inside }
 
 // The whole part, with each miss multiplied by `times`.
@@ -90,14 +88,10 @@ fn running_totals(finding: Finding) -> List<Point> {
 }
 
 // One hole's causes as arrows, laid tip to tail from its proper place to where it was measured.
-pub view MissPlot(finding: Finding, tolerance: Int) {
+// `allowed` is its tolerance, as that's printed.
+pub view MissPlot(finding: Finding, allowed: Str) {
   live stops = running_totals(finding)
-  live frame = frame_around(@stops, tolerance)
-  live allowed = if logbook.shows_inches {
-    "{inch_text(in_inches(finding).tolerance)} in"
-  } else {
-    "{mm_text(tolerance)} mm"
-  }
+  live frame = frame_around(@stops, finding.tolerance)
 
   <svg
     class="miss-plot"
@@ -106,7 +100,7 @@ pub view MissPlot(finding: Finding, tolerance: Int) {
     aria-label="The causes of the miss, as arrows"
   >
     <g transform="translate({@frame.x(Point {})} {@frame.y(Point {})})">
-      <circle class="tolerance" r={F64(tolerance) * @frame.scale}/>
+      <circle class="tolerance" r={F64(finding.tolerance) * @frame.scale}/>
       <path class="crosshair" d="M-500 0H500 M0 -300V300"/>
     </g>
     <circle class="measured" cx={@frame.x(finding.miss)} cy={@frame.y(finding.miss)} r="5"/>
@@ -118,7 +112,7 @@ pub view MissPlot(finding: Finding, tolerance: Int) {
       }
     }
   </svg>
-  <p>"The green circle is the {@allowed} allowed. The dot is the hole's real center."</p>
+  <p>"The green circle is the {allowed} allowed. The dot is the hole's real center."</p>
 }
 
 view Arrow(frame: Frame, from: Point, amount: Point) {

@@ -1,7 +1,6 @@
 // The inspection report.
 import ../demo
 import ../logbook
-import ../rules/inches { in_inches, inch_text }
 import ../rules/inspection { Cause, Finding, Report, inspect, measure }
 import ../rules/job { Job, hole_name }
 import ../rules/mill { Hole, Mill }
@@ -9,6 +8,7 @@ import ../rules/units { Axis, division, mm, mm_text, setting_text }
 import ../shop
 import ./advice { direction }
 import ./plots { MissPlot, PartPlot }
+import ./printed_lengths { printed_lengths }
 import ./report_tables { CauseName, FindingsTable, SharesTable }
 
 // `children` are the buttons for what to do next.
@@ -79,12 +79,7 @@ view Measurements(report: Report, worst: Finding) {
   // A miss that spoils a part is often too small to see, so it starts out about 5 mm long.
   var times = if worst.is_good { 1 } else { (5 * mm / worst.miss.length()).clamp(1, 20) }
   live finding = report.findings.first_where(found => found.target == @chosen) else worst
-  live wanted = if logbook.shows_inches {
-    place = in_inches(@finding).wanted
-    "X {inch_text(place.x)}, Y {inch_text(place.y)}"
-  } else {
-    "X {mm_text(@finding.wanted.x)}, Y {mm_text(@finding.wanted.y)}"
-  }
+  live lengths = printed_lengths(@finding)
 
   <div class="measurements">
     <section>
@@ -105,9 +100,11 @@ view Measurements(report: Report, worst: Finding) {
       <FindingsTable report={report} chosen={@chosen} on.choose={@chosen = value}/>
     </section>
     <section class="traced">
-      <h3>"Hole {hole_name(@finding.target)}, wanted at {@wanted}"</h3>
-      <MissPlot finding={@finding} tolerance={report.job.tolerance}/>
-      <SharesTable finding={@finding}/>
+      <h3>
+        "Hole {hole_name(@finding.target)}, wanted at X {@lengths.wanted.x}, Y {@lengths.wanted.y}"
+      </h3>
+      <MissPlot finding={@finding} allowed={@lengths.tolerance}/>
+      <SharesTable lengths={@lengths}/>
     </section>
   </div>
 }

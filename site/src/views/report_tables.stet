@@ -1,38 +1,27 @@
-// The inspection report's two tables. In millimeters they print every micron, so that the columns
-// add up as shown. Inches are rounded so that they do too.
+// The inspection report's two tables.
 import fields
 import extra/data_table
-import ../logbook
-import ../rules/inches { in_inches, inch_text, signed_inch_text }
-import ../rules/inspection { Cause, Finding, Report, Share }
+import ../rules/inspection { Cause, Finding, Report }
 import ../rules/job { hole_name }
-import ../rules/units { Point, mm_text, signed_mm_text }
+import ./printed_lengths { PrintedLengths, printed_lengths }
 
 pub data FindingRow { target: Int, name: Text, x: Text, y: Text, miss: Text, blame: Cause? }
 pub FindingRow is fields.Fields
 
-fn finding_row(finding: Finding, shows_inches: Bool) -> FindingRow {
-  texts = if shows_inches {
-    figures = in_inches(finding)
-    [figures.landed.x, figures.landed.y, figures.distance].map(inch_text)
-  } else {
-    [finding.landed.x, finding.landed.y, finding.miss.length()].map(
-      length => mm_text(length, places: 3)
-    )
-  }
-
+fn finding_row(finding: Finding) -> FindingRow {
+  lengths = printed_lengths(finding)
   FindingRow {
     target: finding.target,
     name: hole_name(finding.target),
-    x: texts[0],
-    y: texts[1],
-    miss: texts[2],
+    x: lengths.landed.x,
+    y: lengths.landed.y,
+    miss: lengths.distance,
     blame: finding.main_cause(),
   }
 }
 
 pub view FindingsTable(report: Report, chosen: Int, on.choose: Int) {
-  live rows = report.findings.map(finding => finding_row(finding, logbook.shows_inches))
+  live rows = report.findings.map(finding_row)
   live columns = [
     data_table.column("name", "Hole", sortable: false),
     data_table.column("x", "Real X", sortable: false, numeric: true),
@@ -68,22 +57,13 @@ pub view FindingsTable(report: Report, chosen: Int, on.choose: Int) {
 pub data ShareRow { cause: Cause?, x: Text, y: Text }
 pub ShareRow is fields.Fields
 
-fn share_rows(shares: [Share], miss: Point, text: fn(Int) -> Text) -> List<ShareRow> {
-  shares.map(share => ShareRow {
-    cause: share.cause,
-    x: text(share.amount.x),
-    y: text(share.amount.y),
-  }) + [ShareRow { cause: none, x: text(miss.x), y: text(miss.y) }]
+fn share_rows(lengths: PrintedLengths) -> List<ShareRow> {
+  lengths.shares.map(((cause, amount)) => ShareRow { cause, x: amount.x, y: amount.y })
+    + [ShareRow { cause: none, x: lengths.miss.x, y: lengths.miss.y }]
 }
 
-pub view SharesTable(finding: Finding) {
-  live rows = if logbook.shows_inches {
-    figures = in_inches(finding)
-    share_rows(figures.shares, figures.miss, signed_inch_text)
-  } else {
-    share_rows(finding.shares, finding.miss, amount => signed_mm_text(amount, places: 3))
-  }
-
+pub view SharesTable(lengths: PrintedLengths) {
+  live rows = share_rows(lengths)
   live columns = [
     data_table.column("cause", "Cause", sortable: false),
     data_table.column("x", "In X", sortable: false, numeric: true),
