@@ -134,6 +134,15 @@ spec fn is_measurement(job: Job, hole: Hole, found: Finding) -> Bool {
     and found.tolerance == job.tolerance
 }
 
+// Between divisions isn't listed for a drawing that has no such figure, and then has no share.
+pub fn Finding.share_of(self, cause: Cause) -> Point {
+  claim every share in @shares {
+    if share.cause == cause { result == share.amount }
+  }
+
+  @shares.first_where(share => share.cause == cause)?.amount else Point {}
+}
+
 spec fn has_share(finding: Finding, cause: Cause) -> Bool {
   any share in finding.shares { share.cause == cause and share.amount != Point {} }
 }
@@ -275,6 +284,11 @@ pub fn Report.verdict(self) -> Verdict {
 
   if @findings.any(finding => not finding.is_good) { return :scrap }
   if @findings.size == @job.targets.size { :accepted } else { :unfinished }
+}
+
+// None if that hole hasn't been drilled.
+pub fn Report.finding(self, target: Int) -> Finding? {
+  @findings.first_where(found => found.target == target)
 }
 
 pub fn Report.worst(self) -> Finding? {

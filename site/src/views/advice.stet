@@ -6,14 +6,11 @@ import ../rules/student { Student }
 import ../rules/tool { Tool }
 import ../rules/units { mm_text, setting_text }
 import ./notice { explain }
+import ./wording { direction, touch_settings }
 
 pub data Advice { order: Text, reason: Text }
 
 fn say(order: Str, reason: Str) -> Advice { Advice { order, reason } }
-
-pub fn direction(way: Int) -> Str {
-  if way > 0 { "up (+)" } else { "down (−)" }
-}
 
 pub fn advice(mill: Mill, step: Step) -> Advice {
   datum = mill.job.datum
@@ -90,8 +87,7 @@ pub fn advice(mill: Mill, step: Step) -> Advice {
     )
     :drill => say("Drill hole {hole}.", "Both dials match the drawing, and the play is taken up.")
     :cannot_drill(refusal) => {
-      x = setting_text(mill.job.touch_position(:x))
-      y = setting_text(mill.job.touch_position(:y))
+      (x, y) = touch_settings(mill.job)
       say(
         "Hole {hole} can't be drilled here.",
         "{explain(refusal)} X should read {x} and Y {y} at the touch.",

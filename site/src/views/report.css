@@ -34,11 +34,6 @@ h3 { margin: 0; font-size: 1rem }
 .units { gap: 8px; color: inherit; font-size: 1rem }
 .units-note { margin: -4px 0; color: var(--muted-foreground); font-size: 0.87rem }
 
-.lessons { display: grid; grid-template-columns: repeat(auto-fit, minmax(200px, 1fr)); gap: 10px 28px; margin: 0; padding: 0 0 14px; border-bottom: 1px solid var(--border); list-style: none }
-.lessons:not(:has(li)) { display: none }
-.lessons li, .lessons p { margin: 0 }
-.lessons p { font-size: 0.9rem; line-height: 1.4 }
-
 .measurements { display: grid; grid-template-columns: repeat(auto-fit, minmax(min(100%, 380px), 1fr)); gap: 20px 32px }
 section { display: grid; grid-template-columns: minmax(0, 1fr); align-content: start; gap: 5px }
 label { display: flex; gap: 12px; align-items: center; min-height: 28px; color: var(--muted-foreground); font-size: 0.87rem; font-weight: 400 }

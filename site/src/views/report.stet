@@ -1,15 +1,14 @@
 // The inspection report.
 import ../demo
 import ../logbook
-import ../rules/inspection { Cause, Finding, Report, inspect, measure }
-import ../rules/job { Job, hole_name }
-import ../rules/mill { Hole, Mill }
-import ../rules/units { Axis, division, mm, mm_text, setting_text }
+import ../rules/inspection { Finding, Report, inspect }
+import ../rules/job { hole_name }
+import ../rules/units { mm }
 import ../shop
-import ./advice { direction }
+import ./lessons { Lessons }
 import ./plots { MissPlot, PartPlot }
 import ./printed_lengths { printed_lengths }
-import ./report_tables { CauseName, FindingsTable, SharesTable }
+import ./report_tables { FindingsTable, SharesTable }
 
 // `children` are the buttons for what to do next.
 pub view Inspection(children: view()) {
@@ -78,7 +77,7 @@ view Measurements(report: Report, worst: Finding) {
 
   // A miss that spoils a part is often too small to see, so it starts out about 5 mm long.
   var times = if worst.is_good { 1 } else { (5 * mm / worst.miss.length()).clamp(1, 20) }
-  live finding = report.findings.first_where(found => found.target == @chosen) else worst
+  live finding = report.finding(@chosen) else worst
   live lengths = printed_lengths(@finding)
 
   <div class="measurements">
@@ -107,60 +106,4 @@ view Measurements(report: Report, worst: Finding) {
       <SharesTable lengths={@lengths}/>
     </section>
   </div>
-}
-
-view Lessons(report: Report) {
-  <ul class="lessons">
-    for cause in Cause.all {
-      spoiled = report.spoiled_by(cause)
-      first = spoiled.first() else continue
-      <li>
-        <h3><CauseName cause={cause}/>": {spoiled.map(hole_name).join(", ")}"</h3>
-        <p>{cure(cause, shop.machine, first)}</p>
-      </li>
-    }
-  </ul>
-}
-
-// A lesson takes its numbers and directions from one hole, as its dials were when it was drilled.
-fn cure(cause: Cause, mill: Mill, target: Int) -> Text {
-  hole = mill.holes.first_where(drilled => drilled.target == target)
-    else panic("a lesson names only drilled holes")
-  match cause {
-    :vise => "The block wasn't square to the table when you zeroed or drilled. Tap the vise straight first, and find the edges afterward."
-    :radius => {
-      x = setting_text(mill.job.touch_position(:x))
-      y = setting_text(mill.job.touch_position(:y))
-      "At a touch, the spindle is still one radius outside the block. Set X to {x} there, and Y to {y}."
-    }
-    :backlash => cure_for_play(mill, hole)
-    :edge => "A dial wasn't set from a clean touch on a datum edge. Creep up until the lamp first lights, and set it there."
-    :dialing => {
-      slips = Axis.all.filter_map(axis => wrong_number(mill.job, hole, axis))
-      "When the drill went in for hole {hole_name(target)}, {slips.join(", and ")}."
-    }
-    :between => panic("that's nobody's mistake, and has no lesson")
-  }
-}
-
-fn cure_for_play(mill: Mill, hole: Hole) -> Text {
-  (x, y) = (mm_text(mill.x.play * division), mm_text(mill.y.play * division))
-  x_way = direction(hole.x_zero.way(:x, mill.x.play))
-  y_way = direction(hole.y_zero.way(:y, mill.y.play))
-  var text = "This mill has {x} of play in X and {y} in Y."
-  text += " Come to every hole or new zero the way you found the edges: X {x_way} and Y {y_way}."
-  for axis in Axis.all {
-    if 0 < hole.zero(axis).pose.slack(axis) < mill.slide(axis).play * division {
-      text += " Don't ease the {axis.label} wheel back before you set its dial."
-    }
-  }
-
-  text
-}
-
-fn wrong_number(job: Job, hole: Hole, axis: Axis) -> Text? {
-  slip = measure(job, hole).shares[Int(Cause.dialing)].amount.along(axis)
-  if slip == 0 { return none }
-  shown = hole.zero(axis).reading_at(hole.pose, axis)
-  "the {axis.label} dial showed {mm_text(shown)} in place of {mm_text(shown - slip)}"
 }

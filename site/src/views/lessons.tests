@@ -1,6 +1,7 @@
 import ../classroom { in_hundredths }
 import ../rules/bench { dial_to, move_table, touch, worn_mill }
-import ../rules/units { Point }
+import ../rules/inspection { measure }
+import ../rules/units { mm }
 import ../rules/zero { Preset }
 
 type Millimeters = Int where -20 <= it <= 20
@@ -50,7 +51,8 @@ test "doing as a lesson says clears its cause, however the dials were set" (x: H
   var retry = ready_to_drill(x, y)
   first = drilled(retry)
   hole = first.holes[0]
-  (on_play, on_numbers) = (cure(:backlash, first, hole.target), cure(:dialing, first, hole.target))
+  finding = measure(first.job, hole)
+  (on_play, on_numbers) = (lesson(:backlash, first, finding), lesson(:dialing, first, finding))
   for axis in Axis.all {
     way = if on_play.contains("{axis.label} up (+)") { 1 } else { -1 }
     var number = retry.readings().along(axis)
