@@ -3,6 +3,7 @@ import ../demo
 import ../logbook
 import ../rules/inspection { Finding, Report, inspect }
 import ../rules/job { hole_name }
+import ../rules/student { Student }
 import ../rules/units { mm }
 import ../shop
 import ./lessons { Lessons }
@@ -14,19 +15,13 @@ import ./report_tables { FindingsTable, SharesTable }
 pub view Inspection(children: view()) {
   live report = inspect(shop.machine)
   live verdict = @report.verdict()
-  live has_missed_block = demo.student == :hasty and @report.findings.is_empty()
+  live summary = summarize(@report, demo.student)
 
   <main class="report light">
     <header>
       <div>
         <p class="eyebrow">"Inspection report · {@report.job.title} · Mill {shop.mill_number}"</p>
-        <h2>
-          if @has_missed_block {
-            "The hasty student missed the block."
-          } else {
-            "{summary(@report)}"
-          }
-        </h2>
+        <h2>{@summary.heading}</h2>
       </div>
       <p class="stamp stamp-{@verdict.name}">{@verdict.name}</p>
       <label class="units">
@@ -48,27 +43,35 @@ pub view Inspection(children: view()) {
     if @report.worst() is some(worst) {
       <Lessons report={@report}/>
       <Measurements report={@report} worst={worst}/>
-    } else if @has_missed_block {
-      <p class="muted">
-        "They forgot the probe's radius when they set the dials, so the drill was off the block at every hole."
-      </p>
-    } else {
-      <p class="muted">
-        "Drill at least one hole, and the inspector will measure it from the block's true edges."
-      </p>
     }
+    if @summary.note is some(note) { <p class="muted">{note}</p> }
   </main>
 }
 
-fn summary(report: Report) -> Text {
+// A report that has no hole to show says why, in its `note`.
+data Summary { heading: Text, note: Text? = none }
+
+// `student` is the imaginary one who made the part, if this is a demonstration.
+fn summarize(report: Report, student: Student?) -> Summary {
   (drilled, total) = (report.findings.size, report.job.targets.size)
   misplaced = report.findings.count(finding => not finding.is_good)
   match report.verdict() {
-    :accepted if total == 1 => "The hole is where the drawing wants it."
-    :accepted => "All {total} holes are where the drawing wants them."
-    :scrap => "{misplaced.with_noun("hole is", "holes are")} out of place, of {drilled} drilled."
-    :unfinished if drilled == 0 => "There's nothing to measure yet."
-    :unfinished => "Good so far, with {total - drilled} still to drill."
+    :accepted if total == 1 => Summary { heading: "The hole is where the drawing wants it." }
+    :accepted => Summary { heading: "All {total} holes are where the drawing wants them." }
+    :scrap => Summary {
+      heading: "{misplaced.with_noun("hole is", "holes are")} out of place, of {drilled} drilled.",
+    }
+    :unfinished if drilled > 0 => Summary {
+      heading: "Good so far, with {total - drilled} still to drill.",
+    }
+    :unfinished if student == :hasty => Summary {
+      heading: "The hasty student missed the block.",
+      note: "They forgot the probe's radius when they set the dials, so the drill was off the block at every hole.",
+    }
+    :unfinished => Summary {
+      heading: "There's nothing to measure yet.",
+      note: "Drill at least one hole, and the inspector will measure it from the block's true edges.",
+    }
   }
 }
 
