@@ -8,7 +8,7 @@ import ./rules/mill { faults_of }
 import ./rules/units { Axis }
 import ./shop { Stage }
 import ./views/axis_panel { AxisPanel }
-import ./views/drawing { Drawing }
+import ./views/drawing { DrawingPanel }
 import ./views/help { Help }
 import ./views/instructor { Commentary, Instructor }
 import ./views/job_board { JobBoard }
@@ -131,7 +131,7 @@ view Workshop() {
     </div>
     <div class="bench" inert={demo.is_on}>
       <ToolPanel/>
-      <Drawing/>
+      <DrawingPanel/>
     </div>
   </main>
 }

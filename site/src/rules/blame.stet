@@ -1,7 +1,6 @@
 // Which causes the report has to blame for a misplaced hole. This file is only for proofs.
 import ./inspection { Cause, Share }
-import ./mill { squared_distance }
-import ./units { Point }
+import ./units { Point, squared_distance }
 
 // The square of the miss that's left once a share is cured.
 spec fn left_by_cure(share: Share, miss: Point) -> Int { squared_distance(share.amount, miss) }

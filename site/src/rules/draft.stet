@@ -2,7 +2,7 @@
 import unicode
 import ./job {
   Corner, Depth, Drawing, Job, ProbeRadius, Tolerance, Width, are_crowded, is_title, is_well_inside,
-  least_tolerance, most_holes,
+  least_drawing_tolerance, most_holes,
 }
 import ./units { Point, hundredth, mm, mm_text }
 
@@ -63,7 +63,7 @@ fn Draft.read_depth(self) -> Depth? { Depth.of(try read_figure(@depth)) }
 
 fn Draft.read_tolerance(self) -> Tolerance? {
   tolerance = try read_figure(@tolerance)
-  if tolerance >= least_tolerance { Tolerance.of(tolerance) } else { none }
+  if tolerance >= least_drawing_tolerance { Tolerance.of(tolerance) } else { none }
 }
 
 // One for each line that isn't blank. A line that can't be read still takes a letter.

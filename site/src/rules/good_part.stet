@@ -1,8 +1,8 @@
 // What makes a part good, going only by where its holes are, and the proof that the mill gives each
 // of those holes the right letter.
 import ./job { Job, are_crowded }
-import ./mill { Hole, Mill, squared_distance }
-import ./units { Point }
+import ./mill { Hole, Mill }
+import ./units { Point, squared_distance }
 
 spec fn is_in_tolerance(job: Job, place: Point, target: Int) -> Bool {
   squared_distance(job.targets[target], place) <= job.tolerance * job.tolerance

@@ -5,9 +5,9 @@ import ./good_part {
   good_part_has_right_letters, hits, is_good_part, right_letters_make_a_good_part,
 }
 import ./job { Job }
-import ./mill { Hole, Mill, squared_distance }
+import ./mill { Hole, Mill }
 import ./shares { due_share, has_due_shares, number_to_dial }
-import ./units { Axis, Point, division }
+import ./units { Axis, Point, division, squared_distance }
 import ./vise
 import ./zero { Pose, Zero, true_place }
 

@@ -23,7 +23,7 @@ pub const edge_margin = 4 * mm
 pub const hole_spacing = 7 * mm
 pub const most_holes = 12
 
-pub const least_tolerance = 150
+pub const least_drawing_tolerance = 150
 
 pub const probe_radii = [2000, 2500, 3000, 5000]
 
@@ -53,7 +53,7 @@ pub Job is Json
 // A job that a class has entered. A hole can be between divisions, so it needs more tolerance than
 // the finest of the page's own.
 pub type Drawing = Job
-  where it.standard is none and is_title(it.title) and it.tolerance >= least_tolerance
+  where it.standard is none and is_title(it.title) and it.tolerance >= least_drawing_tolerance
 
 pub fn is_title(text: Str) -> Bool { text.char_count() <= 40 and unicode.trim(text) != "" }
 
@@ -91,7 +91,7 @@ pub table Standard | title: Str | width: Int | depth: Int | datum: Corner | prob
   flange | "Bolt circle"    | 70 * mm | 56 * mm | :back_right | 2 * mm | 100
 }
 
-pub table lesson(standard: Standard) -> Str {
+pub table description(standard: Standard) -> Str {
   :plate  => "Three holes on round numbers. Sooner or later, you'll have to reverse."
   :cover  => "Measured from the back edge, so Y runs negative. The probe is fatter."
   :flange => "Six holes, both wheels reverse, and there's little room for error."

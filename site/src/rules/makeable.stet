@@ -1,8 +1,8 @@
 // What can be relied on in any drawing that the page accepts. This file is only for proofs.
 import ./job { Drawing, Job }
 import ./method { is_clean_touch, is_on_number, next_hole, next_step }
-import ./mill { Mill, squared_distance }
-import ./units { Axis, Point }
+import ./mill { Mill }
+import ./units { Axis, Point, squared_distance }
 import ./vise
 import ./zero { Pose, true_place }
 

@@ -4,7 +4,7 @@ import ./job { Job, drill_radius, squared_gap }
 import ./slide { Slide, follows_its_wheel }
 import ./sweep { Sample, Sweep, extended }
 import ./tool { Obstacle, Tool }
-import ./units { Axis, Point, division }
+import ./units { Axis, Point, division, squared_distance }
 import ./vise { Tap }
 import ./zero { Pose, Preset, Zero, is_near_touch, true_place, was_set }
 
@@ -100,10 +100,6 @@ pub type Mill {
     squared_gap(@job, x, y) == 0
       and every earlier in @holes[..at] { not overlaps(@job, earlier, x, y) }
   }
-
-pub spec fn squared_distance(from: Point, to: Point) -> Int {
-  (to.x - from.x) * (to.x - from.x) + (to.y - from.y) * (to.y - from.y)
-}
 
 // A tie goes to the earlier letter.
 spec fn is_nearest_undrilled(job: Job, drilled: [Hole], place: Point, target: Int) -> Bool {

@@ -84,16 +84,18 @@ pub proof fn only_real_mistakes_have_a_share(job: Job, hole: Hole, found: Findin
   claim if dial.pose.slack(axis) == hole.pose.slack(axis) { listed(found, :backlash, axis) == 0 }
   claim if past_number(job, hole, axis) == 0 { listed(found, :dialing, axis) == 0 }
 
-  // After a clean touch, a dial's setting and its number are never listed as mistakes that cancel.
-  spec is_clean_touch =
+  // At an exact touch, the spindle is one radius from the edge, to the micron.
+  spec is_exact_touch =
     dial.basis == :edge and true_place(job, dial.pose, axis) == proper_setting(job, axis)
   spec (radius, edge) = (listed(found, :radius, axis), listed(found, :edge, axis))
-  claim if is_clean_touch and radius + edge + listed(found, :dialing, axis) == 0 {
+
+  // After one, a dial's setting and its number are never listed as mistakes that cancel.
+  claim if is_exact_touch and radius + edge + listed(found, :dialing, axis) == 0 {
     radius == 0 and edge == 0
   }
 
-  // Nor is a clean touch called off the edge, whichever of its three numbers the dial was set to.
-  claim if is_clean_touch and (dial.reading == 0 or dial.reading.abs() == job.probe_radius) {
+  // Nor is an exact touch called off the edge, whichever of its three numbers the dial was set to.
+  claim if is_exact_touch and (dial.reading == 0 or dial.reading.abs() == job.probe_radius) {
     edge == 0
   }
 }

@@ -40,6 +40,11 @@ pub fn Point.length(self) -> Int {
   if squared == 0 { 0 } else { (squared - 1).isqrt() + 1 }
 }
 
+// This is for claims, and so shares no arithmetic with the code that they check.
+pub spec fn squared_distance(from: Point, to: Point) -> Int {
+  (to.x - from.x) * (to.x - from.x) + (to.y - from.y) * (to.y - from.y)
+}
+
 pub fn in_mm(microns: Int) -> F64 { F64(microns) / 1000.0 }
 
 // Millimeters with a true minus sign, which is left off whatever rounds to zero.

@@ -5,7 +5,7 @@ import ../rules/mill { Mill }
 import ../rules/student { Student }
 import ../rules/tool { Tool }
 import ../rules/units { mm_text, setting_text }
-import ./notice { explain }
+import ./notice { refusal_text }
 import ./wording { direction, touch_settings }
 
 pub data Advice { order: Text, reason: Text }
@@ -90,7 +90,7 @@ pub fn advice(mill: Mill, step: Step) -> Advice {
       (x, y) = touch_settings(mill.job)
       say(
         "Hole {hole} can't be drilled here.",
-        "{explain(refusal)} X should read {x} and Y {y} at the touch.",
+        "{refusal_text(refusal)} X should read {x} and Y {y} at the touch.",
       )
     }
     :finished => say("That's the last hole.", "Now see where they really landed.")

@@ -24,7 +24,7 @@ fn state_of(target: Int) -> Text {
   if shop.machine.tool == :drill and shop.machine.aim() == target { "nearest" } else { "to do" }
 }
 
-pub view Drawing() {
+pub view DrawingPanel() {
   live job = shop.machine.job
   live rows = hole_rows()
   live columns = [

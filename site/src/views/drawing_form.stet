@@ -101,7 +101,7 @@ pub view DrawingForm(heading: Str, start: Draft, on.save: Drawing, on.close) {
         }
       </div>
       <div id="problems" class="problems" role="alert">
-        for index, problem in @problems key index { <p>{explain(problem, @draft)}</p> }
+        for index, problem in @problems key index { <p>{problem_text(problem, @draft)}</p> }
       </div>
       <footer>
         <button type="button" on.click={on.close()}>"Cancel"</button>
@@ -145,7 +145,7 @@ fn hole_limits(draft: Draft) -> Text {
   "From this datum, X can be {across}, and Y {short_mm_text(front)} to {short_mm_text(back)}."
 }
 
-fn explain(problem: Problem, draft: Draft) -> Text {
+fn problem_text(problem: Problem, draft: Draft) -> Text {
   match problem {
     :title => "Title: give 1 to 40 characters, not all spaces."
     :width => "Width: give a whole number from 20 to 100."

@@ -3,7 +3,7 @@ import icons { Icon }
 import widgets/dialog
 import ../logbook
 import ../rules/draft { Draft, draft_of }
-import ../rules/job { Drawing, Job, Standard, lesson }
+import ../rules/job { Drawing, Job, Standard, description }
 import ../rules/units { mm_text, short_mm_text }
 import ../shop
 import ./drawing { Blueprint }
@@ -28,7 +28,7 @@ pub view JobBoard(on.close) {
     </p>
     <div class="jobs" tabindex="-1">
       for standard in Standard.all {
-        <Card job={standard.job()} about={lesson(standard)} on.start={on.close()}/>
+        <Card job={standard.job()} about={description(standard)} on.start={on.close()}/>
       }
       for entry in logbook.shelf.entries key entry.drawing {
         drawing = entry.drawing
@@ -87,7 +87,7 @@ view Card(job: Job, about: Str, on.start, children: view()) {
     <div class="print"><Blueprint job={job}/></div>
     <h3>{job.title}</h3>
     <p>{about}</p>
-    <p class="record" class.success={logbook.best_miss(job) is not none}>{record(job)}</p>
+    <p class="record" class.success={logbook.best_miss(job) is not none}>{result_text(job)}</p>
     <button
       aria-label="Start the {job.title}"
       on.click={
@@ -111,7 +111,7 @@ fn outline(job: Job) -> Text {
   "{holes}, measured from the {corner}. The probe's radius is {short_mm_text(job.probe_radius)}."
 }
 
-fn record(job: Job) -> Text {
+fn result_text(job: Job) -> Text {
   best = logbook.best_miss(job) else return "To pass: within {mm_text(job.tolerance)} mm"
   "Passed: within {mm_text(best, places: 3)} mm"
 }

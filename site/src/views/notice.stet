@@ -2,7 +2,7 @@
 import ../rules/mill { Refusal }
 import ../shop
 
-pub table explain(refusal: Refusal) -> Str {
+pub table refusal_text(refusal: Refusal) -> Str {
   :blocked(:end_of_travel) or :no_room(:end_of_travel) => "The table is at the end of its travel."
   :blocked(:end_of_jaw)                              => "That's the end of the jaw."
   :blocked(:gauge_bottomed)                          => "The gauge can't be pressed any further. Crank Y up, or raise it."
@@ -19,6 +19,6 @@ pub table explain(refusal: Refusal) -> Str {
 
 pub view Notice() {
   <div class="notice" role="status">
-    if shop.refusal is some(refusal) { <p>{explain(refusal)}</p> }
+    if shop.refusal is some(refusal) { <p>{refusal_text(refusal)}</p> }
   </div>
 }

@@ -11,7 +11,7 @@ pub view ToolPanel() {
       :gauge => {
         <header><h2 class="eyebrow">"Dial gauge"</h2><QuillButton class="small ghost"/></header>
         <JawTrace/>
-        <Mallet/>
+        <TapButtons/>
       }
       :probe => {
         <header><h2 class="eyebrow">"Edge probe"</h2></header>
@@ -36,7 +36,7 @@ view QuillButton(...button) {
   </button>
 }
 
-view Mallet() {
+view TapButtons() {
   <div class="mallet">
     <TapButton tap={:firm_back} icon={icons.chevrons_up}/>
     <TapButton tap={:light_back} icon={icons.chevron_up}/>
