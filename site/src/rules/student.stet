@@ -3,13 +3,15 @@ import ./method { Step, next_step, step_with_fitted_tool }
 import ./mill { Mill, Move }
 import ./units { Axis, division, mm }
 
-// A careful student does just what the instructor says. A hasty one makes the three classic
-// mistakes: trusting the vise, forgetting the radius, and cranking straight to each number.
+// A careful student does just what the instructor says. For a hasty one, see `hasty_moves`.
 pub type Student = careful | hasty
 
-// Where a student is in the method. A hasty one never goes back to the vise.
+// Where a student is in the method.
 pub fn Student.step(self, mill: Mill) -> Step {
-  if self == :hasty { step_with_fitted_tool(mill) } else { next_step(mill) }
+  match self {
+    :careful => next_step(mill)
+    :hasty => step_with_fitted_tool(mill)
+  }
 }
 
 // A student's go at one part. A mill doesn't remember what it refused, so this counts the holes
@@ -20,12 +22,26 @@ pub fn Attempt.new(student: Student) -> Attempt { Attempt { student } }
 
 // This is empty once the student has done with the part.
 pub fn Attempt.next_moves(edit self, mill: Mill) -> List<Move> {
-  if @student == :hasty and mill.tool == :drill { return @rush_to_next_hole(mill) }
-  step = @student.step(mill)
-  if @student == :hasty and shortcut(step) is some(move) { [move] } else { obey(mill, step) }
+  match @student {
+    :careful => obey(mill, next_step(mill))
+    :hasty => @hasty_moves(mill)
+  }
 }
 
-fn Attempt.rush_to_next_hole(edit self, mill: Mill) -> List<Move> {
+// The three classic mistakes. In all else, a hasty student does as the instructor says.
+fn Attempt.hasty_moves(edit self, mill: Mill) -> List<Move> {
+  if mill.tool != :drill {
+    return match step_with_fitted_tool(mill) {
+      // One: they trust the vise. They skip the taps, and these steps never send them back.
+      :tap(_) => [:fit(:probe)]
+      // Two: they forget the probe's radius.
+      :set_dial(axis, _) => [:set_dial(axis, :zero)]
+      step => obey(mill, step)
+    }
+  }
+
+  // Three: they crank straight to each number, whatever the play. They try each hole once, in
+  // order, and go on to the next even if the mill refuses it.
   if @holes_tried == mill.job.targets.size { return [] }
   numbers = mill.job.numbers(@holes_tried)
   if Axis.all.first_where(axis => mill.readings().along(axis) != numbers.along(axis)) is some(off) {
@@ -42,9 +58,9 @@ pub fn Student.finish(self, edit mill: Mill) {
     moves = attempt.next_moves(mill)
     if moves.is_empty() { return }
     for move in moves {
+      // A hole that's refused is skipped. `next_step` claims that it never calls for such a hole.
       mill.apply(move) catch reason {
-        is_skipped_hole = self == :hasty and move == :drill
-        if not is_skipped_hole { fail reason }
+        if move != :drill { fail reason }
       }
     }
   }
@@ -70,14 +86,6 @@ fn obey(mill: Mill, step: Step) -> List<Move> {
     :overshoot(axis, reading, way) => [dial_to(mill, axis, reading - way * mm)]
     :drill => [:drill]
     :cannot_drill(_) | :finished => []
-  }
-}
-
-fn shortcut(step: Step) -> Move? {
-  match step {
-    :tap(_) => :fit(:probe)
-    :set_dial(axis, _) => :set_dial(axis, :zero)
-    else => none
   }
 }
 
