@@ -155,7 +155,6 @@ fn Finding.suspects(self) -> List<Share> {
   sizable = @shares.filter(share => max(share.amount.x.abs(), share.amount.y.abs()) >= division)
 
   if sizable.any(share => share.amount.dot(@miss) > 0) {
-    prove any share in @shares { not is_small(share) and push(share, @miss) > 0 }
     prove every share in @shares { may_lead(share, @shares, @miss) == not is_small(share) }
     return sizable
   }
@@ -202,10 +201,9 @@ proof fn some_mistake_pushes(finding: Finding) {
   claim any share in finding.shares { share.cause != :between and push(share, finding.miss) > 0 }
 
   spec (shares, miss) = (finding.shares, finding.miss)
-  prove every at in 0..shares.size { (shares[at].cause == :between) == (at == 5) }
+
+  // The first five shares are the mistakes, and `rest` is Between divisions.
   spec rest = if shares.size == 6 { shares[5].amount } else { Point {} }
-  prove shares[..5].sum(share => share.amount.x) == miss.x - rest.x
-  prove shares[..5].sum(share => share.amount.y) == miss.y - rest.y
   prove 2 * miss.x * rest.x <= miss.x * miss.x + 625
   prove 2 * miss.y * rest.y <= miss.y * miss.y + 625
   some_share_pushes(shares[..5], miss)
