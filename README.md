@@ -48,7 +48,7 @@ These rules are proved:
 - A mill has 0.25 to 0.45 of play in each screw, and its vise starts 0.6 to 0.8 out in 100.
 - The table is always on a whole division. Only cranking an axis moves it, and never against the wheel or further than it. A crank that isn't refused turns the wheel by all that was asked.
 - After a reversal, the table stands still for exactly the play, and then follows the wheel division for division. That holds however a turn is cut into steps.
-- Only a tap moves the vise.
+- Only a tap moves the vise. A knock is a firm tap.
 - The gauge reads where the jaw really is. If a sweep since the last tap or move in Y shows the vise as square, it's out by no more than 0.035 in 100.
 - A lowered probe lights exactly when it's within its radius of the block, and is pressed in by the difference.
 
@@ -84,7 +84,7 @@ You may inspect a part at any time, and carry on. These rules are proved:
 - A hole is good exactly when it's within the job's tolerance of the drawing's own figures, and a part is scrap exactly when a hole isn't good.
 - A part is accepted exactly when there's a hole within tolerance of every place on the drawing, whatever the dials read and in whatever order it was drilled.
 
-It's only tested that the drill's button and the drawing's "nearest" mark name the hole that yours will count as. So are the three jobs' figures, and the formula for a crooked vise, which matches a true rotation to a micron.
+It's only tested that the drill's button and the drawing's "nearest" mark name the hole that yours will count as. The three jobs' figures are only tested too, and so is the formula for a crooked vise, which matches a true rotation to a micron.
 
 ### The causes of a miss
 
